@@ -1,0 +1,30 @@
+# Notes
+
+## Open questions
+SPEC.md is silent on these. Where one answer could pass a bad decision, the program takes the other.
+
+- May a member who stands aside still cast the proxies that they hold? Here they may not, and the
+  members whom they represent are treated as standing aside too.
+- Does standing aside shrink the membership? Here it doesn't: a quorum, or a majority "of all
+  members", is a share of every voting member on the roll.
+- When a member is given too many proxies, which ones count? Here the earliest in the minutes do.
+  One that was refused stays refused, even if the holder has room later.
+- When a member gives a second proxy without withdrawing the first, which stands? Here the first
+  does, and the second is reported.
+- Has a member abstained if they could vote and no vote of theirs is recorded? Here they haven't,
+  and it isn't a mistake. Bylaws that count such members can ask for a share "of members present".
+
+## Rules that must always hold
+1. Nobody counts twice, and nobody counts who has no vote.
+2. Once I arrive in person my proxy is over, and it doesn't come back when I leave.
+3. Nobody votes more proxies than the bylaws allow.
+4. A vote passes the check only if there was a quorum at that very vote.
+5. A tally passes the check only if enough members could vote, leaving out those who were away or
+   standing aside.
+6. A result passes the check only if it follows from the votes, by exact fractions and with
+   abstentions treated as the bylaws say.
+7. Short notice is always pointed out.
+
+## Other rules
+- A quorum is at least one member, and a motion needs at least one vote in favor, whatever the
+  fractions come to.
