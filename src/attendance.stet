@@ -1,0 +1,122 @@
+// Follows who is in the room, and who holds whose proxy.
+
+// A member's position on the roll.
+pub type MemberId = Size
+
+// Each member has just one of these, so nobody can be both present and represented.
+pub type Place = away | in_person | proxy(holder: MemberId)
+
+pub type Event =
+  | arrive(MemberId)
+  | leave(MemberId)
+  | give_proxy(giver: MemberId, holder: MemberId)
+  | withdraw_proxy(MemberId)
+
+// Why an event can't have happened as it's recorded.
+pub type Refusal =
+  | already_present(MemberId)
+  | not_present(MemberId)
+  | has_no_vote(MemberId)
+  | own_proxy(MemberId)
+  | giver_is_present(MemberId)
+  | second_proxy(giver: MemberId, first_holder: MemberId)
+  | excess_proxy(giver: MemberId, holder: MemberId)
+  | no_proxy(MemberId)
+
+pub type Attendance {
+  pub readonly has_vote: List<Bool>,
+  pub readonly places: List<Place>,
+  pub readonly proxy_limit: Size,
+}
+  claim @places.size == @has_vote.size
+  // Nobody holds more proxies than the bylaws allow.
+  claim every holder: MemberId {
+    @places.count(place => place == :proxy(holder)) <= @proxy_limit
+  }
+  // A proxy is always between two different voting members.
+  claim every giver, place in @places {
+    if place is :proxy(holder) {
+      holder < @places.size and holder != giver and @has_vote[giver] and @has_vote[holder]
+    }
+  }
+
+pub fn Attendance.new(has_vote: [Bool], proxy_limit: Size) -> Attendance {
+  claim result.has_vote == has_vote and result.proxy_limit == proxy_limit
+  claim every place in result.places { place is :away }
+
+  Attendance { has_vote, places: List.filled(has_vote.size, Place.away), proxy_limit }
+}
+
+// Applies the event, or else changes nothing and says why.
+pub fn Attendance.record(edit self, event: Event) -> Refusal? {
+  claim @has_vote == old @has_vote and @proxy_limit == old @proxy_limit
+  claim (result is none) == is_possible(old self, event)
+  claim if result is not none { @places == old @places }
+
+  // Arriving in person ends a member's proxy, and leaving doesn't bring it back.
+  claim if event is :arrive(member) { @places[member] is :in_person }
+  claim if result is none and event is :leave(member) { @places[member] is :away }
+  claim if result is none and event is :withdraw_proxy(giver) { @places[giver] is :away }
+  claim if result is none and event is :give_proxy(giver, holder) {
+    @places[giver] == :proxy(holder)
+  }
+
+  // Nobody is moved, or given a representative, by what someone else does.
+  claim every member, place in @places {
+    member == event.subject() or place == (old @places)[member]
+  }
+
+  if @refusal(event) is some(reason) { return reason }
+
+  match event {
+    :arrive(member) => @places[member] = :in_person
+    :leave(member) | :withdraw_proxy(member) => @places[member] = :away
+    :give_proxy(giver, holder) => @places[giver] = :proxy(holder)
+  }
+
+  none
+}
+
+spec fn Event.subject(self) -> MemberId {
+  match self {
+    :arrive(member) | :leave(member) | :withdraw_proxy(member) | :give_proxy(member, _) => member
+  }
+}
+
+spec fn is_possible(attendance: Attendance, event: Event) -> Bool {
+  place = attendance.places.get(event.subject())
+  match event {
+    :arrive(_) => place is some(:away) or place is some(:proxy(_))
+    :leave(_) => place is some(:in_person)
+    :withdraw_proxy(_) => place is some(:proxy(_))
+    :give_proxy(giver, holder) => place is some(:away)
+      and giver != holder
+      and attendance.has_vote.get(giver) == true
+      and attendance.has_vote.get(holder) == true
+      and attendance.places.count(each => each == :proxy(holder)) < attendance.proxy_limit
+  }
+}
+
+fn Attendance.refusal(self, event: Event) -> Refusal? {
+  match event {
+    :arrive(member) => if @places[member] is :in_person { :already_present(member) } else { none }
+    :leave(member) => if @places[member] is :in_person { none } else { :not_present(member) }
+    :withdraw_proxy(giver) => if @places[giver] is :proxy(_) { none } else { :no_proxy(giver) }
+    :give_proxy(giver, holder) => @proxy_refusal(giver, holder)
+  }
+}
+
+fn Attendance.proxy_refusal(self, giver: MemberId, holder: MemberId) -> Refusal? {
+  if giver == holder { return :own_proxy(giver) }
+  if not @has_vote[giver] { return :has_no_vote(giver) }
+  if not @has_vote[holder] { return :has_no_vote(holder) }
+
+  match @places[giver] {
+    :in_person => :giver_is_present(giver)
+    :proxy(first_holder) => :second_proxy(giver, first_holder)
+    :away => {
+      held = @places.count(place => place == :proxy(holder))
+      if held >= @proxy_limit { :excess_proxy(giver, holder) } else { none }
+    }
+  }
+}
