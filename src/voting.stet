@@ -1,0 +1,100 @@
+// Judges one recorded vote against the room as it was at that moment.
+import ./attendance { Attendance, MemberId }
+import ./shares { Share, reaches }
+import ./turnout { Quorum, Turnout, is_quorate, membership, voters }
+
+// What a majority is a share of. This is how the bylaws say what an abstention does.
+pub table Base     | words: Str {
+  for_and_against  | "votes for and against"
+  with_abstentions | "votes and abstentions"
+  able_to_vote     | "members present"
+  membership       | "all members"
+}
+
+pub data Majority { share: Share, base: Base }
+
+pub type Count = Int where it >= 0
+pub data Tally { in_favor: Count, against: Count, abstaining: Count }
+
+pub type Outcome = carried | failed
+
+pub data Vote { majority: Majority, aside: Set<MemberId>, tally: Tally, recorded: Outcome }
+
+// What the votes come to: `needed` of `whole` had to be in favor.
+pub data Decision { whole: Size, needed: Int, outcome: Outcome }
+
+pub type Problem = no_quorum | too_many_votes | wrong_result(Decision)
+
+// There's no decision if the tally is impossible.
+pub data Verdict { turnout: Turnout, decision: Decision?, problems: List<Problem> }
+
+pub fn Tally.total(self) -> i128 { i128(@in_favor) + @against + @abstaining }
+
+pub fn judge(room: Attendance, quorum: Quorum, vote: Vote) -> Verdict {
+  claim result.problems.has(:no_quorum) == not is_quorate(room, vote.aside, quorum)
+  claim (result.decision is not none) == is_possible(room, vote)
+  claim if result.decision is some(decision) {
+    (decision.outcome is :carried) == carries(room, vote)
+  }
+
+  claim result.problems.is_empty()
+    == (is_quorate(room, vote.aside, quorum)
+      and is_possible(room, vote)
+      and (vote.recorded is :carried) == carries(room, vote))
+
+  // Whatever the bylaws say, a vote that passes has no more votes than there are members, and
+  // nothing is carried that nobody voted for.
+  claim if result.problems.is_empty() {
+    vote.tally.total() <= membership(room) and (vote.recorded is :failed or vote.tally.in_favor > 0)
+  }
+
+  // Bylaws that ask for more than half never let a motion through on a tie or a defeat.
+  claim if result.problems.is_empty() and vote.recorded is :carried {
+    reaches(1, vote.majority.share, 2) or vote.tally.in_favor > vote.tally.against
+  }
+
+  present = turnout.count(room, vote.aside, quorum)
+  var problems = List<Problem>()
+  if not present.has_quorum() { problems.push(:no_quorum) }
+
+  if vote.tally.total() > present.able_to_vote {
+    problems.push(:too_many_votes)
+    return Verdict { turnout: present, decision: none, problems }
+  }
+
+  decision = decide(vote.majority, vote.tally, present)
+  if decision.outcome != vote.recorded { problems.push(:wrong_result(decision)) }
+  Verdict { turnout: present, decision, problems }
+}
+
+fn decide(majority: Majority, tally: Tally, present: Turnout) -> Decision {
+  require tally.total() <= present.able_to_vote
+
+  whole: Size = match majority.base {
+    :for_and_against => tally.in_favor + tally.against
+    :with_abstentions => tally.in_favor + tally.against + tally.abstaining
+    :able_to_vote => present.able_to_vote
+    :membership => present.members
+  }
+
+  needed = majority.share.fewest_of(whole)
+  Decision { whole, needed, outcome: if tally.in_favor >= needed { :carried } else { :failed } }
+}
+
+// The rest of this file states the rules for the claims.
+
+spec fn is_possible(room: Attendance, vote: Vote) -> Bool {
+  vote.tally.in_favor + vote.tally.against + vote.tally.abstaining <= voters(room, vote.aside)
+}
+
+spec fn carries(room: Attendance, vote: Vote) -> Bool {
+  tally = vote.tally
+  whole = match vote.majority.base {
+    :for_and_against => tally.in_favor + tally.against
+    :with_abstentions => tally.in_favor + tally.against + tally.abstaining
+    :able_to_vote => voters(room, vote.aside)
+    :membership => membership(room)
+  }
+
+  tally.in_favor >= 1 and reaches(tally.in_favor, vote.majority.share, whole)
+}
