@@ -1,0 +1,72 @@
+import ./lines { Unreadable }
+
+const sample: Str = embed "../example/bylaws.txt"
+const over_half = Share { comparison: :more_than, numerator: 1, denominator: 2 }
+const two_thirds = Share { comparison: :at_least, numerator: 2, denominator: 3 }
+
+test "the sample bylaws" {
+  expect read(sample) == Bylaws {
+    notice_periods: Map.of_pairs([
+      ("general", NoticePeriod { days: 14, in_clear_days: false }),
+      ("special", NoticePeriod { days: 7, in_clear_days: true }),
+    ]),
+    quorum: Quorum {
+      size: :both(:share(over_half), :heads(3)),
+      counts_proxies: true,
+      counts_aside: false,
+    },
+    proxy_limit: 1,
+    majorities: Map.of_pairs([
+      ("ordinary", Majority { share: over_half, base: :for_and_against }),
+      ("special", Majority { share: two_thirds, base: :with_abstentions }),
+    ]),
+  }
+}
+
+test parse_quorum_size {
+  "at least 1 member"                              => :only(:heads(1))
+  "at least 2/3 of members or at least 50 members" => :either(:share(two_thirds), :heads(50))
+  "at least 1 member and at least 2 members or at least 3 members" => none
+  "1/2 of members"                                 => none
+}
+
+test parse_share {
+  "at least 75%"                    => Share { comparison: :at_least, numerator: 75, denominator: 100 }
+  "at least 1/1"                    => Share { comparison: :at_least, numerator: 1, denominator: 1 }
+  "more than 1/1"                   => none
+  "at least 3/2"                    => none
+  "at least 0/2"                    => none
+  "at least 1/0"                    => none
+  "at least 66.7%"                  => none
+  "at least 1/99999999999999999999" => none
+}
+
+test "proxies may be unlimited" {
+  expect read(sample.replace("holder: 1", "holder: Unlimited")).proxy_limit == no_limit
+}
+
+test "a rule that's unknown, repeated or unclear is refused" {
+  extra = each(
+    "quorom: at least 3 members",
+    "quorum: at least 3 members",
+    "General Notice: 7 days",
+    "annual notice: 2 weeks",
+    "ordinary majority: more than 1/2 of all members",
+    "simple majority: more than 1/2",
+    "simple majority: half of all members",
+  )
+  expect read(sample + extra) fails Unreadable { line: 12, .. }
+}
+
+test "no rule has a default" {
+  label = each(
+    "quorum",
+    "proxies per holder",
+    "proxies count toward quorum",
+    "standing aside counts toward quorum",
+  )
+  expect read(sample.replace("\n{label}:", "\n# {label}:")) fails Unreadable {
+    line: none,
+    message: "there's no \"{label}\" line",
+  }
+}

@@ -1,0 +1,62 @@
+// Reads the `label: value` lines that the bylaws, the notice and the minutes are written in.
+import time
+import unicode
+
+// Why a file can't be understood. There's no line if the trouble is something that's missing.
+pub data Unreadable { line: Int?, message: Text }
+
+// The label is folded, and the value is as it was written.
+pub data Line { number: Int, label: Text, value: Text }
+
+// Returns the form in which names and phrases are compared, which ignores case and spacing.
+pub fn fold(text: Str) -> Text { unicode.name_key(unicode.words(text).list().join(" ")) }
+
+// Leaves out blank lines and comments.
+pub fn read(text: Str) -> List<Line> {
+  var found = List<Line>()
+  for index, written in text.lines() {
+    number = index + 1
+    content = unicode.trim(written)
+    if content.is_empty() or content.starts_with("#") { continue }
+    (label, some(value)) = content.cut(':')
+      else fail Unreadable { line: number, message: `expected "label: value", or a # comment` }
+
+    found.push(Line { number, label: fold(label), value: unicode.trim(value) })
+  }
+
+  found
+}
+
+pub fn Line.error(self, message: Str) -> Unreadable { Unreadable { line: @number, message } }
+
+pub fn Line.expected(self, what: Str) -> Unreadable {
+  @error("\"{@label}\" needs {what}, not \"{@value}\"")
+}
+
+pub fn Line.unknown(self) -> Unreadable { @error("\"{@label}\" isn't a label in this file") }
+
+pub fn Line.repeated(self) -> Unreadable { @error("\"{@label}\" is given twice") }
+
+pub fn missing(label: Str) -> Unreadable {
+  Unreadable { line: none, message: "there's no \"{label}\" line" }
+}
+
+// Fills a setting that may be given only once.
+pub fn Line.set<T>(self, edit setting: T?, take value: T) {
+  if setting is not none { fail @repeated() }
+  setting = some(value)
+}
+
+pub fn Line.date(self) -> time.Date {
+  time.Date.parse(@value) else fail @expected("a date such as 2027-03-01")
+}
+
+pub fn Line.yes_or_no(self) -> Bool { parse_yes_or_no(@value) else fail @expected("yes or no") }
+
+pub fn parse_yes_or_no(text: Str) -> Bool? {
+  match fold(text) {
+    "yes" => true
+    "no" => false
+    else => none
+  }
+}
