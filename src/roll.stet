@@ -1,0 +1,82 @@
+// Reads the membership roll, which is a CSV file.
+import csv
+import time { Date }
+import unicode
+import ./attendance { MemberId }
+import ./lines { Unreadable, fold }
+
+pub data Member { name: Text, is_voting: Bool, first_day: Date, last_day: Date? }
+
+pub data Roll {
+  members: List<Member>,
+  ids: Map<Text, MemberId>,  // by folded name
+}
+
+pub fn Member.has_vote_on(self, day: Date) -> Bool {
+  claim if not @is_voting or day < @first_day { not result }
+  claim if @last_day is some(last) and day > last { not result }
+
+  @is_voting and @first_day <= day <= (@last_day else day)
+}
+
+pub fn read(text: Str) -> Roll {
+  read_rows(text) catch csv.ParseError(problem) {
+    fail Unreadable { line: problem.line, message: "{problem.kind.message()}" }
+  }
+}
+
+fn read_rows(text: Str) -> Roll {
+  var rows = csv.named_reader(text, ',')
+  rows.rename_columns(name => fold(name))
+
+  var roll = Roll { members: [], ids: Map() }
+  while rows.next() {
+    if rows.row.all(each => each.is_blank()) { continue }
+    member = read_member(rows)
+    key = fold(member.name)
+    if roll.ids.has(key) { fail row_error(rows, "{member.name} is on the roll twice") }
+    roll.ids[key] = roll.members.size
+    roll.members.push(member)
+  }
+
+  if roll.members.is_empty() {
+    fail Unreadable { line: none, message: "there are no members" }
+  }
+
+  roll
+}
+
+fn read_member(row: csv.Reader) -> Member {
+  name = cell(row, "name")
+
+  // The minutes separate names with commas, and give a count of votes as a number.
+  if name.has(',') or name.bytes.all(byte => byte.is_digit()) {
+    fail row_error(row, "a name can't be blank, be a number or have a comma")
+  }
+
+  is_voting =
+    lines.parse_yes_or_no(cell(row, "voting")) else fail row_error(row, `"voting" needs yes or no`)
+  first_day = date_cell(row, "first day") else fail row_error(row, `"first day" is blank`)
+  last_day = date_cell(row, "last day")
+  if last_day is some(last) and last < first_day {
+    fail row_error(row, `"last day" is before "first day"`)
+  }
+
+  Member { name, is_voting, first_day, last_day }
+}
+
+fn cell(row: csv.Reader, column: Str) -> Text {
+  unicode.trim(row.get(column)
+    else fail Unreadable { line: none, message: "there's no \"{column}\" column" })
+}
+
+// Returns none for a blank cell.
+fn date_cell(row: csv.Reader, column: Str) -> Date? {
+  text = cell(row, column)
+  if text.is_empty() { return none }
+  date = Date.parse(text)
+    else fail row_error(row, "\"{column}\" needs a date such as 2027-03-01, not \"{text}\"")
+  date
+}
+
+fn row_error(row: csv.Reader, message: Str) -> Unreadable { Unreadable { line: row.line, message } }
