@@ -1,0 +1,60 @@
+// Reads the notice of a meeting, and says whether it went out in time.
+import time { Date }
+import ./bylaws { Bylaws, NoticePeriod }
+import ./lines
+
+pub data Notice {
+  kind: Text,
+  period: NoticePeriod,  // what the bylaws ask for this kind of meeting
+  sent: Date,
+  sent_line: Int,
+  announced: Date,
+  announced_line: Int,
+}
+
+pub fn read(text: Str, rules: Bylaws) -> Notice {
+  var meeting: (Text, NoticePeriod)? = none, sent: (Date, Int)? = none, date: (Date, Int)? = none
+  for line in lines.read(text) {
+    match line.label {
+      "meeting" => {
+        kind = lines.fold(line.value)
+        period = rules.notice_periods.get(kind)
+          else fail line.error("the bylaws have no \"{kind} notice\" line")
+        line.set(edit meeting, (kind, period))
+      }
+      "sent" => line.set(edit sent, (line.date(), line.number))
+      "date" => line.set(edit date, (line.date(), line.number))
+      else => fail line.unknown()
+    }
+  }
+
+  (kind, period) = meeting else fail lines.missing("meeting")
+  (sent_on, sent_line) = sent else fail lines.missing("sent")
+  (announced, announced_line) = date else fail lines.missing("date")
+  Notice { kind, period, sent: sent_on, sent_line, announced, announced_line }
+}
+
+// Counts days as the bylaws do. Returns none if the notice was sent after the meeting.
+pub fn Notice.days_given(self, held: Date) -> Int? {
+  days = time.days_between(@sent, held)
+  if days < 0 { return none }
+  if @period.in_clear_days and days > 0 { days - 1 } else { days }
+}
+
+pub fn Notice.is_short(self, held: Date) -> Bool {
+  claim result == not is_in_time(@sent.day_number(), held.day_number(), @period)
+
+  // Whatever the bylaws say, nobody was told in time by a notice that came after the meeting.
+  claim if @sent.day_number() > held.day_number() { result }
+
+  given = @days_given(held) else return true
+  given < @period.days
+}
+
+spec fn is_in_time(sent: Int, held: Int, period: NoticePeriod) -> Bool {
+  if period.in_clear_days and period.days > 0 {
+    sent + period.days < held
+  } else {
+    sent + period.days <= held
+  }
+}

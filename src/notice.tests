@@ -1,0 +1,40 @@
+import ./lines { Unreadable }
+
+const sample: Str = embed "../example/notice.txt"
+const sample_bylaws: Str = embed "../example/bylaws.txt"
+
+// The sample bylaws ask for 14 days for a general meeting, and 7 clear days for a special one.
+fn is_short(kind: Str, sent: Str, held: Str) -> Bool {
+  notice = read("meeting: {kind}\nsent: {sent}\ndate: {held}", bylaws.read(sample_bylaws))
+  notice.is_short(notice.announced)
+}
+
+test "notice is short by one day, or just in time" {
+  expect not is_short("General", "2027-02-15", "2027-03-01")
+  expect is_short("general", "2027-02-16", "2027-03-01")
+  expect not is_short("general", "2028-02-16", "2028-03-01")
+  expect not is_short("special", "2027-02-21", "2027-03-01")
+  expect is_short("special", "2027-02-22", "2027-03-01")
+}
+
+test "dates may be far apart, or the wrong way round" {
+  expect not is_short("general", "0000-01-01", "9999-12-31")
+  expect is_short("general", "9999-12-31", "0000-01-01")
+  expect is_short("special", "2027-03-01", "2027-03-01")
+}
+
+test "a notice that can't be checked is refused" {
+  rules = bylaws.read(sample_bylaws)
+  expect read(sample.replace("general", "annual"), rules) fails Unreadable {
+    line: 1,
+    message: `the bylaws have no "annual notice" line`,
+  }
+
+  expect read(sample.replace("02-17", "02-30"), rules) fails Unreadable { line: 2, .. }
+  expect read(sample + each("sent: 2027-01-01", "place: the office"), rules) fails Unreadable {
+    line: 4,
+    ..,
+  }
+
+  expect read(sample.replace("sent", "# sent"), rules) fails Unreadable { line: none, .. }
+}
