@@ -1,0 +1,156 @@
+// Reads the minutes, whose lines are in the order that things happened.
+import time { Date }
+import unicode
+import ./attendance { Event, MemberId }
+import ./bylaws { Bylaws }
+import ./lines { Line, fold }
+import ./roll { Roll }
+import ./voting { Count, Majority, Outcome, Tally, Vote }
+
+pub data Motion { title: Text, vote: Vote }
+
+pub type Happening =
+  | event(Event)
+  | motion(Motion)
+  | stranger(MemberId)  // the first mention of a name that isn't on the roll
+
+pub data Entry { line: Int, happening: Happening }
+
+pub data Minutes {
+  date: Date,
+  entries: List<Entry>,
+  // By MemberId. Strangers get the ids after the roll's, so that they can be followed as people who
+  // have no vote, and a misspelled name doesn't stop the rest from being checked.
+  names: List<Text>,
+}
+
+type Reader { names: List<Text>, ids: Map<Text, MemberId>, entries: List<Entry> = [] }
+
+// A motion whose result hasn't been read yet.
+type Draft {
+  opening: Line,
+  majority: Majority? = none,
+  aside: Set<MemberId> = Set(),
+  in_favor: Count? = none,
+  against: Count? = none,
+  abstaining: Count? = none,
+}
+
+pub fn read(text: Str, members: Roll, rules: Bylaws) -> Minutes {
+  var reader = Reader { names: members.members.map(member => member.name), ids: members.ids }
+  var date: Date? = none, open: Draft? = none
+
+  for line in lines.read(text) {
+    if edit open is some(draft) {
+      if line.label == "result" {
+        reader.add(draft.opening, :motion(draft.finish(line)))
+        open = none
+      } else {
+        reader.read_motion_line(line, edit draft, rules)
+      }
+    } else if line.label == "motion" {
+      open = Draft { opening: line }
+    } else if line.label == "date" {
+      line.set(edit date, line.date())
+    } else {
+      reader.read_attendance_line(line)
+    }
+  }
+
+  if open is some(draft) { fail draft.missing("result") }
+  Minutes {
+    date: date else fail lines.missing("date"),
+    entries: reader.entries,
+    names: reader.names,
+  }
+}
+
+fn Reader.add(edit self, line: Line, take happening: Happening) {
+  @entries.push(Entry { line: line.number, happening })
+}
+
+fn Reader.read_attendance_line(edit self, line: Line) {
+  events: List<Event> = match line.label {
+    "present" | "arrives" => @people(line).map(member => :arrive(member))
+    "leaves" => @people(line).map(member => :leave(member))
+    "proxy" => [@read_proxy(line)]
+    "proxy withdrawn" => @people(line).map(member => :withdraw_proxy(member))
+    "majority" | "aside" | "for" | "against" | "abstain" | "result" =>
+      fail line.error("\"{line.label}\" belongs in a motion, which ends at its \"result\" line")
+    else => fail line.unknown()
+  }
+
+  for event in events { @add(line, :event(event)) }
+}
+
+fn Reader.read_proxy(edit self, line: Line) -> Event {
+  (giver, holder) = parse_proxy(line.value) else fail line.expected(`"NAME, held by NAME"`)
+  :give_proxy(@person(line, giver), @person(line, holder))
+}
+
+fn parse_proxy(text: Str) -> (Text, Text)? {
+  [giver, rest] = split_names(text) else return none
+  words = unicode.words(rest).list()
+  if words.size < 3 or fold(words[..2].join(" ")) != "held by" { return none }
+  (giver, words[2..].join(" "))
+}
+
+fn Reader.read_motion_line(edit self, line: Line, edit draft: Draft, rules: Bylaws) {
+  match line.label {
+    "majority" => {
+      name = fold(line.value)
+      majority = rules.majorities.get(name)
+        else fail line.error("the bylaws have no \"{name} majority\" line")
+      line.set(edit draft.majority, majority)
+    }
+    "aside" => draft.aside.extend(@people(line))
+    "for" => line.set(edit draft.in_favor, read_count(line))
+    "against" => line.set(edit draft.against, read_count(line))
+    "abstain" => line.set(edit draft.abstaining, read_count(line))
+    // An arrival here would leave it unclear whether it came before the vote.
+    else => fail line.error(
+      "\"{line.label}\" can't come between the motion on line {draft.opening.number} and its \"result\" line"
+    )
+  }
+}
+
+fn read_count(line: Line) -> Count {
+  number = line.value.parse_digits(10) else fail line.expected("a number")
+  Count.of(number) else fail line.expected("a number")
+}
+
+fn Draft.finish(self, result_line: Line) -> Motion {
+  recorded =
+    Outcome.from_name(fold(result_line.value)) else fail result_line.expected("carried or failed")
+  majority = @majority else fail @missing("majority")
+  tally = Tally {
+    in_favor: @in_favor else fail @missing("for"),
+    against: @against else fail @missing("against"),
+    abstaining: @abstaining else 0,
+  }
+
+  Motion { title: @opening.value, vote: Vote { majority, aside: @aside, tally, recorded } }
+}
+
+fn Draft.missing(self, label: Str) -> lines.Unreadable {
+  @opening.error("this motion has no \"{label}\" line")
+}
+
+fn split_names(text: Str) -> List<Text> {
+  text.split(',').map(name => Text(unicode.trim(name))).filter(name => not name.is_empty())
+}
+
+fn Reader.people(edit self, line: Line) -> List<MemberId> {
+  split_names(line.value).map(name => @person(line, name))
+}
+
+fn Reader.person(edit self, line: Line, name: Str) -> MemberId {
+  key = fold(name)
+  if @ids.get(key) is some(known) { return known }
+
+  stranger = @names.size
+  @names.push(name)
+  @ids[key] = stranger
+  @add(line, :stranger(stranger))
+  stranger
+}

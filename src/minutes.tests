@@ -1,0 +1,65 @@
+import ./lines { Unreadable }
+
+const sample_bylaws: Str = embed "../example/bylaws.txt"
+const sample_roll: Str = embed "../example/roll.csv"
+const motion = "motion: Tea\nmajority: ordinary\nfor: 3\nagainst: 1\nresult: carried\n"
+
+// The first line is the date, so `body` starts on line 2.
+fn read_body(body: Str) -> Minutes {
+  read("date: 2027-03-01\n{body}", roll.read(sample_roll), bylaws.read(sample_bylaws))
+}
+
+fn happenings(body: Str) -> List<Happening> {
+  read_body(body).entries.map(entry => entry.happening)
+}
+
+test "attendance lines become events, in order" {
+  expect happenings(
+    "present: ada,  BEN,\nproxy: Cleo, Held by Ada\nleaves: Ben\nproxy withdrawn: Cleo"
+  )
+    == [
+      :event(:arrive(0)),
+      :event(:arrive(1)),
+      :event(:give_proxy(2, 0)),
+      :event(:leave(1)),
+      :event(:withdraw_proxy(2)),
+    ]
+}
+
+test "a name that isn't on the roll is noted once" {
+  body = "arrives: Jo\nleaves: jo"
+  expect happenings(body) == [:stranger(9), :event(:arrive(9)), :event(:leave(9))]
+  expect read_body(body).names[9] == "Jo"
+}
+
+test "a motion has its votes and those who stood aside" {
+  minutes = read_body(motion.replace("for:", "aside: Ben\naside: Dev\nabstain: 2\nfor:"))
+  [Entry { line: 2, happening: :motion(found) }] = minutes.entries else panic("one motion")
+  expect found.title == "Tea" and found.vote.recorded == :carried
+  expect found.vote.aside == Set.of([1, 3])
+  expect found.vote.tally == Tally { in_favor: 3, against: 1, abstaining: 2 }
+}
+
+test "a motion that lacks a line is refused" {
+  label = each("majority", "for", "against", "result")
+  expect read_body(motion.replace("{label}:", "# {label}:")) fails Unreadable {
+    line: 2,
+    message: "this motion has no \"{label}\" line",
+  }
+}
+
+test "a line that doesn't belong in a motion is refused" {
+  line = each("arrives: Ada", "motion: Coffee", "for: 3", "abstain: -1", "result: passed")
+  expect read_body(motion.replace("result:", "{line}\nresult:")) fails Unreadable { line: 6, .. }
+}
+
+test "a line that doesn't belong between motions is refused" {
+  line =
+    each("aside: Ada", "proxy: Dev to Ada", "proxy: Dev, held by", "date: 2027-03-02", "tea: 1")
+  expect read_body(motion + line) fails Unreadable { line: 7, .. }
+}
+
+expect read_body(motion.replace("ordinary", "simple")) fails Unreadable {
+  line: 3,
+  message: `the bylaws have no "simple majority" line`,
+}
