@@ -1,1 +1,58 @@
-fn main() {}
+// The command: reads the four files, and prints the report.
+import cli
+import io
+import system
+import ./audit { Records }
+import ./bylaws
+import ./lines { Unreadable }
+import ./minutes
+import ./notice
+import ./report { FileNames }
+import ./roll
+
+// Checks a cooperative's meeting records against its bylaws. Exits with 0 if they're in order, 1 if
+// they have problems, and 2 if they can't be read.
+data Options {
+  bylaws: cli.File,   // the rules for notice, quorum, proxies and majorities
+  roll: cli.File,     // the membership roll, as CSV
+  notice: cli.File,   // the notice of the meeting
+  minutes: cli.File,  // the minutes to check
+}
+
+Options is cli.Cli { minutes as "MINUTES" }
+
+type BadInput { message: Text }
+
+fn load<T: Owned>(file: cli.File, parse: fn(Str) -> T fails Unreadable) -> T {
+  text = io.read_text(file.path()) catch e { fail BadInput { message: "{e.unquoted()}" } }
+  parse(text) catch e {
+    place = if e.line is some(line) { "{file.text()}:{line}" } else { "{file.text()}" }
+    fail BadInput { message: "{place}: {e.message}" }
+  }
+}
+
+fn load_records(options: Options) -> Records {
+  rules = load(options.bylaws, text => bylaws.read(text))
+  members = load(options.roll, text => roll.read(text))
+  Records {
+    notice: load(options.notice, text => notice.read(text, rules)),
+    minutes: load(options.minutes, text => minutes.read(text, members, rules)),
+    rules,
+    roll: members,
+  }
+}
+
+fn main() -> u8 {
+  options = cli.read<Options>("check-minutes") catch e { return cli.report(e) }
+  records = load_records(options) catch e {
+    return io.report(2, "check-minutes: {system.unquoted_line(e.message)}")
+  }
+
+  checked = audit.check(records)
+  files = FileNames { notice: options.notice.text(), minutes: options.minutes.text() }
+  io.write_stdout(report.write(records, checked, files)) catch e {
+    return io.report(3, "check-minutes: the report is incomplete: {e}")
+  }
+
+  if checked.findings.is_empty() { 0 } else { 1 }
+}

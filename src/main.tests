@@ -1,0 +1,122 @@
+// These tests run the real main on a simulated machine.
+import server/scenarios { CommandResult, run_command, write_file }
+
+const sample_bylaws: Str = embed "../example/bylaws.txt"
+const sample_roll: Str = embed "../example/roll.csv"
+const sample_notice: Str = embed "../example/notice.txt"
+const sample_minutes: Str = embed "../example/minutes.txt"
+const sample_report: Str = embed "../example/report.txt"
+const arguments = "--bylaws bylaws.txt --roll roll.csv --notice notice.txt minutes.txt"
+
+fn with_samples(scene: fn()) {
+  scenarios.run(
+    main,
+    autostart: false,
+    files: [
+      ("bylaws.txt", sample_bylaws),
+      ("roll.csv", sample_roll),
+      ("notice.txt", sample_notice),
+      ("minutes.txt", sample_minutes),
+    ],
+    scene,
+  )
+}
+
+// Checks a meeting that had enough notice. `body` starts on line 2 of its minutes.
+fn check_body(body: Str) -> CommandResult {
+  write_file("notice.txt", sample_notice.replace("02-17", "02-15"))
+  write_file("minutes.txt", "date: 2027-03-01\n{body}")
+  run_command(arguments)
+}
+
+test "the sample meeting" with scenarios {
+  with_samples(() => {
+    expect run_command(arguments) == CommandResult { exit_code: 1, stdout: sample_report }
+  })
+}
+
+test "minutes that are in order" with scenarios {
+  with_samples(() => {
+    outcome = check_body("""
+      present: Ada, Ben, Cleo, Dev, Esi
+      proxy: Farid, held by Ada
+      motion: Raise Ada's pay\u{1b}[2J
+      majority: ordinary
+      aside: Ada
+      for: 2
+      against: 2
+      result: failed
+      """)
+    expect outcome == CommandResult {
+      stdout: """
+        Meeting of 2027-03-01 (general), with 7 voting members on the roll
+        Notice: 14 days given, 14 needed
+
+        Motion 1: Raise Ada's pay\u{fffd}[2J
+          In person:      Ben, Cleo, Dev, Esi
+          Standing aside: Ada, Farid (held by Ada)
+          Absent:         Gwen
+          Quorum:         4 counted, 4 needed
+          Votes:          2 for, 2 against, 0 abstaining, of 4 who could vote
+          Majority:       3 of 4 needed (more than 1/2 of votes for and against)
+          Result:         recorded as failed, confirmed
+
+        No problems found.
+
+        """,
+    }
+  })
+}
+
+test "each mistake in the attendance is pointed out" with scenarios {
+  with_samples(() => {
+    outcome = check_body("""
+      present: Ada, Ben, Ada, Cloe
+      leaves: Dev
+      proxy: Hugo, held by Ada
+      proxy: Dev, held by Dev
+      proxy: Ben, held by Ada
+      proxy: Dev, held by Ada
+      proxy: Dev, held by Ben
+      proxy withdrawn: Esi
+      """)
+    expect outcome.exit_code == 1
+    expect outcome.stdout.lines()[3..] == [
+      "8 problems:",
+      "minutes.txt:2: unknown name: Cloe isn't on the roll",
+      "minutes.txt:2: attendance: Ada is already in the room",
+      "minutes.txt:3: attendance: Dev leaves, but isn't in the room",
+      "minutes.txt:4: invalid proxy: Hugo has no vote at this meeting",
+      "minutes.txt:5: invalid proxy: Dev can't hold their own",
+      "minutes.txt:6: invalid proxy: Ben is in the room (if they left, record that first)",
+      "minutes.txt:8: invalid proxy: Dev already gave one to Ada, which stands",
+      "minutes.txt:9: invalid proxy: Esi has none to withdraw",
+    ]
+  })
+}
+
+test "a meeting that was held before its notice went out" with scenarios {
+  with_samples(() => {
+    write_file("minutes.txt", "date: 2027-02-16")
+    expect run_command(arguments).stdout.lines()[3..] == [
+      "2 problems:",
+      "notice.txt:2: short notice: sent after the meeting",
+      "notice.txt:3: wrong date: announced for 2027-03-01, but held on 2027-02-16",
+    ]
+  })
+}
+
+fn refused(message: Str) -> CommandResult {
+  CommandResult { exit_code: 2, stderr: "check-minutes: {message}\n" }
+}
+
+test "files that can't be read give no report" with scenarios {
+  with_samples(() => {
+    expect check_body("left: Ada") == refused(`minutes.txt:2: "left" isn't a label in this file`)
+    write_file("minutes.txt", "")
+    expect run_command(arguments) == refused(`minutes.txt: there's no "date" line`)
+    expect run_command(arguments.replace("roll.csv", "lost.csv"))
+      == refused("lost.csv: no such file or folder")
+    expect run_command("minutes.txt").exit_code == 2
+  })
+}

@@ -1,0 +1,153 @@
+// Words an audit for the secretary: how each vote stood, and then each problem with its line.
+import printf
+import ./attendance { MemberId, Refusal }
+import ./audit { Audit, CheckedMotion, Finding, Records }
+import ./turnout { Standing }
+import ./voting { Decision, Problem }
+
+pub data FileNames { notice: Text, minutes: Text }
+
+pub fn write(records: Records, checked: Audit, files: FileNames) -> Text {
+  members = checked.voting_members.with_noun("voting member", "voting members")
+  var output: List<Text> = [
+    "Meeting of {records.minutes.date} ({records.notice.kind}), with {members} on the roll",
+    "Notice: {notice_summary(records)}",
+  ]
+
+  for index, motion in checked.motions {
+    output.append(["", "Motion {index + 1}: {motion.motion.title}"])
+    output.append(describe_motion(records, motion))
+  }
+
+  count = checked.findings.size
+  output.push("")
+  output.push(
+    if count == 0 { "No problems found." } else { "{count.with_noun("problem", "problems")}:" }
+  )
+  for finding in checked.findings {
+    output.push(describe_finding(records, checked, files, finding))
+  }
+
+  // Names and titles come from files, and mustn't be able to redraw the terminal.
+  output.map(line => printf.replace_control_chars(line) + "\n").join("")
+}
+
+fn notice_summary(records: Records) -> Text {
+  period = records.notice.period
+  unit = if period.in_clear_days { "clear day" } else { "day" }
+  given = records.notice.days_given(records.minutes.date) else return "sent after the meeting"
+  "{given.with_noun(unit, "{unit}s")} given, {period.days} needed"
+}
+
+table Group | heading: Str {
+  in_person | "In person"
+  by_proxy  | "By proxy"
+  aside     | "Standing aside"
+  absent    | "Absent"
+}
+
+fn describe_motion(records: Records, checked: CheckedMotion) -> List<Text> {
+  turnout = checked.verdict.turnout
+  vote = checked.motion.vote
+  var groups = List.filled(Group.all.size, List<Text>()), rows = List<Text>()
+  for member, standing in turnout.standings {
+    (group, label) = describe_standing(records, member, standing) else continue
+    groups[Int(group)].push(label)
+  }
+
+  for group in Group.all {
+    labels = groups[Int(group)]
+    if not labels.is_empty() { rows.push(row(group.heading, labels.join(", "))) }
+  }
+
+  rows.push(row("Quorum", quorum_summary(checked)))
+  tally =
+    "{vote.tally.in_favor} for, {vote.tally.against} against, {vote.tally.abstaining} abstaining"
+  rows.push(row("Votes", "{tally}, of {turnout.able_to_vote} who could vote"))
+  if checked.verdict.decision is some(decision) {
+    rows.push(row("Majority", majority_summary(checked, decision)))
+  }
+
+  remark = if checked.verdict.problems.is_empty() { "confirmed" } else { "NOT confirmed" }
+  rows.push(row("Result", "recorded as {vote.recorded.name}, {remark}"))
+  rows
+}
+
+fn row(heading: Str, text: Str) -> Text { "  {"{heading}:".pad_end(16)}{text}" }
+
+// Returns none for someone who has no vote.
+fn describe_standing(records: Records, member: MemberId, standing: Standing) -> (Group, Text)? {
+  names = records.minutes.names
+  name = names[member]
+  match standing {
+    :no_vote => none
+    :absent => (:absent, name)
+    :holder_absent(holder) => (:absent, "{name} (holder {names[holder]} is away)")
+    :in_person => (:in_person, name)
+    :by_proxy(holder) => (:by_proxy, "{name} (held by {names[holder]})")
+    :aside => (:aside, name)
+    :aside_by_proxy(holder) => (:aside, "{name} (held by {names[holder]})")
+  }
+}
+
+fn quorum_summary(checked: CheckedMotion) -> Text {
+  turnout = checked.verdict.turnout
+  "{turnout.toward_quorum} counted, {turnout.needed_for_quorum} needed"
+}
+
+fn majority_summary(checked: CheckedMotion, decision: Decision) -> Text {
+  majority = checked.motion.vote.majority
+  "{decision.needed} of {decision.whole} needed ({majority.share} of {majority.base.words})"
+}
+
+fn describe_finding(records: Records, checked: Audit, files: FileNames, finding: Finding) -> Text {
+  notice = records.notice
+  match finding {
+    :short_notice => "{files.notice}:{notice.sent_line}: short notice: {notice_summary(records)}"
+    :other_date_announced => {
+      dates = "announced for {notice.announced}, but held on {records.minutes.date}"
+      "{files.notice}:{notice.announced_line}: wrong date: {dates}"
+    }
+    :stranger(line, person) =>
+      "{files.minutes}:{line}: unknown name: {records.minutes.names[person]} isn't on the roll"
+    :refused(line, refusal) => "{files.minutes}:{line}: {describe_refusal(records, refusal)}"
+    :bad_vote(index, problem) => {
+      motion = checked.motions[index]
+      "{files.minutes}:{motion.line}: motion {index + 1}: {describe_problem(motion, problem)}"
+    }
+  }
+}
+
+fn describe_refusal(records: Records, refusal: Refusal) -> Text {
+  names = records.minutes.names
+  match refusal {
+    :already_present(member) => "attendance: {names[member]} is already in the room"
+    :not_present(member) => "attendance: {names[member]} leaves, but isn't in the room"
+    :has_no_vote(member) => "invalid proxy: {names[member]} has no vote at this meeting"
+    :own_proxy(member) => "invalid proxy: {names[member]} can't hold their own"
+    :giver_is_present(giver) =>
+      "invalid proxy: {names[giver]} is in the room (if they left, record that first)"
+    :second_proxy(giver, holder) =>
+      "invalid proxy: {names[giver]} already gave one to {names[holder]}, which stands"
+    :excess_proxy(giver, holder) => {
+      limit = records.rules.proxy_limit
+      "excess proxy: {names[holder]} may hold {limit}, so {names[giver]}'s isn't counted"
+    }
+    :no_proxy(giver) => "invalid proxy: {names[giver]} has none to withdraw"
+  }
+}
+
+fn describe_problem(checked: CheckedMotion, problem: Problem) -> Text {
+  vote = checked.motion.vote
+  match problem {
+    :no_quorum => "no quorum: {quorum_summary(checked)}"
+    :too_many_votes => {
+      able = checked.verdict.turnout.able_to_vote
+      "impossible tally: {vote.tally.total()} recorded, but {able} could vote"
+    }
+    :wrong_result(decision) => {
+      reason = "{vote.tally.in_favor} for and {decision.needed} needed"
+      "wrong result: recorded as {vote.recorded.name}, but it {decision.outcome.name} with {reason}"
+    }
+  }
+}
