@@ -60,3 +60,8 @@ pub fn parse_yes_or_no(text: Str) -> Bool? {
     else => none
   }
 }
+
+const number_marks = ascii_set("0123456789+-., ")
+
+// Tells a count of votes, even a blank or malformed one, from a list of names.
+pub fn looks_like_number(text: Str) -> Bool { text.bytes.all(byte => number_marks.has(byte)) }

@@ -95,6 +95,35 @@ test "each mistake in the attendance is pointed out" with scenarios {
   })
 }
 
+test "each named vote that can't have been cast is pointed out" with scenarios {
+  with_samples(() => {
+    outcome = check_body("""
+      present: Ada, Ben, Cleo, Ines
+      proxy: Dev, held by Ada
+      proxy: Esi, held by Gwen
+      motion: Tea
+      majority: ordinary
+      aside: Ada
+      for: Ada, Ben, Dev, Esi
+      against: Ines, Farid, ben
+      result: carried
+      """)
+    tally = "minutes.txt:5: motion 1: impossible tally"
+    expect outcome.exit_code == 1
+    expect outcome.stdout.lines().last_items(9) == [
+      "8 problems:",
+      "minutes.txt:5: motion 1: no quorum: 2 counted, 4 needed",
+      "{tally}: 7 recorded, but 2 could vote",
+      "{tally}: Ada couldn't vote (standing aside)",
+      "{tally}: Dev couldn't vote (they or their proxy's holder stood aside)",
+      "{tally}: Esi couldn't vote (their proxy's holder was away)",
+      "{tally}: Ines couldn't vote (not a voting member)",
+      "{tally}: Farid couldn't vote (absent)",
+      "{tally}: Ben is counted more than once",
+    ]
+  })
+}
+
 test "a meeting that was held before its notice went out" with scenarios {
   with_samples(() => {
     write_file("minutes.txt", "date: 2027-02-16")

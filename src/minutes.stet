@@ -34,6 +34,7 @@ type Draft {
   in_favor: Count? = none,
   against: Count? = none,
   abstaining: Count? = none,
+  named: List<MemberId> = [],
 }
 
 pub fn read(text: Str, members: Roll, rules: Bylaws) -> Minutes {
@@ -104,9 +105,9 @@ fn Reader.read_motion_line(edit self, line: Line, edit draft: Draft, rules: Byla
       line.set(edit draft.majority, majority)
     }
     "aside" => draft.aside.extend(@people(line))
-    "for" => line.set(edit draft.in_favor, read_count(line))
-    "against" => line.set(edit draft.against, read_count(line))
-    "abstain" => line.set(edit draft.abstaining, read_count(line))
+    "for" => line.set(edit draft.in_favor, @read_votes(line, edit draft.named))
+    "against" => line.set(edit draft.against, @read_votes(line, edit draft.named))
+    "abstain" => line.set(edit draft.abstaining, @read_votes(line, edit draft.named))
     // An arrival here would leave it unclear whether it came before the vote.
     else => fail line.error(
       "\"{line.label}\" can't come between the motion on line {draft.opening.number} and its \"result\" line"
@@ -114,10 +115,18 @@ fn Reader.read_motion_line(edit self, line: Line, edit draft: Draft, rules: Byla
   }
 }
 
-fn read_count(line: Line) -> Count {
-  number = line.value.parse_digits(10) else fail line.expected("a number")
-  Count.of(number) else fail line.expected("a number")
+// Reads a count, or else the names of the members whose votes they are, which it adds to `named`.
+fn Reader.read_votes(edit self, line: Line, edit named: List<MemberId>) -> Count {
+  if lines.looks_like_number(line.value) {
+    return parse_count(line.value) else fail line.expected("a whole number or a list of names")
+  }
+
+  voters = @people(line)
+  named.extend(voters)
+  voters.size
 }
+
+fn parse_count(digits: Str) -> Count? { Count.of(try digits.parse_digits(10)) }
 
 fn Draft.finish(self, result_line: Line) -> Motion {
   recorded =
@@ -129,7 +138,10 @@ fn Draft.finish(self, result_line: Line) -> Motion {
     abstaining: @abstaining else 0,
   }
 
-  Motion { title: @opening.value, vote: Vote { majority, aside: @aside, tally, recorded } }
+  Motion {
+    title: @opening.value,
+    vote: Vote { majority, aside: @aside, tally, named: @named, recorded },
+  }
 }
 
 fn Draft.missing(self, label: Str) -> lines.Unreadable {

@@ -63,3 +63,15 @@ expect read_body(motion.replace("ordinary", "simple")) fails Unreadable {
   line: 3,
   message: `the bylaws have no "simple majority" line`,
 }
+
+test "votes may be given by name" {
+  minutes = read_body(motion.replace("against: 1", "against: Dev, ben\nabstain: Ada"))
+  [Entry { happening: :motion(found), .. }] = minutes.entries else panic("one motion")
+  expect found.vote.tally == Tally { in_favor: 3, against: 2, abstaining: 1 }
+  expect found.vote.named == [3, 1, 0]
+}
+
+test "a malformed count isn't taken for a name" {
+  count = each("", "2.5", "1,000", "2 + 1", "99999999999999999999")
+  expect read_body(motion.replace("for: 3", "for: {count}")) fails Unreadable { line: 4, .. }
+}

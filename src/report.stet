@@ -113,7 +113,8 @@ fn describe_finding(records: Records, checked: Audit, files: FileNames, finding:
     :refused(line, refusal) => "{files.minutes}:{line}: {describe_refusal(records, refusal)}"
     :bad_vote(index, problem) => {
       motion = checked.motions[index]
-      "{files.minutes}:{motion.line}: motion {index + 1}: {describe_problem(motion, problem)}"
+      words = describe_problem(records, motion, problem)
+      "{files.minutes}:{motion.line}: motion {index + 1}: {words}"
     }
   }
 }
@@ -137,7 +138,8 @@ fn describe_refusal(records: Records, refusal: Refusal) -> Text {
   }
 }
 
-fn describe_problem(checked: CheckedMotion, problem: Problem) -> Text {
+fn describe_problem(records: Records, checked: CheckedMotion, problem: Problem) -> Text {
+  names = records.minutes.names
   vote = checked.motion.vote
   match problem {
     :no_quorum => "no quorum: {quorum_summary(checked)}"
@@ -145,9 +147,25 @@ fn describe_problem(checked: CheckedMotion, problem: Problem) -> Text {
       able = checked.verdict.turnout.able_to_vote
       "impossible tally: {vote.tally.total()} recorded, but {able} could vote"
     }
+    :unable_to_vote(member) => {
+      reason = why_unable(checked.verdict.turnout.standings[member])
+      "impossible tally: {names[member]} couldn't vote ({reason})"
+    }
+    :voted_twice(member) => "impossible tally: {names[member]} is counted more than once"
     :wrong_result(decision) => {
       reason = "{vote.tally.in_favor} for and {decision.needed} needed"
       "wrong result: recorded as {vote.recorded.name}, but it {decision.outcome.name} with {reason}"
     }
+  }
+}
+
+fn why_unable(standing: Standing) -> Str {
+  match standing {
+    :no_vote => "not a voting member"
+    :absent => "absent"
+    :holder_absent(_) => "their proxy's holder was away"
+    :aside => "standing aside"
+    :aside_by_proxy(_) => "they or their proxy's holder stood aside"
+    :in_person | :by_proxy(_) => panic("only a member who couldn't vote is reported as unable to")
   }
 }

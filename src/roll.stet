@@ -50,7 +50,7 @@ fn read_member(row: csv.Reader) -> Member {
   name = cell(row, "name")
 
   // The minutes separate names with commas, and give a count of votes as a number.
-  if name.has(',') or name.bytes.all(byte => byte.is_digit()) {
+  if name.has(',') or lines.looks_like_number(name) {
     fail row_error(row, "a name can't be blank, be a number or have a comma")
   }
 

@@ -1,7 +1,7 @@
 // Judges one recorded vote against the room as it was at that moment.
 import ./attendance { Attendance, MemberId }
 import ./shares { Share, reaches }
-import ./turnout { Quorum, Turnout, is_quorate, membership, voters }
+import ./turnout { Quorum, Turnout, can_vote, is_quorate, membership, voters }
 
 // What a majority is a share of. This is how the bylaws say what an abstention does.
 pub table Base     | words: Str {
@@ -18,12 +18,23 @@ pub data Tally { in_favor: Count, against: Count, abstaining: Count }
 
 pub type Outcome = carried | failed
 
-pub data Vote { majority: Majority, aside: Set<MemberId>, tally: Tally, recorded: Outcome }
+pub data Vote {
+  majority: Majority,
+  aside: Set<MemberId>,
+  tally: Tally,
+  named: List<MemberId>,  // whose votes are in the tally, as far as the minutes say
+  recorded: Outcome,
+}
 
 // What the votes come to: `needed` of `whole` had to be in favor.
 pub data Decision { whole: Size, needed: Int, outcome: Outcome }
 
-pub type Problem = no_quorum | too_many_votes | wrong_result(Decision)
+pub type Problem =
+  | no_quorum
+  | too_many_votes
+  | unable_to_vote(MemberId)
+  | voted_twice(MemberId)
+  | wrong_result(Decision)
 
 // There's no decision if the tally is impossible.
 pub data Verdict { turnout: Turnout, decision: Decision?, problems: List<Problem> }
@@ -57,14 +68,45 @@ pub fn judge(room: Attendance, quorum: Quorum, vote: Vote) -> Verdict {
   var problems = List<Problem>()
   if not present.has_quorum() { problems.push(:no_quorum) }
 
-  if vote.tally.total() > present.able_to_vote {
-    problems.push(:too_many_votes)
-    return Verdict { turnout: present, decision: none, problems }
+  impossibilities = check_tally(vote, present)
+  if not impossibilities.is_empty() {
+    return Verdict { turnout: present, decision: none, problems: problems + impossibilities }
   }
 
   decision = decide(vote.majority, vote.tally, present)
   if decision.outcome != vote.recorded { problems.push(:wrong_result(decision)) }
   Verdict { turnout: present, decision, problems }
+}
+
+fn check_tally(vote: Vote, present: Turnout) -> List<Problem> {
+  claim not result.has(:no_quorum)
+  claim result.is_empty()
+    == (vote.tally.total() <= present.able_to_vote
+      and are_distinct(vote.named)
+      and every member in vote.named { present.standings.get(member)?.is_able_to_vote() == true })
+
+  var problems = List<Problem>(), seen = Set<MemberId>()
+  if vote.tally.total() > present.able_to_vote { problems.push(:too_many_votes) }
+
+  for at, member in vote.named {
+    invariant every other: MemberId { seen.has(other) == vote.named[..at].has(other) }
+    invariant problems.is_empty()
+      == (vote.tally.total() <= present.able_to_vote
+        and are_distinct(vote.named[..at])
+        and every done in vote.named[..at] {
+          present.standings.get(done)?.is_able_to_vote() == true
+        })
+
+    if seen.has(member) {
+      problems.push(:voted_twice(member))
+    } else if not present.standings[member].is_able_to_vote() {
+      problems.push(:unable_to_vote(member))
+    }
+
+    seen.add(member)
+  }
+
+  problems
 }
 
 fn decide(majority: Majority, tally: Tally, present: Turnout) -> Decision {
@@ -85,6 +127,14 @@ fn decide(majority: Majority, tally: Tally, present: Turnout) -> Decision {
 
 spec fn is_possible(room: Attendance, vote: Vote) -> Bool {
   vote.tally.in_favor + vote.tally.against + vote.tally.abstaining <= voters(room, vote.aside)
+    and are_distinct(vote.named)
+    and every member in vote.named { can_vote(room, vote.aside, member) }
+}
+
+spec fn are_distinct(members: [MemberId]) -> Bool {
+  every later in 0..members.size {
+    every earlier in 0..later { members[earlier] != members[later] }
+  }
 }
 
 spec fn carries(room: Attendance, vote: Vote) -> Bool {

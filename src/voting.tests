@@ -18,6 +18,7 @@ fn carried(
     majority: Majority { share: over_half, base },
     aside: Set(),
     tally: Tally { in_favor, against, abstaining },
+    named: [],
     recorded: :carried,
   }
 }
@@ -54,4 +55,13 @@ test "a vote without a quorum is reported, along with its other problems" {
 test "huge counts are an impossible tally" {
   huge = Int.max_value()
   expect judge(room_of(6), five, carried(huge, huge, huge)).problems == [:too_many_votes]
+}
+
+test "a named vote has to be that of a member who could vote, and only once" {
+  vote = Vote { ..carried(3, 1, 0), aside: Set.of([5]) }
+  expect judge(room_of(6), five, Vote { ..vote, named: [3, 0, 1, 2] }).problems == []
+
+  verdict = judge(room_of(6), five, Vote { ..vote, named: [0, 5, 6, 0] })
+  expect verdict.problems == [:unable_to_vote(5), :unable_to_vote(6), :voted_twice(0)]
+  expect verdict.decision is none
 }
