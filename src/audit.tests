@@ -42,3 +42,9 @@ test "a former member, a trainee and a stranger don't make up a quorum" {
 test "notice runs to the day that the meeting was really held" {
   expect findings(timely_notice, "date: 2027-02-08") == [:short_notice, :other_date_announced]
 }
+
+test "the roll is taken on the day that the meeting was really held" {
+  // Hugo's last day was before the announced date.
+  expect findings(timely_notice, "date: 2026-11-30\nproxy: Hugo, held by Ada")
+    == [:short_notice, :other_date_announced]
+}

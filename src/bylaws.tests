@@ -58,6 +58,12 @@ test "a rule that's unknown, repeated or unclear is refused" {
   expect read(sample + extra) fails Unreadable { line: 12, .. }
 }
 
+test "a setting that's unclear is refused" {
+  expect read(sample.replace(" and at least 3", " plus 3")) fails Unreadable { line: 4, .. }
+  expect read(sample.replace("quorum: yes", "quorum: maybe")) fails Unreadable { line: 5, .. }
+  expect read(sample.replace("holder: 1", "holder: -1")) fails Unreadable { line: 9, .. }
+}
+
 test "no rule has a default" {
   label = each(
     "quorum",

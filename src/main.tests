@@ -124,6 +124,15 @@ test "each named vote that can't have been cast is pointed out" with scenarios {
   })
 }
 
+test "notice in clear days" with scenarios {
+  with_samples(() => {
+    write_file("notice.txt", "meeting: special\nsent: 2027-02-22\ndate: 2027-03-01")
+    write_file("minutes.txt", "date: 2027-03-01")
+    expect run_command(arguments).stdout.lines()[3..]
+      == ["1 problem:", "notice.txt:2: short notice: 6 clear days given, 7 needed"]
+  })
+}
+
 test "a meeting that was held before its notice went out" with scenarios {
   with_samples(() => {
     write_file("minutes.txt", "date: 2027-02-16")

@@ -36,5 +36,6 @@ test "a notice that can't be checked is refused" {
     ..,
   }
 
-  expect read(sample.replace("sent", "# sent"), rules) fails Unreadable { line: none, .. }
+  label = each("meeting", "sent", "date")
+  expect read(sample.replace(label, "# {label}"), rules) fails Unreadable { line: none, .. }
 }
