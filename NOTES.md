@@ -28,3 +28,18 @@ SPEC.md is silent on these. Where one answer could pass a bad decision, the prog
 ## Other rules
 - A quorum is at least one member, and a motion needs at least one vote in favor, whatever the
   fractions come to.
+- A proxy counts only while its holder is in the room, and counts again when they return. It can't
+  be passed on to the holder's own proxy.
+- A proxy from someone who is in the room is reported and ignored. A member who hands one over on
+  the way out is recorded as leaving first.
+- A proxy counts toward its holder's limit from the line that records it, even if the holder is away.
+- Standing aside applies to one motion. Naming someone who is absent there is not a mistake.
+- Anyone on the roll may attend. Those with no vote that day aren't counted or listed.
+- A name that isn't on the roll is reported once, and then treated as someone with no vote.
+- An attendance or proxy line that's reported as impossible changes nothing.
+- A vote without a quorum is reported even if the motion failed. The result of an impossible tally
+  isn't judged. There is no casting vote.
+- Notice and membership are reckoned on the date in the minutes. If the notice announced another
+  date, that's reported.
+- "Confirmed" is about one vote's quorum, tally and result. Short notice is reported once, for the
+  whole meeting, and the votes are still checked.
