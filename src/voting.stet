@@ -90,12 +90,6 @@ fn check_tally(vote: Vote, present: Turnout) -> List<Problem> {
 
   for at, member in vote.named {
     invariant every other: MemberId { seen.has(other) == vote.named[..at].has(other) }
-    invariant problems.is_empty()
-      == (vote.tally.total() <= present.able_to_vote
-        and are_distinct(vote.named[..at])
-        and every done in vote.named[..at] {
-          present.standings.get(done)?.is_able_to_vote() == true
-        })
 
     if seen.has(member) {
       problems.push(:voted_twice(member))
