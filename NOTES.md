@@ -39,6 +39,8 @@ SPEC.md is silent on these. Where one answer could pass a bad decision, the prog
 - An attendance or proxy line that's reported as impossible changes nothing.
 - A vote without a quorum is reported even if the motion failed. The result of an impossible tally
   isn't judged. There is no casting vote.
+- A line ends with LF or CR LF. The bylaws, the notice or the minutes are refused if a line has some
+  other line break inside it, such as a lone CR, since that could hide the line that follows.
 - Notice and membership are reckoned on the date in the minutes. If the notice announced another
   date, that's reported.
 - "Confirmed" is about one vote's quorum, tally and result. Short notice is reported once, for the

@@ -17,6 +17,10 @@ pub fn read(text: Str) -> List<Line> {
   for index, written in text.lines() {
     number = index + 1
     content = unicode.trim(written)
+    if content.chars.any(char => looks_like_line_end(char)) {
+      fail Unreadable { line: number, message: "a line has to end with LF or CR LF" }
+    }
+
     if content.is_empty() or content.starts_with("#") { continue }
     (label, some(value)) = content.cut(':')
       else fail Unreadable { line: number, message: `expected "label: value", or a # comment` }
@@ -25,6 +29,12 @@ pub fn read(text: Str) -> List<Line> {
   }
 
   found
+}
+
+// An editor may show these as line breaks. What follows one would look like a line of its own, and
+// yet be skipped as a part of the comment or the title before it.
+fn looks_like_line_end(char: Char) -> Bool {
+  char is '\r' | '\u{b}' | '\u{c}' | '\u{85}' | '\u{2028}' | '\u{2029}'
 }
 
 pub fn Line.error(self, message: Str) -> Unreadable { Unreadable { line: @number, message } }

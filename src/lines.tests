@@ -7,6 +7,16 @@ test "a line that has no label is refused" {
   expect read("date: 2027-03-01\nAda left") fails Unreadable { line: 2, .. }
 }
 
+test "another kind of line break can't hide the line after it" {
+  line_break = each("\r", "\u{b}", "\u{c}", "\u{85}", "\u{2028}", "\u{2029}")
+  (shown, hidden) = each(("# after lunch", "leaves: Ada"), ("motion: Tea", "aside: Ada"))
+  expect read("date: 2027-03-01\n{shown}{line_break}{hidden}") fails Unreadable { line: 2, .. }
+
+  // At either end of a line, it hides nothing.
+  expect read("{line_break}leaves: Ada{line_break}\r\n")
+    == [Line { number: 1, label: "leaves", value: "Ada" }]
+}
+
 test "an accent may be typed either way" {
   expect fold(" ZOE\u{308}\u{a0} Ray") == fold("Zo\u{eb} Ray")
 }
