@@ -16,6 +16,9 @@ pub fn Member.has_vote_on(self, day: Date) -> Bool {
   claim if not @is_voting or day < @first_day { not result }
   claim if @last_day is some(last) and day > last { not result }
 
+  // Nor is anyone left out, which would lower the quorum.
+  claim result == is_voter(self, day)
+
   @is_voting and @first_day <= day <= (@last_day else day)
 }
 
@@ -80,3 +83,10 @@ fn date_cell(row: csv.Reader, column: Str) -> Date? {
 }
 
 fn row_error(row: csv.Reader, message: Str) -> Unreadable { Unreadable { line: row.line, message } }
+
+// The rest of this file states the rule for the claims.
+
+pub spec fn is_voter(member: Member, day: Date) -> Bool {
+  has_left = member.last_day is some(last) and last < day
+  member.is_voting and not day < member.first_day and not has_left
+}

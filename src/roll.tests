@@ -16,6 +16,12 @@ test voters_on {
   "9999-12-31" => "Ada Ben Cleo Dev Esi Farid Gwen"
 }
 
+test "a member whose last day is still to come has a vote, even if it's their only day" {
+  day = Date.parse("2027-03-01") else panic("a test gives a date")
+  days = each("2020-01-01,9999-12-31", "2020-01-01,2027-03-02", "2027-03-01,2027-03-01")
+  expect read("name,voting,first day,last day\nJo,yes,{days}").members[0].has_vote_on(day)
+}
+
 test "a spreadsheet's extra columns and empty rows are skipped" {
   roll = read(
     "\u{feff}Email,Last Day,First Day,Voting,Name\r\n,,,,\r\na@b,,2020-01-01,Yes, Ada Ray \r\n"
