@@ -34,13 +34,11 @@ pub fn Standing.is_able_to_vote(self) -> Bool { self is :in_person | :by_proxy(_
 
 // Counts the room as it is now, for a motion on which the members in `aside` may not vote.
 pub fn count(room: Attendance, aside: Set<MemberId>, quorum: Quorum) -> Turnout {
-  claim result.standings.size == room.places.size
+  claim is_turnout(result, room, aside, quorum)
   claim every member, each in result.standings {
     each.is_able_to_vote() == can_vote(room, aside, member)
   }
 
-  claim result.members == membership(room)
-  claim result.able_to_vote == voters(room, aside)
   claim result.has_quorum() == is_quorate(room, aside, quorum)
 
   // Nobody counts twice, and nobody counts who has no vote.
@@ -129,12 +127,49 @@ spec fn meets(heads: Int, requirement: Requirement, members: Int) -> Bool {
   }
 }
 
-pub spec fn is_quorate(room: Attendance, aside: Set<MemberId>, quorum: Quorum) -> Bool {
-  heads = range_list(0, room.places.size).count(member => attends(room, aside, quorum, member))
-  members = membership(room)
-  heads >= 1 and match quorum.size {
+spec fn attending(room: Attendance, aside: Set<MemberId>, quorum: Quorum) -> Int {
+  range_list(0, room.places.size).count(member => attends(room, aside, quorum, member))
+}
+
+spec fn is_enough(heads: Int, size: QuorumSize, members: Int) -> Bool {
+  heads >= 1 and match size {
     :only(one) => meets(heads, one, members)
     :both(one, other) => meets(heads, one, members) and meets(heads, other, members)
     :either(one, other) => meets(heads, one, members) or meets(heads, other, members)
   }
+}
+
+pub spec fn is_quorate(room: Attendance, aside: Set<MemberId>, quorum: Quorum) -> Bool {
+  is_enough(attending(room, aside, quorum), quorum.size, membership(room))
+}
+
+spec fn is_standing(shown: Standing, room: Attendance, aside: Set<MemberId>, member: Int) -> Bool {
+  person = speaker(room, member)
+  may_vote = can_vote(room, aside, member)
+  match shown {
+    :no_vote => room.has_vote.get(member) == false
+    :absent => room.has_vote.get(member) == true and room.places.get(member) is some(:away)
+    :holder_absent(holder) => room.places.get(member) == :proxy(holder) and person is none
+    :in_person => person == member and may_vote
+    :aside => person == member and not may_vote
+    :by_proxy(holder) => person == holder and holder != member and may_vote
+    :aside_by_proxy(holder) => person == holder and holder != member and not may_vote
+  }
+}
+
+// Every part of the turnout is right. The number needed is the fewest that would be a quorum.
+pub spec fn is_turnout(
+  turnout: Turnout,
+  room: Attendance,
+  aside: Set<MemberId>,
+  quorum: Quorum,
+) -> Bool {
+  turnout.standings.size == room.places.size
+    and every member, each in turnout.standings { is_standing(each, room, aside, member) }
+    and turnout.members == membership(room)
+    and turnout.able_to_vote == voters(room, aside)
+    and turnout.toward_quorum == attending(room, aside, quorum)
+    and every heads: Int {
+      (heads >= turnout.needed_for_quorum) == is_enough(heads, quorum.size, membership(room))
+    }
 }
