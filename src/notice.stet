@@ -36,6 +36,14 @@ pub fn read(text: Str, rules: Bylaws) -> Notice {
 
 // Counts days as the bylaws do. Returns none if the notice was sent after the meeting.
 pub fn Notice.days_given(self, held: Date) -> Int? {
+  // It's the longest period that this notice would have been in time for.
+  claim every days: Size {
+    (result is some(given) and days <= given)
+      == is_in_time(@sent.day_number(), held.day_number(), NoticePeriod { ..@period, days })
+  }
+
+  claim if result is some(given) { given >= 0 }
+
   days = time.days_between(@sent, held)
   if days < 0 { return none }
   if @period.in_clear_days and days > 0 { days - 1 } else { days }

@@ -1,7 +1,7 @@
 // Judges one recorded vote against the room as it was at that moment.
 import ./attendance { Attendance, MemberId }
 import ./shares { Share, reaches }
-import ./turnout { Quorum, Turnout, can_vote, is_quorate, membership, voters }
+import ./turnout { Quorum, Turnout, can_vote, is_quorate, is_turnout, membership, voters }
 
 // What a majority is a share of. This is how the bylaws say what an abstention does.
 pub table Base     | words: Str {
@@ -42,16 +42,7 @@ pub data Verdict { turnout: Turnout, decision: Decision?, problems: List<Problem
 pub fn Tally.total(self) -> i128 { i128(@in_favor) + @against + @abstaining }
 
 pub fn judge(room: Attendance, quorum: Quorum, vote: Vote) -> Verdict {
-  claim result.problems.has(:no_quorum) == not is_quorate(room, vote.aside, quorum)
-  claim (result.decision is not none) == is_possible(room, vote)
-  claim if result.decision is some(decision) {
-    (decision.outcome is :carried) == carries(room, vote)
-  }
-
-  claim result.problems.is_empty()
-    == (is_quorate(room, vote.aside, quorum)
-      and is_possible(room, vote)
-      and (vote.recorded is :carried) == carries(room, vote))
+  claim is_verdict(result, room, quorum, vote)
 
   // Whatever the bylaws say, a vote that passes has no more votes than there are members, and
   // nothing is carried that nobody voted for.
@@ -79,7 +70,10 @@ pub fn judge(room: Attendance, quorum: Quorum, vote: Vote) -> Verdict {
 }
 
 fn check_tally(vote: Vote, present: Turnout) -> List<Problem> {
-  claim not result.has(:no_quorum)
+  claim every problem: Problem {
+    result.has(problem) == spoils_tally(problem, vote.tally, vote.named, present)
+  }
+
   claim result.is_empty()
     == (vote.tally.total() <= present.able_to_vote
       and are_distinct(vote.named)
@@ -90,6 +84,9 @@ fn check_tally(vote: Vote, present: Turnout) -> List<Problem> {
 
   for at, member in vote.named {
     invariant every other: MemberId { seen.has(other) == vote.named[..at].has(other) }
+    invariant every problem: Problem {
+      problems.has(problem) == spoils_tally(problem, vote.tally, vote.named[..at], present)
+    }
 
     if seen.has(member) {
       problems.push(:voted_twice(member))
@@ -131,14 +128,63 @@ spec fn are_distinct(members: [MemberId]) -> Bool {
   }
 }
 
-spec fn carries(room: Attendance, vote: Vote) -> Bool {
+spec fn spoils_tally(problem: Problem, tally: Tally, named: [MemberId], present: Turnout) -> Bool {
+  match problem {
+    :too_many_votes => tally.total() > present.able_to_vote
+    :unable_to_vote(member) =>
+      named.has(member) and present.standings.get(member)?.is_able_to_vote() != true
+    :voted_twice(member) => named.count_of(member) > 1
+    :no_quorum | :wrong_result(_) => false
+  }
+}
+
+// How many the majority is a share of.
+spec fn electorate(room: Attendance, vote: Vote) -> Int {
   tally = vote.tally
-  whole = match vote.majority.base {
+  match vote.majority.base {
     :for_and_against => tally.in_favor + tally.against
     :with_abstentions => tally.in_favor + tally.against + tally.abstaining
     :able_to_vote => voters(room, vote.aside)
     :membership => membership(room)
   }
+}
 
-  tally.in_favor >= 1 and reaches(tally.in_favor, vote.majority.share, whole)
+spec fn would_carry(in_favor: Int, room: Attendance, vote: Vote) -> Bool {
+  in_favor >= 1 and reaches(in_favor, vote.majority.share, electorate(room, vote))
+}
+
+// The number needed is the fewest votes in favor that would carry the motion.
+spec fn is_decision(decision: Decision, room: Attendance, vote: Vote) -> Bool {
+  decision.whole == electorate(room, vote)
+    and every in_favor: Int {
+      (in_favor >= decision.needed) == would_carry(in_favor, room, vote)
+    }
+    and (decision.outcome is :carried) == would_carry(vote.tally.in_favor, room, vote)
+}
+
+// There was a quorum, the tally is possible, and the recorded result follows from it.
+pub spec fn is_sound(room: Attendance, quorum: Quorum, vote: Vote) -> Bool {
+  is_quorate(room, vote.aside, quorum)
+    and is_possible(room, vote)
+    and (vote.recorded is :carried) == would_carry(vote.tally.in_favor, room, vote)
+}
+
+// Every part of the verdict is right, and it lists just the problems that the vote has.
+pub spec fn is_verdict(verdict: Verdict, room: Attendance, quorum: Quorum, vote: Vote) -> Bool {
+  tally = vote.tally
+  is_turnout(verdict.turnout, room, vote.aside, quorum)
+    and (verdict.decision is not none) == is_possible(room, vote)
+    and if verdict.decision is some(decision) { is_decision(decision, room, vote) } else { true }
+    and verdict.problems.is_empty() == is_sound(room, quorum, vote)
+    and every problem: Problem {
+      verdict.problems.has(problem) == match problem {
+        :no_quorum => not is_quorate(room, vote.aside, quorum)
+        :too_many_votes =>
+          tally.in_favor + tally.against + tally.abstaining > voters(room, vote.aside)
+        :unable_to_vote(member) => vote.named.has(member) and not can_vote(room, vote.aside, member)
+        :voted_twice(member) => vote.named.count_of(member) > 1
+        :wrong_result(decision) =>
+          verdict.decision == decision and decision.outcome != vote.recorded
+      }
+    }
 }
