@@ -51,7 +51,9 @@ pub fn Attendance.new(has_vote: [Bool], proxy_limit: Size) -> Attendance {
 pub fn Attendance.record(edit self, event: Event) -> Refusal? {
   claim @has_vote == old @has_vote and @proxy_limit == old @proxy_limit
   claim (result is none) == is_possible(old self, event)
-  claim if result is not none { @places == old @places }
+  claim if result is some(reason) {
+    @places == old @places and is_reason(reason, old self, event)
+  }
 
   // Arriving in person ends a member's proxy, and leaving doesn't bring it back.
   claim if event is :arrive(member) { @places[member] is :in_person }
@@ -77,26 +79,6 @@ pub fn Attendance.record(edit self, event: Event) -> Refusal? {
   none
 }
 
-spec fn Event.subject(self) -> MemberId {
-  match self {
-    :arrive(member) | :leave(member) | :withdraw_proxy(member) | :give_proxy(member, _) => member
-  }
-}
-
-spec fn is_possible(attendance: Attendance, event: Event) -> Bool {
-  place = attendance.places.get(event.subject())
-  match event {
-    :arrive(_) => place is some(:away) or place is some(:proxy(_))
-    :leave(_) => place is some(:in_person)
-    :withdraw_proxy(_) => place is some(:proxy(_))
-    :give_proxy(giver, holder) => place is some(:away)
-      and giver != holder
-      and attendance.has_vote.get(giver) == true
-      and attendance.has_vote.get(holder) == true
-      and attendance.places.count(each => each == :proxy(holder)) < attendance.proxy_limit
-  }
-}
-
 fn Attendance.refusal(self, event: Event) -> Refusal? {
   match event {
     :arrive(member) => if @places[member] is :in_person { :already_present(member) } else { none }
@@ -118,5 +100,47 @@ fn Attendance.proxy_refusal(self, giver: MemberId, holder: MemberId) -> Refusal?
       held = @places.count(place => place == :proxy(holder))
       if held >= @proxy_limit { :excess_proxy(giver, holder) } else { none }
     }
+  }
+}
+
+// The rest of this file states the rules for the claims.
+
+spec fn Event.subject(self) -> MemberId {
+  match self {
+    :arrive(member) | :leave(member) | :withdraw_proxy(member) | :give_proxy(member, _) => member
+  }
+}
+
+spec fn is_possible(attendance: Attendance, event: Event) -> Bool {
+  place = attendance.places.get(event.subject())
+  match event {
+    :arrive(_) => place is some(:away) or place is some(:proxy(_))
+    :leave(_) => place is some(:in_person)
+    :withdraw_proxy(_) => place is some(:proxy(_))
+    :give_proxy(giver, holder) => place is some(:away)
+      and giver != holder
+      and attendance.has_vote.get(giver) == true
+      and attendance.has_vote.get(holder) == true
+      and attendance.places.count(each => each == :proxy(holder)) < attendance.proxy_limit
+  }
+}
+
+// What the refusal says is so, and it's about this event.
+pub spec fn is_reason(reason: Refusal, attendance: Attendance, event: Event) -> Bool {
+  place = attendance.places.get(event.subject())
+  match reason {
+    :already_present(member) => event == :arrive(member) and place is some(:in_person)
+    :not_present(member) => event == :leave(member) and place is not some(:in_person)
+    :no_proxy(giver) => event == :withdraw_proxy(giver) and place is not some(:proxy(_))
+    :own_proxy(member) => event == :give_proxy(member, member)
+    :has_no_vote(member) => event is :give_proxy(giver, holder)
+      and (member == giver or member == holder)
+      and attendance.has_vote.get(member) == false
+    :giver_is_present(member) =>
+      event is :give_proxy(giver, _) and member == giver and place is some(:in_person)
+    :second_proxy(member, first_holder) =>
+      event is :give_proxy(giver, _) and member == giver and place == :proxy(first_holder)
+    :excess_proxy(giver, holder) => event == :give_proxy(giver, holder)
+      and attendance.places.count(each => each == :proxy(holder)) == attendance.proxy_limit
   }
 }
