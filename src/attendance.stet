@@ -50,6 +50,7 @@ pub fn Attendance.new(has_vote: [Bool], proxy_limit: Size) -> Attendance {
 // Applies the event, or else changes nothing and says why.
 pub fn Attendance.record(edit self, event: Event) -> Refusal? {
   claim @has_vote == old @has_vote and @proxy_limit == old @proxy_limit
+  claim self == (old self).after(event)
   claim (result is none) == is_possible(old self, event)
   claim if result is some(reason) {
     @places == old @places and is_reason(reason, old self, event)
@@ -111,7 +112,7 @@ spec fn Event.subject(self) -> MemberId {
   }
 }
 
-spec fn is_possible(attendance: Attendance, event: Event) -> Bool {
+pub spec fn is_possible(attendance: Attendance, event: Event) -> Bool {
   place = attendance.places.get(event.subject())
   match event {
     :arrive(_) => place is some(:away) or place is some(:proxy(_))
@@ -123,6 +124,24 @@ spec fn is_possible(attendance: Attendance, event: Event) -> Bool {
       and attendance.has_vote.get(holder) == true
       and attendance.places.count(each => each == :proxy(holder)) < attendance.proxy_limit
   }
+}
+
+pub spec fn empty_room(has_vote: [Bool], proxy_limit: Size) -> Attendance {
+  require has_vote.size <= 1 << 48
+
+  Attendance { has_vote, places: has_vote.map(_ => Place.away), proxy_limit }
+}
+
+pub spec fn Attendance.after(self, event: Event) -> Attendance {
+  if not is_possible(self, event) { return self }
+
+  place: Place = match event {
+    :arrive(_) => :in_person
+    :leave(_) | :withdraw_proxy(_) => :away
+    :give_proxy(_, holder) => :proxy(holder)
+  }
+
+  Attendance { ..self, places: @places.with_item_at(event.subject(), place) }
 }
 
 // What the refusal says is so, and it's about this event.
