@@ -1,10 +1,10 @@
 // Goes through a meeting in order, and collects what's wrong with its records.
-import ./attendance { Attendance, MemberId, Refusal, empty_room }
+import ./attendance { Attendance, MemberId, Refusal, empty_room, is_possible, is_reason }
 import ./bylaws { Bylaws }
 import ./minutes { Minutes, Motion }
 import ./notice { Notice }
 import ./roll { Roll, is_voter }
-import ./voting { Problem, Verdict, is_verdict }
+import ./voting { Problem, Verdict, is_sound, is_verdict }
 
 pub data Records { rules: Bylaws, roll: Roll, notice: Notice, minutes: Minutes }
 
@@ -21,10 +21,10 @@ pub type Finding =
 pub data Audit { voting_members: Size, motions: List<CheckedMotion>, findings: List<Finding> }
 
 pub fn check(records: Records) -> Audit {
-  claim result.findings.has(:short_notice) == records.notice.is_short(records.minutes.date)
-  claim result.voting_members
-    == records.roll.members.count(member => is_voter(member, records.minutes.date))
-  claim are_judged(result.motions, records, records.minutes.entries.size)
+  claim is_audit(result, records)
+
+  // Nothing passes that has a mistake, and nothing fails that has none.
+  claim result.findings.is_empty() == is_in_order(records)
 
   held = records.minutes.date
   var findings = List<Finding>(), motions = List<CheckedMotion>()
@@ -33,11 +33,16 @@ pub fn check(records: Records) -> Audit {
 
   var has_vote = records.roll.members.map(member => member.has_vote_on(held))
   has_vote.grow_to(records.minutes.names.size, false)  // Strangers have none.
+  prove has_vote.count(each => each) == records.roll.members.count(member => is_voter(member, held))
   var room = Attendance(has_vote, records.rules.proxy_limit)
 
   for at, entry in records.minutes.entries {
     invariant room == room_at(records, at)
     invariant are_judged(motions, records, at)
+    invariant has_mistakes(findings, records, at)
+    invariant has_problems(findings, motions)
+    invariant every finding in findings { is_true(finding, motions, records) }
+    invariant findings.is_empty() == is_in_order_before(records, at)
 
     match entry.happening {
       :stranger(person) => findings.push(:stranger(entry.line, person))
@@ -47,6 +52,8 @@ pub fn check(records: Records) -> Audit {
       :motion(motion) => {
         verdict = voting.judge(room, records.rules.quorum, motion.vote)
         for problem in verdict.problems { findings.push(:bad_vote(motions.size, problem)) }
+        prove has_problems(findings, motions)
+        prove every problem in verdict.problems { findings.has(:bad_vote(motions.size, problem)) }
         motions.push(CheckedMotion { line: entry.line, motion, verdict })
       }
     }
@@ -93,4 +100,72 @@ spec fn are_judged(motions: [CheckedMotion], records: Records, end: Int) -> Bool
         and is_verdict(checked.verdict, room_at(records, at), records.rules.quorum, motion.vote)
     }
   }
+}
+
+spec fn is_true(finding: Finding, motions: [CheckedMotion], records: Records) -> Bool {
+  match finding {
+    :short_notice => records.notice.is_short(records.minutes.date)
+    :other_date_announced => records.notice.announced != records.minutes.date
+    :stranger(line, person) => any entry in records.minutes.entries {
+      entry.line == line and entry.happening is :stranger(named) and named == person
+    }
+    :refused(line, reason) => any at, entry in records.minutes.entries {
+      entry.line == line
+        and entry.happening is :event(event)
+        and not is_possible(room_at(records, at), event)
+        and is_reason(reason, room_at(records, at), event)
+    }
+    :bad_vote(index, problem) =>
+      motions.get(index) is some(checked) and checked.verdict.problems.has(problem)
+  }
+}
+
+// The findings have every mistake in the notice, and in the attendance before `end`.
+spec fn has_mistakes(findings: [Finding], records: Records, end: Int) -> Bool {
+  findings.has(:short_notice) == records.notice.is_short(records.minutes.date)
+    and findings.has(:other_date_announced) == (records.notice.announced != records.minutes.date)
+    and every at, entry in records.minutes.entries {
+      at >= end or match entry.happening {
+        :stranger(person) => findings.has(:stranger(entry.line, person))
+        :event(event) => is_possible(room_at(records, at), event) or any finding in findings {
+          finding is :refused(line, reason)
+            and line == entry.line
+            and is_reason(reason, room_at(records, at), event)
+        }
+        :motion(_) => true
+      }
+    }
+}
+
+spec fn has_problems(findings: [Finding], motions: [CheckedMotion]) -> Bool {
+  every index, checked in motions {
+    every problem in checked.verdict.problems { findings.has(:bad_vote(index, problem)) }
+  }
+}
+
+// Every part of the audit is right, and its findings are just the mistakes that there are.
+pub spec fn is_audit(audit: Audit, records: Records) -> Bool {
+  end = records.minutes.entries.size
+  audit.voting_members
+      == records.roll.members.count(member => is_voter(member, records.minutes.date))
+    and are_judged(audit.motions, records, end)
+    and has_mistakes(audit.findings, records, end)
+    and has_problems(audit.findings, audit.motions)
+    and every finding in audit.findings { is_true(finding, audit.motions, records) }
+}
+
+spec fn is_in_order_before(records: Records, end: Int) -> Bool {
+  not records.notice.is_short(records.minutes.date)
+    and records.notice.announced == records.minutes.date
+    and every at, entry in records.minutes.entries {
+      at >= end or match entry.happening {
+        :stranger(_) => false
+        :event(event) => is_possible(room_at(records, at), event)
+        :motion(motion) => is_sound(room_at(records, at), records.rules.quorum, motion.vote)
+      }
+    }
+}
+
+pub spec fn is_in_order(records: Records) -> Bool {
+  is_in_order_before(records, records.minutes.entries.size)
 }
