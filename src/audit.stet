@@ -82,7 +82,7 @@ pub spec fn room_at(records: Records, at: Int) -> Attendance {
   }
 }
 
-spec fn is_on_roll(records: Records, person: Int) -> Bool {
+pub spec fn is_on_roll(records: Records, person: Int) -> Bool {
   records.roll.members.get(person) is some(member) and is_voter(member, records.minutes.date)
 }
 

@@ -95,7 +95,7 @@ fn Requirement.fewest_of(self, members: Size) -> Int {
 // The rest of this file states the rules for the claims, in terms of who is in the room.
 
 // The person in the room who speaks for a member: the member, or else the holder of their proxy.
-spec fn speaker(room: Attendance, member: Int) -> Int? {
+pub spec fn speaker(room: Attendance, member: Int) -> Int? {
   if room.has_vote.get(member) != true { return none }
   match room.places.get(member) {
     some(:in_person) => member

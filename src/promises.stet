@@ -1,0 +1,95 @@
+// What members can rely on at any point in any minutes. These are put in terms of the lines that
+// were written down, so that they don't share a mistake with the rules for following the room.
+import ./attendance { Event, MemberId }
+import ./audit { Records, is_on_roll, room_at }
+import ./turnout { speaker }
+
+spec fn says(records: Records, at: Int, event: Event) -> Bool {
+  records.minutes.entries.get(at)?.happening is some(:event(recorded)) and recorded == event
+}
+
+spec fn is_in_room(records: Records, now: Int, person: MemberId) -> Bool {
+  any came in 0..now {
+    says(records, came, :arrive(person))
+      and every later in came..now { not says(records, later, :leave(person)) }
+  }
+}
+
+spec fn has_given_proxy(records: Records, now: Int, giver: MemberId, holder: MemberId) -> Bool {
+  any given in 0..now {
+    says(records, given, :give_proxy(giver, holder)) and every later in given..now {
+      not says(records, later, :arrive(giver)) and not says(records, later, :withdraw_proxy(giver))
+    }
+  }
+}
+
+// I count in person just if I have a vote, and I arrived and haven't left since.
+pub proof fn counts_in_person(records: Records, now: Size, me: MemberId) {
+  claim (speaker(room_at(records, now), me) == me)
+    == (is_on_roll(records, me) and is_in_room(records, now, me))
+
+  keeps_rules(records, now)
+  follows_arrivals(records, now, me)
+}
+
+// Nobody votes for me unless I gave them my proxy, and haven't arrived or withdrawn it since. We
+// both have a vote, and they're in the room while I'm not.
+pub proof fn counts_by_proxy(records: Records, now: Size, me: MemberId, holder: MemberId) {
+  require holder != me and speaker(room_at(records, now), me) == holder
+  claim has_given_proxy(records, now, me, holder)
+  claim is_on_roll(records, me) and is_on_roll(records, holder)
+  claim is_in_room(records, now, holder) and not is_in_room(records, now, me)
+
+  keeps_rules(records, now)
+  follows_proxies(records, now, me, holder)
+  counts_in_person(records, now, me)
+  counts_in_person(records, now, holder)
+}
+
+// Nobody votes for more other members than the bylaws allow.
+pub proof fn keeps_to_proxy_limit(records: Records, now: Size, holder: MemberId) {
+  spec room = room_at(records, now)
+  claim range_list(0, room.places.size)
+      .count(member => member != holder and speaker(room, member) == holder)
+    <= records.rules.proxy_limit
+
+  keeps_rules(records, now)
+  prove range_list(0, room.places.size)
+      .count(member => member != holder and speaker(room, member) == holder)
+    <= room.places.count(place => place == :proxy(holder))
+}
+
+// The rest of this file is the proofs, each by induction over the entries.
+
+proof fn keeps_rules(records: Records, now: Size) {
+  spec room = room_at(records, now)
+  claim room.proxy_limit == records.rules.proxy_limit
+  claim every person: MemberId {
+    (room.has_vote.get(person) == true) == is_on_roll(records, person)
+  }
+
+  if now > 0 { keeps_rules(records, now - 1) }
+}
+
+proof fn follows_arrivals(records: Records, now: Size, person: MemberId) {
+  claim if is_on_roll(records, person) {
+    (room_at(records, now).places.get(person) is some(:in_person))
+      == is_in_room(records, now, person)
+  }
+
+  if now > 0 {
+    keeps_rules(records, now - 1)
+    follows_arrivals(records, now - 1, person)
+    prove is_in_room(records, now, person)
+      == (says(records, now - 1, :arrive(person))
+        or (is_in_room(records, now - 1, person) and not says(records, now - 1, :leave(person))))
+  }
+}
+
+proof fn follows_proxies(records: Records, now: Size, giver: MemberId, holder: MemberId) {
+  claim if room_at(records, now).places.get(giver) == :proxy(holder) {
+    has_given_proxy(records, now, giver, holder)
+  }
+
+  if now > 0 { follows_proxies(records, now - 1, giver, holder) }
+}
