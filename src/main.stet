@@ -2,7 +2,7 @@
 import cli
 import io
 import system
-import ./audit { Records }
+import ./audit { Records, is_audit, is_in_order }
 import ./bylaws
 import ./lines { Unreadable }
 import ./minutes
@@ -43,6 +43,23 @@ fn load_records(options: Options) -> Records {
 }
 
 fn main() -> u8 {
+  // The exit code is 0 just if the records are in order, and the report was written.
+  claim every load_records(_) returned records {
+    result == if not io.write_stdout returned _ { 3 } else if is_in_order(records) { 0 } else { 1 }
+  }
+
+  claim if load_records failed _ { result == 2 and io.write_stdout never called }
+
+  // What's printed is the report on a true audit of the records that were read.
+  claim before report.write(reported, checked, _) {
+    is_audit(checked, reported)
+      and any load_records(_) returned records { identical(records, reported) }
+  }
+
+  claim after load_records(_) returned _ {
+    result == 3 or any report.write(_, _, _) returned text { io.printed() == text.bytes }
+  }
+
   options = cli.read<Options>("check-minutes") catch e { return cli.report(e) }
   records = load_records(options) catch e {
     return io.report(2, "check-minutes: {system.unquoted_line(e.message)}")

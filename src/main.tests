@@ -124,11 +124,31 @@ test "each named vote that can't have been cast is pointed out" with scenarios {
   })
 }
 
+test "one mistake in the notice or the attendance is enough to fail the check" with scenarios {
+  (sent, announced, body, kind) = each(
+    ("02-16", "03-01", "", "short notice"),
+    ("02-15", "03-02", "", "wrong date"),
+    ("02-15", "03-01", "present: Cloe", "unknown name"),
+    ("02-15", "03-01", "leaves: Ada", "attendance"),
+    ("02-15", "03-01", "proxy: Hugo, held by Ada", "invalid proxy"),
+    ("02-15", "03-01", "proxy: Ben, held by Ada\nproxy: Dev, held by Ada", "excess proxy"),
+  )
+  with_samples(() => {
+    write_file("notice.txt", "meeting: general\nsent: 2027-{sent}\ndate: 2027-{announced}")
+    write_file("minutes.txt", "date: 2027-03-01\n{body}")
+    outcome = run_command(arguments)
+    expect outcome.exit_code == 1
+    expect outcome.stdout.lines()[3..] is ["1 problem:", problem] and problem.contains(": {kind}: ")
+  })
+}
+
 test "notice in clear days" with scenarios {
   with_samples(() => {
     write_file("notice.txt", "meeting: special\nsent: 2027-02-22\ndate: 2027-03-01")
     write_file("minutes.txt", "date: 2027-03-01")
-    expect run_command(arguments).stdout.lines()[3..]
+    outcome = run_command(arguments)
+    expect outcome.exit_code == 1
+    expect outcome.stdout.lines()[3..]
       == ["1 problem:", "notice.txt:2: short notice: 6 clear days given, 7 needed"]
   })
 }
@@ -136,7 +156,9 @@ test "notice in clear days" with scenarios {
 test "a meeting that was held before its notice went out" with scenarios {
   with_samples(() => {
     write_file("minutes.txt", "date: 2027-02-16")
-    expect run_command(arguments).stdout.lines()[3..] == [
+    outcome = run_command(arguments)
+    expect outcome.exit_code == 1
+    expect outcome.stdout.lines()[3..] == [
       "2 problems:",
       "notice.txt:2: short notice: sent after the meeting",
       "notice.txt:3: wrong date: announced for 2027-03-01, but held on 2027-02-16",
