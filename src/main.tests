@@ -142,6 +142,35 @@ test "one mistake in the notice or the attendance is enough to fail the check" w
   })
 }
 
+test "one problem is enough to keep a vote from being confirmed" with scenarios {
+  (aside, in_favor, problem) = each(
+    ("Dev, Esi", "3", "no quorum: 3 counted, 4 needed"),
+    ("", "6", "impossible tally: 6 recorded, but 5 could vote"),
+    ("", "Ada, Gwen", "impossible tally: Gwen couldn't vote (absent)"),
+    ("Ben", "Ada, Ben", "impossible tally: Ben couldn't vote (standing aside)"),
+    ("", "Ada, Ada", "impossible tally: Ada is counted more than once"),
+    ("", "0", "wrong result: recorded as carried, but it failed with 0 for and 1 needed"),
+  )
+  with_samples(() => {
+    outcome = check_body("""
+      present: Ada, Ben, Cleo, Dev, Esi
+      motion: Tea
+      majority: ordinary
+      aside: {aside}
+      for: {in_favor}
+      against: 0
+      result: carried
+      """)
+    expect outcome.exit_code == 1
+    expect outcome.stdout.lines().last_items(4) == [
+      "  Result:         recorded as carried, NOT confirmed",
+      "",
+      "1 problem:",
+      "minutes.txt:3: motion 1: {problem}",
+    ]
+  })
+}
+
 test "notice in clear days" with scenarios {
   with_samples(() => {
     write_file("notice.txt", "meeting: special\nsent: 2027-02-22\ndate: 2027-03-01")

@@ -8,6 +8,21 @@ import ./voting { Decision, Problem }
 pub data FileNames { notice: Text, minutes: Text }
 
 pub fn write(records: Records, checked: Audit, files: FileNames) -> Text {
+  // Names and titles come from files, and mustn't be able to redraw the terminal.
+  describe_audit(records, checked, files)
+    .map(line => printf.replace_control_chars(line) + "\n")
+    .join("")
+}
+
+fn describe_audit(records: Records, checked: Audit, files: FileNames) -> List<Text> {
+  claim every motion in checked.motions {
+    every line in describe_motion(records, motion) { result.has(line) }
+  }
+
+  claim every finding in checked.findings {
+    result.has(describe_finding(records, checked, files, finding))
+  }
+
   members = checked.voting_members.with_noun("voting member", "voting members")
   var output: List<Text> = [
     "Meeting of {records.minutes.date} ({records.notice.kind}), with {members} on the roll",
@@ -28,8 +43,7 @@ pub fn write(records: Records, checked: Audit, files: FileNames) -> Text {
     output.push(describe_finding(records, checked, files, finding))
   }
 
-  // Names and titles come from files, and mustn't be able to redraw the terminal.
-  output.map(line => printf.replace_control_chars(line) + "\n").join("")
+  output
 }
 
 fn notice_summary(records: Records) -> Text {
@@ -47,6 +61,20 @@ table Group | heading: Str {
 }
 
 fn describe_motion(records: Records, checked: CheckedMotion) -> List<Text> {
+  // Any problem at all keeps a vote from being confirmed.
+  claim result.last() is some(last)
+    and last.ends_with(", confirmed") == checked.verdict.problems.is_empty()
+    and last.ends_with(", NOT confirmed") != checked.verdict.problems.is_empty()
+
+  spec counted = checked.verdict.turnout.toward_quorum
+  spec needed = checked.verdict.turnout.needed_for_quorum
+  claim result.has(row("Quorum", "{counted} counted, {needed} needed"))
+  claim if checked.verdict.decision is some(decision) {
+    any line in result {
+      line.starts_with("  Majority:       {decision.needed} of {decision.whole} needed ")
+    }
+  }
+
   turnout = checked.verdict.turnout
   vote = checked.motion.vote
   var groups = List.filled(Group.all.size, List<Text>()), rows = List<Text>()
