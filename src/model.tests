@@ -1,17 +1,19 @@
-// Writes out generated meetings, runs the real command on them, and compares the problems that it
-// lists with those that a slow model finds. The model shares no code with the program.
-import server/scenarios { run_command }
+// Writes out generated meetings, runs the real command on them, and compares its whole report with
+// the one that a slow model writes. The model shares no code with the program.
+import server/scenarios { CommandResult, run_command }
 import ./main
 
+// In the order of the roll, which the stranger isn't on.
 table Person | is_eligible: Bool {
+  former     | false
   ada        | true
   ben        | true
+  intern     | false
   cleo       | true
   dev        | true
-  esi        | true
-  former     | false
   future     | false
-  intern     | false
+  esi        | true
+  stranger   | false
 }
 
 const roll_text = """
@@ -26,11 +28,11 @@ const roll_text = """
   esi,yes,2020-01-01,
   """
 
-table Fraction | words: Str      | top: Int | bottom: Int | is_strict: Bool {
-  over_half    | "more than 1/2" | 1        | 2           | true
-  half         | "at least 50%"  | 1        | 2           | false
-  two_thirds   | "at least 2/3"  | 2        | 3           | false
-  over_40      | "more than 40%" | 2        | 5           | true
+table Fraction | words: Str      | shown: Str         | top: Int | bottom: Int | is_strict: Bool {
+  over_half    | "more than 1/2" | "more than 1/2"    | 1        | 2           | true
+  half         | "at least 50%"  | "at least 50/100"  | 1        | 2           | false
+  two_thirds   | "at least 2/3"  | "at least 2/3"     | 2        | 3           | false
+  over_40      | "more than 40%" | "more than 40/100" | 2        | 5           | true
 }
 
 table Whole | words: Str {
@@ -41,29 +43,67 @@ table Whole | words: Str {
 }
 
 type Few = Int where 0 <= it <= 2
+type Heads = Int where 0 <= it <= 6
+type People = List<Person> where it.size <= 3
+
+type Part = share(Fraction) | heads(Heads)
+type Quorum = one(Part) | both(Part, Part) | either(Part, Part)
 
 data Rules {
-  quorum: Fraction,
+  quorum: Quorum,
   proxies_count: Bool,
   aside_counts: Bool,
-  proxy_limit: Few,
+  proxy_limit: Few?,
   majority: Fraction,
   whole: Whole,
 }
 
-data Ballot { aside: Person?, in_favor: Few, against: Few, abstaining: Person?, is_carried: Bool }
+type Votes = number(Few) | names(Person, People)
+
+data Ballot { aside: People, in_favor: Votes, against: Votes, abstaining: Votes, is_carried: Bool }
 
 type Step = arrive(Person) | leave(Person) | give(Person, Person) | withdraw(Person) | vote(Ballot)
 
+fn Part.words(self) -> Text {
+  match self {
+    :share(fraction) => "{fraction.words} of members"
+    :heads(heads) => "at least {heads} members"
+  }
+}
+
 fn bylaws_text(rules: Rules) -> Text {
+  quorum = match rules.quorum {
+    :one(part) => part.words()
+    :both(first, second) => "{first.words()} and {second.words()}"
+    :either(first, second) => "{first.words()} or {second.words()}"
+  }
+
   """
     general notice: 14 days
-    quorum: {rules.quorum.words} of members
+    quorum: {quorum}
     proxies count toward quorum: {if rules.proxies_count { "yes" } else { "no" }}
     standing aside counts toward quorum: {if rules.aside_counts { "yes" } else { "no" }}
-    proxies per holder: {rules.proxy_limit}
+    proxies per holder: {if rules.proxy_limit is some(limit) { "{limit}" } else { "unlimited" }}
     usual majority: {rules.majority.words} of {rules.whole.words}
     """
+}
+
+fn listed(people: [Person]) -> Text { people.map(person => person.name).join(", ") }
+
+fn Votes.named(self) -> List<Person> {
+  if self is :names(first, rest) { [first] + rest } else { [] }
+}
+
+fn Votes.size(self) -> Int {
+  if self is :number(count) { count } else { @named().size }
+}
+
+fn Votes.words(self) -> Text {
+  if self is :number(count) { "{count}" } else { listed(@named()) }
+}
+
+fn outcome(is_carried: Bool) -> Str {
+  if is_carried { "carried" } else { "failed" }
 }
 
 fn step_lines(step: Step) -> List<Text> {
@@ -75,125 +115,257 @@ fn step_lines(step: Step) -> List<Text> {
     :vote(ballot) => [
       "motion: Tea",
       "majority: usual",
-      "aside: {ballot.aside?.name else ""}",
-      "for: {ballot.in_favor}",
-      "against: {ballot.against}",
-      "abstain: {ballot.abstaining?.name else "0"}",
-      "result: {if ballot.is_carried { "carried" } else { "failed" }}",
+      "aside: {listed(ballot.aside)}",
+      "for: {ballot.in_favor.words()}",
+      "against: {ballot.against.words()}",
+      "abstain: {ballot.abstaining.words()}",
+      "result: {outcome(ballot.is_carried)}",
     ]
   }
 }
+
+const members = Person.all.count(each => each.is_eligible)
 
 fn Fraction.is_met(self, part: Int, whole: Int) -> Bool {
   surplus = part * @bottom - @top * whole
   part > 0 and (surplus > 0 or (surplus == 0 and not @is_strict))
 }
 
-// Each proxy is a giver and a holder.
-type Model { rules: Rules, room: List<Person> = [], proxies: List<(Person, Person)> = [] }
+fn Part.is_met(self, heads: Int) -> Bool {
+  match self {
+    :share(fraction) => fraction.is_met(heads, members)
+    :heads(needed) => heads > 0 and heads >= needed
+  }
+}
 
-// Returns the kinds of problem that the step has.
+fn Quorum.is_met(self, heads: Int) -> Bool {
+  match self {
+    :one(part) => part.is_met(heads)
+    :both(first, second) => first.is_met(heads) and second.is_met(heads)
+    :either(first, second) => first.is_met(heads) or second.is_met(heads)
+  }
+}
+
+fn fewest(is_enough: fn(Int) -> Bool) -> Int {
+  var count = 0
+  while not is_enough(count) { count += 1 }
+  count
+}
+
+type Model {
+  rules: Rules,
+  room: List<Person> = [],
+  proxies: List<(Person, Person)> = [],  // a giver and a holder
+  minutes: List<Text> = ["date: 2027-03-01"],
+  motions: List<Text> = [],  // each one's paragraph in the report
+  problems: List<Text> = [],
+}
+
+fn Model.add(edit self, step: Step) {
+  start = @minutes.size + 1
+  for line in step_lines(step) {
+    if line.contains("stranger") and not @minutes.any(earlier => earlier.contains("stranger")) {
+      @problems.push("minutes:{@minutes.size + 1}: unknown name: stranger isn't on the roll")
+    }
+
+    @minutes.push(line)
+  }
+
+  for problem in @apply(step) { @problems.push("minutes:{start}: {problem}") }
+}
+
+fn Model.holder_for(self, giver: Person) -> Person? {
+  @proxies.first_where(proxy => proxy.0 == giver)?.1
+}
+
+// Returns the problems that the step has.
 fn Model.apply(edit self, step: Step) -> List<Text> {
   match step {
     :arrive(person) => {
-      if @room.has(person) { return ["attendance"] }
+      if @room.has(person) { return ["attendance: {person.name} is already in the room"] }
       @room.push(person)
       @proxies.retain(proxy => proxy.0 != person)
     }
     :leave(person) => {
-      if not @room.has(person) { return ["attendance"] }
+      if not @room.has(person) {
+        return ["attendance: {person.name} leaves, but isn't in the room"]
+      }
+
       @room.retain(other => other != person)
     }
     :give(giver, holder) => {
-      is_free = not @room.has(giver) and @proxies.all(proxy => proxy.0 != giver)
-      if not (is_free and giver != holder and giver.is_eligible and holder.is_eligible) {
-        return ["invalid proxy"]
-      }
-
-      if @proxies.count(proxy => proxy.1 == holder) == @rules.proxy_limit {
-        return ["excess proxy"]
+      if @proxy_fault(giver, holder) is some(fault) { return ["invalid proxy: {fault}"] }
+      held = @proxies.count(proxy => proxy.1 == holder)
+      if @rules.proxy_limit is some(limit) and held == limit {
+        return ["excess proxy: {holder.name} may hold {limit}, so {giver.name}'s isn't counted"]
       }
 
       @proxies.push((giver, holder))
     }
     :withdraw(giver) => {
-      if @proxies.all(proxy => proxy.0 != giver) { return ["invalid proxy"] }
+      if @holder_for(giver) is none { return ["invalid proxy: {giver.name} has none to withdraw"] }
       @proxies.retain(proxy => proxy.0 != giver)
     }
-    :vote(ballot) => return @vote_problems(ballot)
+    :vote(ballot) => return @vote(ballot)
   }
 
   []
 }
 
-fn Model.vote_problems(self, ballot: Ballot) -> List<Text> {
+fn Model.proxy_fault(self, giver: Person, holder: Person) -> Text? {
+  if giver == holder { return "{giver.name} can't hold their own" }
+  for person in [giver, holder] {
+    if not person.is_eligible { return "{person.name} has no vote at this meeting" }
+  }
+
+  if @room.has(giver) {
+    return "{giver.name} is in the room (if they left, record that first)"
+  }
+
+  "{giver.name} already gave one to {(try @holder_for(giver)).name}, which stands"
+}
+
+fn Model.vote(edit self, ballot: Ballot) -> List<Text> {
   // Goes around the room, and has each person speak for themselves and for their givers.
-  var voters = List<Person>(), heads = 0
+  var voters = List<Person>(), aside = List<Person>(), heads = 0
   for person in @room.filter(each => each.is_eligible) {
     for member in Person.all.filter(each => each == person or @proxies.has((each, person))) {
-      is_aside = ballot.aside == member or ballot.aside == person
-      if not is_aside { voters.push(member) }
+      is_aside = ballot.aside.has(member) or ballot.aside.has(person)
+      if is_aside { aside.push(member) } else { voters.push(member) }
       if (member == person or @rules.proxies_count) and (not is_aside or @rules.aside_counts) {
         heads += 1
       }
     }
   }
 
-  members = Person.all.count(each => each.is_eligible)
-  total = ballot.in_favor + ballot.against + if ballot.abstaining is none { 0 } else { 1 }
-  whole = match @rules.whole {
-    :cast => ballot.in_favor + ballot.against
-    :recorded => total
-    :present => voters.size
-    :everyone => members
+  (in_favor, against, abstaining) =
+    (ballot.in_favor.size(), ballot.against.size(), ballot.abstaining.size())
+  quorum = "{heads} counted, {fewest(count => @rules.quorum.is_met(count))} needed"
+  var rows = @attendance_rows(voters, aside) + [
+    "Quorum:         {quorum}",
+    "Votes:          {in_favor} for, {against} against, {abstaining} abstaining, of {voters.size} who could vote",
+  ]
+
+  var problems = @tally_problems(ballot, voters, aside)
+  if problems.is_empty() {
+    whole = match @rules.whole {
+      :cast => in_favor + against
+      :recorded => in_favor + against + abstaining
+      :present => voters.size
+      :everyone => members
+    }
+
+    needed = fewest(count => @rules.majority.is_met(count, whole))
+    rows.push(
+      "Majority:       {needed} of {whole} needed ({@rules.majority.shown} of {@rules.whole.words})"
+    )
+    if @rules.majority.is_met(in_favor, whole) != ballot.is_carried {
+      truth = "it {outcome(not ballot.is_carried)} with {in_favor} for and {needed} needed"
+      problems.push("wrong result: recorded as {outcome(ballot.is_carried)}, but {truth}")
+    }
   }
 
-  var problems = List<Text>()
-  if not @rules.quorum.is_met(heads, members) { problems.push("no quorum") }
-  if total > voters.size { problems.push("impossible tally") }
-  if ballot.abstaining is some(named) and not voters.has(named) {
-    problems.push("impossible tally")
-  }
+  if not @rules.quorum.is_met(heads) { problems.insert(0, "no quorum: {quorum}") }
+  remark = if problems.is_empty() { "confirmed" } else { "NOT confirmed" }
+  rows.push("Result:         recorded as {outcome(ballot.is_carried)}, {remark}")
 
-  if not problems.has("impossible tally")
-      and @rules.majority.is_met(ballot.in_favor, whole) != ballot.is_carried {
-    problems.push("wrong result")
-  }
-
-  problems
+  number = @motions.size + 1
+  @motions.push("Motion {number}: Tea\n  {rows.join("\n  ")}")
+  problems.map(problem => "motion {number}: {problem}")
 }
 
-// Keeps the line number and the kind of each problem in a report.
-fn listed_problems(report: Str) -> List<Text> {
-  report.lines().filter_map(line => {
-    parts = (try line.strip_prefix("minutes:")).split_text(": ").list()
-    "{parts[0]} {if parts[1].starts_with("motion") { parts[2] } else { parts[1] }}"
-  })
+fn Model.attendance_rows(self, voters: [Person], aside: [Person]) -> List<Text> {
+  eligible = Person.all.filter(each => each.is_eligible)
+  groups = [
+    ("In person:     ", eligible.filter(each => voters.has(each) and @room.has(each))),
+    ("By proxy:      ", eligible.filter(each => voters.has(each) and not @room.has(each))),
+    ("Standing aside:", eligible.filter(each => aside.has(each))),
+    ("Absent:        ", eligible.filter(each => not voters.has(each) and not aside.has(each))),
+  ]
+
+  var rows = List<Text>()
+  for (heading, group) in groups {
+    if not group.is_empty() {
+      rows.push("{heading} {group.map(each => @label(each)).join(", ")}")
+    }
+  }
+
+  rows
 }
 
-test "the command agrees with a slow model" (rules: Rules, middle: List<Step>, last: Ballot)
-    with scenarios {
-  // Random steps seldom fill a room, so the meeting opens with three members and a proxy.
-  opening: List<Step> = [:arrive(:ada), :arrive(:ben), :arrive(:cleo), :give(:dev, :ada)]
-  var model = Model { rules }, written: List<Text> = ["date: 2027-03-01"], expected = List<Text>()
-  for step in opening + middle + [Step.vote(last)] {
-    for kind in model.apply(step) { expected.push("{written.size + 1} {kind}") }
-    written.append(step_lines(step))
+fn Model.label(self, member: Person) -> Text {
+  holder = @holder_for(member) else return member.name
+  note = if @room.has(holder) { "held by {holder.name}" } else { "holder {holder.name} is away" }
+  "{member.name} ({note})"
+}
+
+fn Model.tally_problems(self, ballot: Ballot, voters: [Person], aside: [Person]) -> List<Text> {
+  var faults = List<Text>()
+  total = ballot.in_favor.size() + ballot.against.size() + ballot.abstaining.size()
+  if total > voters.size {
+    faults.push("{total} recorded, but {voters.size} could vote")
+  }
+
+  named = ballot.in_favor.named() + ballot.against.named() + ballot.abstaining.named()
+  for at, person in named {
+    if named[..at].has(person) {
+      faults.push("{person.name} is counted more than once")
+    } else if not voters.has(person) {
+      faults.push("{person.name} couldn't vote ({@excuse(person, aside)})")
+    }
+  }
+
+  faults.map(fault => "impossible tally: {fault}")
+}
+
+fn Model.excuse(self, person: Person, aside: [Person]) -> Str {
+  if not person.is_eligible { return "not a voting member" }
+  if @room.has(person) { return "standing aside" }
+  if aside.has(person) { return "they or their proxy's holder stood aside" }
+  if @holder_for(person) is none { "absent" } else { "their proxy's holder was away" }
+}
+
+fn Model.report(self) -> Text {
+  heading = """
+    Meeting of 2027-03-01 (general), with {members} voting members on the roll
+    Notice: 14 days given, 14 needed
+    """
+  ending = match @problems.size {
+    0 => "No problems found."
+    1 => "1 problem:\n{@problems[0]}"
+    else => "{@problems.size} problems:\n{@problems.join("\n")}"
+  }
+
+  ([heading] + @motions + [ending]).join("\n\n") + "\n"
+}
+
+fn Model.compare_with_command(self) {
+  expected = CommandResult {
+    exit_code: if @problems.is_empty() { 0 } else { 1 },
+    stdout: @report(),
   }
 
   scenarios.run(
     main.main,
     autostart: false,
     files: [
-      ("bylaws", bylaws_text(rules)),
+      ("bylaws", bylaws_text(@rules)),
       ("roll", roll_text),
       ("notice", "meeting: general\nsent: 2027-02-15\ndate: 2027-03-01"),
-      ("minutes", written.join("\n")),
+      ("minutes", @minutes.join("\n")),
     ],
     () => {
-      outcome = run_command("--bylaws bylaws --roll roll --notice notice minutes")
-      expect listed_problems(outcome.stdout) == expected
-      expect outcome.exit_code == if expected.is_empty() { 0 } else { 1 }
+      expect run_command("--bylaws bylaws --roll roll --notice notice minutes") == expected
     },
   )
+}
+
+// Random steps seldom fill a room, so a meeting opens with three members and a proxy.
+const opening: List<Step> = [:arrive(:ada), :arrive(:ben), :arrive(:cleo), :give(:dev, :ada)]
+
+test "the command agrees with a slow model" (rules: Rules, middle: List<Step>, last: Ballot)
+    with scenarios {
+  var model = Model { rules }
+  for step in opening + middle + [Step.vote(last)] { model.add(step) }
+  model.compare_with_command()
 }
