@@ -50,6 +50,8 @@ type Part = share(Fraction) | heads(Heads)
 type Quorum = one(Part) | both(Part, Part) | either(Part, Part)
 
 data Rules {
+  notice_days: Few,
+  in_clear_days: Bool,
   quorum: Quorum,
   proxies_count: Bool,
   aside_counts: Bool,
@@ -57,6 +59,18 @@ data Rules {
   majority: Fraction,
   whole: Whole,
 }
+
+// The meeting is always held on the first of March.
+table Day | date: Str {
+  feb_25  | "2027-02-25"
+  feb_26  | "2027-02-26"
+  feb_27  | "2027-02-27"
+  feb_28  | "2027-02-28"
+  mar_1   | "2027-03-01"
+  mar_2   | "2027-03-02"
+}
+
+data Notice { sent: Day, announced: Day }
 
 type Votes = number(Few) | names(Person, People)
 
@@ -79,7 +93,7 @@ fn bylaws_text(rules: Rules) -> Text {
   }
 
   """
-    general notice: 14 days
+    general notice: {rules.notice_days} {if rules.in_clear_days { "clear days" } else { "days" }}
     quorum: {quorum}
     proxies count toward quorum: {if rules.proxies_count { "yes" } else { "no" }}
     standing aside counts toward quorum: {if rules.aside_counts { "yes" } else { "no" }}
@@ -154,11 +168,40 @@ fn fewest(is_enough: fn(Int) -> Bool) -> Int {
 
 type Model {
   rules: Rules,
+  notice: Notice,
   room: List<Person> = [],
   proxies: List<(Person, Person)> = [],  // a giver and a holder
   minutes: List<Text> = ["date: 2027-03-01"],
   motions: List<Text> = [],  // each one's paragraph in the report
   problems: List<Text> = [],
+}
+
+// Counts the days on a calendar. Returns none if the notice was sent after the meeting.
+fn days_given(rules: Rules, notice: Notice) -> Int? {
+  if notice.sent is :mar_2 { return none }
+  before = Day.all[Int(notice.sent)..Int(Day.mar_1)]
+  before.count(day => day != notice.sent or not rules.in_clear_days)
+}
+
+fn notice_words(rules: Rules, notice: Notice) -> Text {
+  given = days_given(rules, notice) else return "sent after the meeting"
+  unit = if rules.in_clear_days { "clear day" } else { "day" }
+  "{given} {unit}{if given == 1 { "" } else { "s" }} given, {rules.notice_days} needed"
+}
+
+fn Model.new(rules: Rules, notice: Notice) -> Model {
+  var problems = List<Text>()
+  if not (days_given(rules, notice) is some(given) and given >= rules.notice_days) {
+    problems.push("notice:2: short notice: {notice_words(rules, notice)}")
+  }
+
+  if notice.announced is not :mar_1 {
+    problems.push(
+      "notice:3: wrong date: announced for {notice.announced.date}, but held on 2027-03-01"
+    )
+  }
+
+  Model { rules, notice, problems }
 }
 
 fn Model.add(edit self, step: Step) {
@@ -328,7 +371,7 @@ fn Model.excuse(self, person: Person, aside: [Person]) -> Str {
 fn Model.report(self) -> Text {
   heading = """
     Meeting of 2027-03-01 (general), with {members} voting members on the roll
-    Notice: 14 days given, 14 needed
+    Notice: {notice_words(@rules, @notice)}
     """
   ending = match @problems.size {
     0 => "No problems found."
@@ -351,7 +394,7 @@ fn Model.compare_with_command(self) {
     files: [
       ("bylaws", bylaws_text(@rules)),
       ("roll", roll_text),
-      ("notice", "meeting: general\nsent: 2027-02-15\ndate: 2027-03-01"),
+      ("notice", "meeting: general\nsent: {@notice.sent.date}\ndate: {@notice.announced.date}"),
       ("minutes", @minutes.join("\n")),
     ],
     () => {
@@ -363,9 +406,31 @@ fn Model.compare_with_command(self) {
 // Random steps seldom fill a room, so a meeting opens with three members and a proxy.
 const opening: List<Step> = [:arrive(:ada), :arrive(:ben), :arrive(:cleo), :give(:dev, :ada)]
 
-test "the command agrees with a slow model" (rules: Rules, middle: List<Step>, last: Ballot)
-    with scenarios {
-  var model = Model { rules }
+test "the command agrees with a slow model" (
+  rules: Rules,
+  notice: Notice,
+  middle: List<Step>,
+  last: Ballot,
+) with scenarios {
+  var model = Model(rules, notice)
   for step in opening + middle + [Step.vote(last)] { model.add(step) }
+  model.compare_with_command()
+}
+
+// Nearly every random meeting has several mistakes, and one would cover for another that's missed.
+test "it agrees on meetings that are in order until their last step" (
+  rules: Rules,
+  middle: List<Step>,
+  last: Step,
+) with scenarios {
+  var model = Model(rules, Notice { sent: :feb_25, announced: :mar_1 })
+  for step in opening + middle {
+    var next = copy model
+    next.add(step)
+    if next.problems.is_empty() { model = next }
+  }
+
+  model.compare_with_command()
+  model.add(last)
   model.compare_with_command()
 }
