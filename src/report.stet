@@ -23,6 +23,9 @@ fn describe_audit(records: Records, checked: Audit, files: FileNames) -> List<Te
     result.has(describe_finding(records, checked, files, finding))
   }
 
+  claim result.get(result.size - checked.findings.size - 1) is some(heading)
+    and (heading == "No problems found.") == checked.findings.is_empty()
+
   members = checked.voting_members.with_noun("voting member", "voting members")
   var output: List<Text> = [
     "Meeting of {records.minutes.date} ({records.notice.kind}), with {members} on the roll",
