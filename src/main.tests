@@ -171,6 +171,26 @@ test "one problem is enough to keep a vote from being confirmed" with scenarios 
   })
 }
 
+test "unlimited proxies, and several that are withdrawn on one line" with scenarios {
+  givers = List.filled_by(100, number => "m{number}")
+  with_samples(() => {
+    write_file("bylaws.txt", sample_bylaws.replace("per holder: 1", "per holder: unlimited"))
+    write_file("roll.csv", sample_roll + givers.map(name => "{name},yes,2020-01-01,\n").join(""))
+    outcome = check_body("""
+      present: Ada
+      {givers.map(name => "proxy: {name}, held by Ada").join("\n")}
+      proxy withdrawn: m0, m1, m2
+      motion: Tea
+      majority: ordinary
+      for: 98
+      against: 0
+      result: carried
+      """)
+    expect outcome.exit_code == 0
+    expect outcome.stdout.contains("98 counted, 54 needed")
+  })
+}
+
 test "notice in clear days" with scenarios {
   with_samples(() => {
     write_file("notice.txt", "meeting: special\nsent: 2027-02-22\ndate: 2027-03-01")
