@@ -14,6 +14,12 @@ SPEC.md is silent on these. Where one answer could pass a bad decision, the prog
 - Has a member abstained if they could vote and no vote of theirs is recorded? Here they haven't,
   and it isn't a mistake. Bylaws that count such members can ask for a share "of members present".
 
+Here the program doesn't take the safer answer:
+
+- Should an unknown name keep the later votes from being confirmed? A misspelled name after `leaves`
+  or `aside` is reported and fails the check, but the member who was meant still counts, so a vote
+  may read "confirmed" until the name is put right.
+
 ## Rules that must always hold
 1. Nobody counts twice, and nobody counts who has no vote.
 2. Once I arrive in person my proxy is over, and it doesn't come back when I leave.

@@ -78,21 +78,48 @@ goes under the name of the member whose vote it is. A motion ends with its `resu
 [NOTES.md](NOTES.md) has the finer rules, and the choices to compare with your own bylaws.
 
 ## What's proved, and what's tested
-These are proved for every input, starting from the records as they were read:
+These are proved for every input, starting from the records as they were read.
 
+**Who counts**
+- The roll gives a vote to just the voting members whose days of membership include the meeting's.
+- Each vote is judged in the room as the lines before it left it, with those voters, and with the
+  bylaws' quorum and limit on proxies.
+- A voting member is there in person just if they arrived and haven't left since. Nobody votes for
+  them without a proxy that they gave, and haven't since withdrawn or ended by arriving.
 - Nobody holds more proxies than the bylaws allow, and a proxy is always between two different
   voting members.
-- Arriving in person ends a member's proxy. Leaving doesn't bring it back, and nor does anything
-  that someone else does.
 - At a vote, each voting member counts at most once, and nobody else counts. A member can vote just
   if they or their proxy's holder are in the room, and neither has to stand aside.
-- Given the room at that moment, a vote is confirmed exactly when there's a quorum, the tally is
-  possible, and the recorded result follows by exact fractions from the majority that applies.
-- Nothing is confirmed as carried that nobody voted for, or on a tie where the bylaws ask for more
-  than half.
-- The roll gives nobody a vote outside their days of membership, or if it says that they don't vote.
-- Short notice is among the findings exactly when the notice was short.
 
-Reading the files, replaying the minutes so that each vote meets the right room, and wording the
-report are only tested: by examples, by comparing the command with an independent model on
-generated meetings, and on a meeting of 20,000 members.
+**What's found**
+- A vote has no problems exactly when there's a quorum, the tally is possible, and the recorded
+  result follows by exact fractions from the majority that applies.
+- Nothing passes as carried that nobody voted for, or on a tie where the bylaws ask for more than
+  half.
+- The findings include short notice, a wrong date, each name that was read as unknown, each
+  attendance or proxy line that can't have happened, and each problem of each vote. Every finding
+  is true, with the reason that it gives.
+- The figures are right: the days of notice, the members, those counted toward the quorum, those
+  who could vote, and what a majority is a share of. The number needed for a quorum or a majority
+  is the fewest that would do.
+
+**What the command does**
+- Once the files are read and the report is written, it exits with 0 if the records have none of
+  those mistakes, and otherwise with 1. It exits with 2 and no report if reading them fails, and
+  with 3 if writing the report does.
+- The report is made from those findings, and its lines leave out no motion or finding. It says
+  "confirmed" just of a vote that has no problems, and "No problems found" just if there are no
+  findings. Its `Quorum` and `Majority` lines have the figures above.
+
+**Where the proofs stop.** These are only tested:
+- Reading the four files. That includes matching names to the roll, and choosing the notice period
+  and the majority that apply.
+- The order of the findings, and how often one is listed.
+- The rest of the report: its wording and order, its lists of names, the figures on its other lines,
+  and the last step, which joins its lines and replaces control characters.
+- That the command never crashes, since the proofs are about runs that finish. It checks as it runs
+  that each member it looks up exists, and would stop if one didn't.
+
+The tests are examples, a meeting of 20,000 members, and generated meetings on which the whole report
+and the exit code have to match those of an independent model. The model has one fixed roll, and
+writes only files that can be read.
