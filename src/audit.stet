@@ -37,10 +37,10 @@ pub fn check(records: Records) -> Audit {
   var room = Attendance(has_vote, records.rules.proxy_limit)
 
   for at, entry in records.minutes.entries {
+    // The claims hold of the minutes so far.
     invariant room == room_at(records, at)
     invariant are_judged(motions, records, at)
     invariant has_mistakes(findings, records, at)
-    invariant has_problems(findings, motions)
     invariant every finding in findings { is_true(finding, motions, records) }
     invariant findings.is_empty() == is_in_order_before(records, at)
 
@@ -52,8 +52,6 @@ pub fn check(records: Records) -> Audit {
       :motion(motion) => {
         verdict = voting.judge(room, records.rules.quorum, motion.vote)
         for problem in verdict.problems { findings.push(:bad_vote(motions.size, problem)) }
-        prove has_problems(findings, motions)
-        prove every problem in verdict.problems { findings.has(:bad_vote(motions.size, problem)) }
         motions.push(CheckedMotion { line: entry.line, motion, verdict })
       }
     }

@@ -29,7 +29,6 @@ pub proof fn counts_in_person(records: Records, now: Size, me: MemberId) {
     == (is_on_roll(records, me) and is_in_room(records, now, me))
 
   keeps_rules(records, now)
-  follows_arrivals(records, now, me)
 }
 
 // Nobody votes for me unless I gave them my proxy, and haven't arrived or withdrawn it since. We
@@ -43,7 +42,6 @@ pub proof fn counts_by_proxy(records: Records, now: Size, me: MemberId, holder: 
   keeps_rules(records, now)
   follows_proxies(records, now, me, holder)
   counts_in_person(records, now, me)
-  counts_in_person(records, now, holder)
 }
 
 // Nobody votes for more other members than the bylaws allow.
@@ -69,21 +67,6 @@ proof fn keeps_rules(records: Records, now: Size) {
   }
 
   if now > 0 { keeps_rules(records, now - 1) }
-}
-
-proof fn follows_arrivals(records: Records, now: Size, person: MemberId) {
-  claim if is_on_roll(records, person) {
-    (room_at(records, now).places.get(person) is some(:in_person))
-      == is_in_room(records, now, person)
-  }
-
-  if now > 0 {
-    keeps_rules(records, now - 1)
-    follows_arrivals(records, now - 1, person)
-    prove is_in_room(records, now, person)
-      == (says(records, now - 1, :arrive(person))
-        or (is_in_room(records, now - 1, person) and not says(records, now - 1, :leave(person))))
-  }
 }
 
 proof fn follows_proxies(records: Records, now: Size, giver: MemberId, holder: MemberId) {
