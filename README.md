@@ -107,19 +107,21 @@ These are proved for every input, starting from the records as they were read.
 - Once the files are read and the report is written, it exits with 0 if the records have none of
   those mistakes, and otherwise with 1. It exits with 2 and no report if reading them fails, and
   with 3 if writing the report does.
-- The report is made from those findings, and its lines leave out no motion or finding. It says
-  "confirmed" just of a vote that has no problems, and "No problems found" just if there are no
-  findings. Its `Quorum` and `Majority` lines have the figures above.
+- The report has each motion under its own heading, and ends with a line for each finding. A
+  motion's `Result` line says "confirmed" just if the vote has no problems, and its `Quorum` and
+  `Majority` lines have the figures above. The findings are headed "No problems found" just if
+  there are none.
 
 **Where the proofs stop.** These are only tested:
 - Reading the four files. That includes matching names to the roll, and choosing the notice period
   and the majority that apply.
 - The order of the findings, and how often one is listed.
-- The rest of the report: its wording and order, its lists of names, the figures on its other lines,
-  and the last step, which joins its lines and replaces control characters.
+- The rest of the report: the order of the motions, the lists of names, the words and figures on its
+  other lines and in each finding, and the last step, which joins the lines and replaces control
+  characters.
 - That the command never crashes, since the proofs are about runs that finish. It checks as it runs
   that each member it looks up exists, and would stop if one didn't.
 
-The tests are examples, a meeting of 20,000 members, and generated meetings on which the whole report
-and the exit code have to match those of an independent model. The model has one fixed roll, and
-writes only files that can be read.
+The tests are examples, a meeting of 20,000 members, and generated meetings on which the whole
+report and the exit code have to match those of an independent model. The model has one fixed roll,
+and writes only files that can be read.

@@ -15,15 +15,23 @@ pub fn write(records: Records, checked: Audit, files: FileNames) -> Text {
 }
 
 fn describe_audit(records: Records, checked: Audit, files: FileNames) -> List<Text> {
-  claim every motion in checked.motions {
-    every line in describe_motion(records, motion) { result.has(line) }
+  // Each motion's lines come under its own heading.
+  claim every index, motion in checked.motions {
+    any at, line in result {
+      line == "Motion {index + 1}: {motion.motion.title}"
+        and every below, each in describe_motion(records, motion) {
+          result.get(at + 1 + below) == each
+        }
+    }
   }
 
-  claim every finding in checked.findings {
-    result.has(describe_finding(records, checked, files, finding))
+  // The report ends with a line for each finding.
+  spec first = result.size - checked.findings.size
+  claim every index, finding in checked.findings {
+    result.get(first + index) == describe_finding(records, checked, files, finding)
   }
 
-  claim result.get(result.size - checked.findings.size - 1) is some(heading)
+  claim result.get(first - 1) is some(heading)
     and (heading == "No problems found.") == checked.findings.is_empty()
 
   members = checked.voting_members.with_noun("voting member", "voting members")
@@ -32,7 +40,17 @@ fn describe_audit(records: Records, checked: Audit, files: FileNames) -> List<Te
     "Notice: {notice_summary(records)}",
   ]
 
+  // Keeping where each heading went saves the prover a long search.
+  spec var headings: List<Int> = []
   for index, motion in checked.motions {
+    invariant headings.size == index and every done, at in headings {
+      output.get(at) == "Motion {done + 1}: {checked.motions[done].motion.title}"
+        and every below, each in describe_motion(records, checked.motions[done]) {
+          output.get(at + 1 + below) == each
+        }
+    }
+
+    spec headings = headings + [output.size + 1]
     output.append(["", "Motion {index + 1}: {motion.motion.title}"])
     output.append(describe_motion(records, motion))
   }
