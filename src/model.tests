@@ -284,10 +284,9 @@ fn Model.vote(edit self, ballot: Ballot) -> List<Text> {
   (in_favor, against, abstaining) =
     (ballot.in_favor.size(), ballot.against.size(), ballot.abstaining.size())
   quorum = "{heads} counted, {fewest(count => @rules.quorum.is_met(count))} needed"
-  var rows = @attendance_rows(voters, aside) + [
-    "Quorum:         {quorum}",
-    "Votes:          {in_favor} for, {against} against, {abstaining} abstaining, of {voters.size} who could vote",
-  ]
+  tally = "{in_favor} for, {against} against, {abstaining} abstaining"
+  var rows = @attendance_rows(voters, aside)
+    + ["Quorum:         {quorum}", "Votes:          {tally}, of {voters.size} who could vote"]
 
   var problems = @tally_problems(ballot, voters, aside)
   if problems.is_empty() {
