@@ -171,6 +171,31 @@ test "one problem is enough to keep a vote from being confirmed" with scenarios 
   })
 }
 
+test "a vote isn't confirmed after a line that leaves it unclear who could vote" with scenarios {
+  (slip, aside) = each(
+    ("leaves: Celo", ""),
+    ("", "Cleo (her brother's office)"),
+    ("proxy withdrawn: Dve", ""),
+    ("leaves: Dev", ""),               // So Dev came, which ended his proxy.
+    ("proxy: Cleo, held by Ben", ""),  // So Cleo may have left.
+  )
+  with_samples(() => {
+    outcome = check_body("""
+      present: Ada, Ben, Cleo
+      proxy: Dev, held by Ada
+      {slip}
+      motion: Tea
+      majority: ordinary
+      aside: {aside}
+      for: 4
+      against: 0
+      result: carried
+      """)
+    expect outcome.exit_code == 1
+    expect outcome.stdout.contains("recorded as carried, NOT confirmed")
+  })
+}
+
 test "unlimited proxies, and several that are withdrawn on one line" with scenarios {
   givers = List.filled_by(100, number => "m{number}")
   with_samples(() => {
