@@ -10,6 +10,8 @@ pub data Records { rules: Bylaws, roll: Roll, notice: Notice, minutes: Minutes }
 
 pub data CheckedMotion { line: Int, motion: Motion, verdict: Verdict }
 
+pub fn CheckedMotion.is_confirmed(self) -> Bool { @verdict.problems.is_empty() }
+
 // A line is in the minutes.
 pub type Finding =
   | short_notice
@@ -84,7 +86,7 @@ pub spec fn is_on_roll(records: Records, person: Int) -> Bool {
   records.roll.members.get(person) is some(member) and is_voter(member, records.minutes.date)
 }
 
-spec fn motions_before(records: Records, at: Int) -> Int {
+pub spec fn motions_before(records: Records, at: Int) -> Int {
   range_list(0, at).count(each => records.minutes.entries.get(each)?.happening is some(:motion(_)))
 }
 

@@ -1,6 +1,6 @@
 // Writes out generated meetings, runs the real command on them, and compares its whole report with
 // the one that a slow model writes. The model shares no code with the program.
-import server/scenarios { CommandResult, run_command }
+import server/scenarios { CommandResult, run_command, write_file }
 import ./main
 
 // In the order of the roll, which the stranger isn't on.
@@ -381,12 +381,9 @@ fn Model.report(self) -> Text {
   ([heading] + @motions + [ending]).join("\n\n") + "\n"
 }
 
-fn Model.compare_with_command(self) {
-  expected = CommandResult {
-    exit_code: if @problems.is_empty() { 0 } else { 1 },
-    stdout: @report(),
-  }
+const arguments = "--bylaws bylaws --roll roll --notice notice minutes"
 
+fn Model.with_files(self, scene: fn()) {
   scenarios.run(
     main.main,
     autostart: false,
@@ -396,10 +393,17 @@ fn Model.compare_with_command(self) {
       ("notice", "meeting: general\nsent: {@notice.sent.date}\ndate: {@notice.announced.date}"),
       ("minutes", @minutes.join("\n")),
     ],
-    () => {
-      expect run_command("--bylaws bylaws --roll roll --notice notice minutes") == expected
-    },
+    scene,
   )
+}
+
+fn Model.compare_with_command(self) {
+  expected = CommandResult {
+    exit_code: if @problems.is_empty() { 0 } else { 1 },
+    stdout: @report(),
+  }
+
+  @with_files(() => { expect run_command(arguments) == expected })
 }
 
 // Random steps seldom fill a room, so a meeting opens with three members and a proxy.
@@ -432,4 +436,38 @@ test "it agrees on meetings that are in order until their last step" (
   model.compare_with_command()
   model.add(last)
   model.compare_with_command()
+}
+
+test "a vote that's confirmed despite a misspelled name is just as it really was" (
+  rules: Rules,
+  middle: List<Step>,
+  aside: People,
+  is_carried: Bool,
+) with scenarios {
+  // A random tally is seldom possible, and so is seldom confirmed.
+  last = Ballot {
+    aside,
+    in_favor: :number(2),
+    against: :number(0),
+    abstaining: :number(0),
+    is_carried,
+  }
+
+  var model = Model(rules, Notice { sent: :feb_25, announced: :mar_1 })
+  for step in opening + middle + [Step.vote(last)] { model.add(step) }
+
+  model.with_files(() => {
+    for at, line in model.minutes {
+      named = Person.all.first_where(person => line.contains(" {person.name}")) else continue
+      var minutes = copy model.minutes
+      minutes[at] = line.replace(" {named.name}", " x{named.name}")
+      write_file("minutes", minutes.join("\n"))
+
+      outcome = run_command(arguments)
+      expect outcome.exit_code == 1
+      for paragraph in outcome.stdout.split_text("\n\n") {
+        expect not paragraph.ends_with(", confirmed") or model.motions.has(paragraph)
+      }
+    }
+  })
 }

@@ -1,8 +1,9 @@
 // What members can rely on at any point in any minutes. These are put in terms of the lines that
 // were written down, so that they don't share a mistake with the rules for following the room.
 import ./attendance { Event, MemberId }
-import ./audit { Records, is_on_roll, room_at }
+import ./audit { Audit, Records, is_audit, is_on_roll, motions_before, room_at }
 import ./turnout { speaker }
+import ./voting { is_sound }
 
 spec fn says(records: Records, at: Int, event: Event) -> Bool {
   records.minutes.entries.get(at)?.happening is some(:event(recorded)) and recorded == event
@@ -21,6 +22,12 @@ spec fn has_given_proxy(records: Records, now: Int, giver: MemberId, holder: Mem
       not says(records, later, :arrive(giver)) and not says(records, later, :withdraw_proxy(giver))
     }
   }
+}
+
+spec fn is_confirmed(audit: Audit, records: Records, now: Int) -> Bool {
+  records.minutes.entries.get(now)?.happening is some(:motion(_))
+    and audit.motions.get(motions_before(records, now)) is some(checked)
+    and checked.is_confirmed()
 }
 
 // I count in person just if I have a vote, and I arrived and haven't left since.
@@ -55,6 +62,30 @@ pub proof fn keeps_to_proxy_limit(records: Records, now: Size, holder: MemberId)
   prove range_list(0, room.places.size)
       .count(member => member != holder and speaker(room, member) == holder)
     <= room.places.count(place => place == :proxy(holder))
+}
+
+// A vote is confirmed only if it was sound, and no earlier line has a name that may have been meant
+// for mine, or is at odds with where the lines before it put me.
+pub proof fn confirms_only_what_is_known(
+  audit: Audit,
+  records: Records,
+  now: Size,
+  earlier: Size,
+  me: MemberId,
+) {
+  require is_audit(audit, records) and is_confirmed(audit, records, now)
+  require earlier < now and is_on_roll(records, me)
+  claim records.minutes.entries[now].happening is :motion(motion)
+    and is_sound(room_at(records, now), records.rules.quorum, motion.vote)
+  claim records.minutes.entries[earlier].happening is not :stranger(_)
+  claim if says(records, earlier, :arrive(me)) { not is_in_room(records, earlier, me) }
+  claim if says(records, earlier, :leave(me)) { is_in_room(records, earlier, me) }
+  claim every holder: MemberId {
+    if says(records, earlier, :give_proxy(me, holder)) { not is_in_room(records, earlier, me) }
+  }
+
+  counts_in_person(records, earlier, me)
+  keeps_rules(records, earlier)
 }
 
 // The rest of this file is the proofs, each by induction over the entries.

@@ -82,10 +82,9 @@ table Group | heading: Str {
 }
 
 fn describe_motion(records: Records, checked: CheckedMotion) -> List<Text> {
-  // Any problem at all keeps a vote from being confirmed.
   claim result.last() is some(last)
-    and last.ends_with(", confirmed") == checked.verdict.problems.is_empty()
-    and last.ends_with(", NOT confirmed") != checked.verdict.problems.is_empty()
+    and last.ends_with(", confirmed") == checked.is_confirmed()
+    and last.ends_with(", NOT confirmed") != checked.is_confirmed()
 
   spec counted = checked.verdict.turnout.toward_quorum
   spec needed = checked.verdict.turnout.needed_for_quorum
@@ -117,7 +116,7 @@ fn describe_motion(records: Records, checked: CheckedMotion) -> List<Text> {
     rows.push(row("Majority", majority_summary(checked, decision)))
   }
 
-  remark = if checked.verdict.problems.is_empty() { "confirmed" } else { "NOT confirmed" }
+  remark = if checked.is_confirmed() { "confirmed" } else { "NOT confirmed" }
   rows.push(row("Result", "recorded as {vote.recorded.name}, {remark}"))
   rows
 }
