@@ -14,12 +14,6 @@ SPEC.md is silent on these. Where one answer could pass a bad decision, the prog
 - Has a member abstained if they could vote and no vote of theirs is recorded? Here they haven't,
   and it isn't a mistake. Bylaws that count such members can ask for a share "of members present".
 
-Here the program doesn't take the safer answer:
-
-- Should an unknown name keep the later votes from being confirmed? A misspelled name after `leaves`
-  or `aside` is reported and fails the check, but the member who was meant still counts, so a vote
-  may read "confirmed" until the name is put right.
-
 ## Rules that must always hold
 1. Nobody counts twice, and nobody counts who has no vote.
 2. Once I arrive in person my proxy is over, and it doesn't come back when I leave.
@@ -30,6 +24,7 @@ Here the program doesn't take the safer answer:
 6. A result passes the check only if it follows from the votes, by exact fractions and with
    abstentions treated as the bylaws say.
 7. Short notice is always pointed out.
+8. No vote is confirmed after a line that leaves it unclear who could vote.
 
 ## Other rules
 - A quorum is at least one member, and a motion needs at least one vote in favor, whatever the
@@ -43,6 +38,10 @@ Here the program doesn't take the safer answer:
 - Anyone on the roll may attend. Those with no vote that day aren't counted or listed.
 - A name that isn't on the roll is reported once, and then treated as someone with no vote.
 - An attendance or proxy line that's reported as impossible changes nothing.
+- Every later vote is in doubt after an unknown name, an arrival of someone who is in the room, a
+  departure of someone who isn't, a withdrawal of no proxy, or a proxy to oneself or from someone in
+  the room. It's still checked as it's recorded. A proxy that's refused only as an excess, as a
+  second one or for lack of a vote leaves no doubt.
 - A vote without a quorum is reported even if the motion failed. The result of an impossible tally
   isn't judged. There is no casting vote.
 - A line ends with LF or CR LF. The bylaws, the notice or the minutes are refused if a line has some

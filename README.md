@@ -21,6 +21,9 @@ The example has mistakes on purpose, so [its report](example/report.txt) ends wi
 It exits with 0 if the records are in order, 1 if they have problems, 2 if a file or the command
 line can't be understood, and 3 if the report couldn't be written.
 
+A misspelled name, or a line such as the departure of someone who never arrived, leaves it unclear
+who could vote. Each vote from there on has an `In doubt` line, and isn't confirmed.
+
 ## The four files
 [example/](example) has one of each to copy. The roll is CSV, and the others have a `label: value`
 on each line. A line that starts with `#` is a comment. Case and extra spaces don't matter.
@@ -108,9 +111,9 @@ These are proved for every input, starting from the records as they were read.
   those mistakes, and otherwise with 1. It exits with 2 and no report if reading them fails, and
   with 3 if writing the report does.
 - The report has each motion under its own heading, and ends with a line for each finding. A
-  motion's `Result` line says "confirmed" just if the vote has no problems, and its `Quorum` and
-  `Majority` lines have the figures above. The findings are headed "No problems found" just if
-  there are none.
+  motion's `Result` line says "confirmed" just if the vote has no problems, and comes after no
+  unknown name and no line that contradicts the attendance so far. Its `Quorum` and `Majority` lines
+  have the figures above. The findings are headed "No problems found" just if there are none.
 
 **Where the proofs stop.** These are only tested:
 - Reading the four files. That includes matching names to the roll, and choosing the notice period

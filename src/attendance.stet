@@ -80,6 +80,18 @@ pub fn Attendance.record(edit self, event: Event) -> Refusal? {
   none
 }
 
+// An event like this shows that a line is wrong or missing, so the room may not be as it's
+// recorded. A proxy that's merely disallowed leaves no such doubt.
+pub fn Attendance.contradicts(self, event: Event) -> Bool {
+  claim result == is_contradiction(self, event)
+
+  if event is :give_proxy(giver, holder) {
+    giver == holder or @places[giver] is :in_person
+  } else {
+    @refusal(event) is not none
+  }
+}
+
 fn Attendance.refusal(self, event: Event) -> Refusal? {
   match event {
     :arrive(member) => if @places[member] is :in_person { :already_present(member) } else { none }
@@ -123,6 +135,14 @@ pub spec fn is_possible(attendance: Attendance, event: Event) -> Bool {
       and attendance.has_vote.get(giver) == true
       and attendance.has_vote.get(holder) == true
       and attendance.places.count(each => each == :proxy(holder)) < attendance.proxy_limit
+  }
+}
+
+pub spec fn is_contradiction(attendance: Attendance, event: Event) -> Bool {
+  not is_possible(attendance, event) and match event {
+    :give_proxy(giver, holder) =>
+      giver == holder or attendance.places.get(giver) is some(:in_person)
+    :arrive(_) | :leave(_) | :withdraw_proxy(_) => true
   }
 }
 

@@ -1,5 +1,7 @@
 // Goes through a meeting in order, and collects what's wrong with its records.
-import ./attendance { Attendance, MemberId, Refusal, empty_room, is_possible, is_reason }
+import ./attendance {
+  Attendance, MemberId, Refusal, empty_room, is_contradiction, is_possible, is_reason,
+}
 import ./bylaws { Bylaws }
 import ./minutes { Minutes, Motion }
 import ./notice { Notice }
@@ -8,9 +10,14 @@ import ./voting { Problem, Verdict, is_sound, is_verdict }
 
 pub data Records { rules: Bylaws, roll: Roll, notice: Notice, minutes: Minutes }
 
-pub data CheckedMotion { line: Int, motion: Motion, verdict: Verdict }
+pub data CheckedMotion {
+  line: Int,
+  motion: Motion,
+  verdict: Verdict,
+  doubt: Int?,  // the first line before the vote that leaves it unclear who could vote
+}
 
-pub fn CheckedMotion.is_confirmed(self) -> Bool { @verdict.problems.is_empty() }
+pub fn CheckedMotion.is_confirmed(self) -> Bool { @verdict.problems.is_empty() and @doubt is none }
 
 // A line is in the minutes.
 pub type Finding =
@@ -37,24 +44,30 @@ pub fn check(records: Records) -> Audit {
   has_vote.grow_to(records.minutes.names.size, false)  // Strangers have none.
   prove has_vote.count(each => each) == records.roll.members.count(member => is_voter(member, held))
   var room = Attendance(has_vote, records.rules.proxy_limit)
+  var doubt: Int? = none
 
   for at, entry in records.minutes.entries {
     // The claims hold of the minutes so far.
     invariant room == room_at(records, at)
+    invariant doubt == first_doubt(records, at)
     invariant are_judged(motions, records, at)
     invariant has_mistakes(findings, records, at)
     invariant every finding in findings { is_true(finding, motions, records) }
     invariant findings.is_empty() == is_in_order_before(records, at)
 
     match entry.happening {
-      :stranger(person) => findings.push(:stranger(entry.line, person))
-      :event(event) => if room.record(event) is some(refusal) {
-        findings.push(:refused(entry.line, refusal))
+      :stranger(person) => {
+        doubt = doubt else entry.line  // It may be a member's name, misspelled.
+        findings.push(:stranger(entry.line, person))
+      }
+      :event(event) => {
+        if room.contradicts(event) { doubt = doubt else entry.line }
+        if room.record(event) is some(refusal) { findings.push(:refused(entry.line, refusal)) }
       }
       :motion(motion) => {
         verdict = voting.judge(room, records.rules.quorum, motion.vote)
         for problem in verdict.problems { findings.push(:bad_vote(motions.size, problem)) }
-        motions.push(CheckedMotion { line: entry.line, motion, verdict })
+        motions.push(CheckedMotion { line: entry.line, motion, verdict, doubt })
       }
     }
   }
@@ -86,6 +99,24 @@ pub spec fn is_on_roll(records: Records, person: Int) -> Bool {
   records.roll.members.get(person) is some(member) and is_voter(member, records.minutes.date)
 }
 
+spec fn casts_doubt(records: Records, at: Int) -> Bool {
+  match records.minutes.entries.get(at)?.happening {
+    some(:stranger(_)) => true
+    some(:event(event)) => is_contradiction(room_at(records, at), event)
+    else => false
+  }
+}
+
+// The line of the first entry before `end` that casts doubt on who could vote.
+spec fn first_doubt(records: Records, end: Int) -> Int? {
+  claim (result is none) == every at in 0..end { not casts_doubt(records, at) }
+  decreases end
+
+  if end <= 0 { return none }
+  if first_doubt(records, end - 1) is some(line) { return line }
+  if casts_doubt(records, end - 1) { records.minutes.entries.get(end - 1)?.line } else { none }
+}
+
 pub spec fn motions_before(records: Records, at: Int) -> Int {
   range_list(0, at).count(each => records.minutes.entries.get(each)?.happening is some(:motion(_)))
 }
@@ -97,6 +128,7 @@ spec fn are_judged(motions: [CheckedMotion], records: Records, end: Int) -> Bool
       motions.get(motions_before(records, at)) is some(checked)
         and checked.line == entry.line
         and identical(checked.motion, motion)
+        and checked.doubt == first_doubt(records, at)
         and is_verdict(checked.verdict, room_at(records, at), records.rules.quorum, motion.vote)
     }
   }

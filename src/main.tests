@@ -172,12 +172,12 @@ test "one problem is enough to keep a vote from being confirmed" with scenarios 
 }
 
 test "a vote isn't confirmed after a line that leaves it unclear who could vote" with scenarios {
-  (slip, aside) = each(
-    ("leaves: Celo", ""),
-    ("", "Cleo (her brother's office)"),
-    ("proxy withdrawn: Dve", ""),
-    ("leaves: Dev", ""),               // So Dev came, which ended his proxy.
-    ("proxy: Cleo, held by Ben", ""),  // So Cleo may have left.
+  (slip, aside, line) = each(
+    ("leaves: Celo", "", 4),
+    ("", "Cleo (her brother's office)", 7),
+    ("proxy withdrawn: Dve", "", 4),
+    ("leaves: Dev", "", 4),               // So Dev came, which ended his proxy.
+    ("proxy: Cleo, held by Ben", "", 4),  // So Cleo may have left.
   )
   with_samples(() => {
     outcome = check_body("""
@@ -192,7 +192,10 @@ test "a vote isn't confirmed after a line that leaves it unclear who could vote"
       result: carried
       """)
     expect outcome.exit_code == 1
-    expect outcome.stdout.contains("recorded as carried, NOT confirmed")
+    expect outcome.stdout.lines()[10..12] == [
+      "  In doubt:       who could vote, until line {line} is put right",
+      "  Result:         recorded as carried, NOT confirmed",
+    ]
   })
 }
 

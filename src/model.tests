@@ -174,6 +174,7 @@ type Model {
   minutes: List<Text> = ["date: 2027-03-01"],
   motions: List<Text> = [],  // each one's paragraph in the report
   problems: List<Text> = [],
+  doubtful_lines: List<Int> = [],
 }
 
 // Counts the days on a calendar. Returns none if the notice was sent after the meeting.
@@ -209,16 +210,28 @@ fn Model.add(edit self, step: Step) {
   for line in step_lines(step) {
     if line.contains("stranger") and not @minutes.any(earlier => earlier.contains("stranger")) {
       @problems.push("minutes:{@minutes.size + 1}: unknown name: stranger isn't on the roll")
+      @doubtful_lines.push(@minutes.size + 1)
     }
 
     @minutes.push(line)
   }
 
+  if not @makes_sense(step) { @doubtful_lines.push(start) }
   for problem in @apply(step) { @problems.push("minutes:{start}: {problem}") }
 }
 
 fn Model.holder_for(self, giver: Person) -> Person? {
   @proxies.first_where(proxy => proxy.0 == giver)?.1
+}
+
+fn Model.makes_sense(self, step: Step) -> Bool {
+  match step {
+    :arrive(person) => not @room.has(person)
+    :leave(person) => @room.has(person)
+    :give(giver, holder) => giver != holder and not @room.has(giver)
+    :withdraw(giver) => @holder_for(giver) is not none
+    :vote(_) => true
+  }
 }
 
 // Returns the problems that the step has.
@@ -308,7 +321,16 @@ fn Model.vote(edit self, ballot: Ballot) -> List<Text> {
   }
 
   if not @rules.quorum.is_met(heads) { problems.insert(0, "no quorum: {quorum}") }
-  remark = if problems.is_empty() { "confirmed" } else { "NOT confirmed" }
+  if @doubtful_lines.min() is some(line) {
+    rows.push("In doubt:       who could vote, until line {line} is put right")
+  }
+
+  remark = if problems.is_empty() and @doubtful_lines.is_empty() {
+    "confirmed"
+  } else {
+    "NOT confirmed"
+  }
+
   rows.push("Result:         recorded as {outcome(ballot.is_carried)}, {remark}")
 
   number = @motions.size + 1

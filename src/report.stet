@@ -82,9 +82,11 @@ table Group | heading: Str {
 }
 
 fn describe_motion(records: Records, checked: CheckedMotion) -> List<Text> {
+  // Any problem or doubt at all keeps a vote from being confirmed.
+  spec is_clear = checked.verdict.problems.is_empty() and checked.doubt is none
   claim result.last() is some(last)
-    and last.ends_with(", confirmed") == checked.is_confirmed()
-    and last.ends_with(", NOT confirmed") != checked.is_confirmed()
+    and last.ends_with(", confirmed") == is_clear
+    and last.ends_with(", NOT confirmed") != is_clear
 
   spec counted = checked.verdict.turnout.toward_quorum
   spec needed = checked.verdict.turnout.needed_for_quorum
@@ -114,6 +116,10 @@ fn describe_motion(records: Records, checked: CheckedMotion) -> List<Text> {
   rows.push(row("Votes", "{tally}, of {turnout.able_to_vote} who could vote"))
   if checked.verdict.decision is some(decision) {
     rows.push(row("Majority", majority_summary(checked, decision)))
+  }
+
+  if checked.doubt is some(line) {
+    rows.push(row("In doubt", "who could vote, until line {line} is put right"))
   }
 
   remark = if checked.is_confirmed() { "confirmed" } else { "NOT confirmed" }
