@@ -52,6 +52,16 @@ test "a vote without a quorum is reported, along with its other problems" {
   expect judge(room_of(4), five, carried(4, 0, 1)).problems == [:no_quorum, :too_many_votes]
 }
 
+test "a motion that had the votes but no quorum is rightly recorded as failed" {
+  vote = Vote { ..carried(4, 0, 0), recorded: :failed }
+  expect judge(room_of(4), five, vote).problems == [:no_quorum]
+}
+
+test "a motion that lacked the votes as well as a quorum is wrongly recorded as carried" {
+  expect judge(room_of(4), five, carried(2, 2, 0)).problems
+    == [:no_quorum, :wrong_result(Decision { whole: 4, needed: 3, outcome: :failed })]
+}
+
 test "huge counts are an impossible tally" {
   huge = Int.max_value()
   expect judge(room_of(6), five, carried(huge, huge, huge)).problems == [:too_many_votes]
