@@ -55,6 +55,13 @@ pub fn judge(room: Attendance, quorum: Quorum, vote: Vote) -> Verdict {
     reaches(1, vote.majority.share, 2) or vote.tally.in_favor > vote.tally.against
   }
 
+  // A secretary who corrects a result to "carried", as they're told to, has a sound decision.
+  claim every problem in result.problems {
+    if problem is :wrong_result(decision) and decision.outcome is :carried {
+      is_sound(room, quorum, Vote { ..vote, recorded: :carried })
+    }
+  }
+
   present = turnout.count(room, vote.aside, quorum)
   var problems = List<Problem>()
   if not present.has_quorum() { problems.push(:no_quorum) }
