@@ -42,8 +42,8 @@ SPEC.md is silent on these. Where one answer could pass a bad decision, the prog
   departure of someone who isn't, a withdrawal of no proxy, or a proxy to oneself or from someone in
   the room. It's still checked as it's recorded. A proxy that's refused only as an excess, as a
   second one or for lack of a vote leaves no doubt.
-- A vote without a quorum is reported even if the motion failed. The result of an impossible tally
-  isn't judged. There is no casting vote.
+- A vote without a quorum is reported even if the motion failed, but "failed" is then never a wrong
+  result. The result of an impossible tally isn't judged. There is no casting vote.
 - A line ends with LF or CR LF. The bylaws, the notice or the minutes are refused if a line has some
   other line break inside it, such as a lone CR, since that could hide the line that follows.
 - Notice and membership are reckoned on the date in the minutes. If the notice announced another

@@ -98,7 +98,7 @@ These are proved for every input, starting from the records as they were read.
 - A vote has no problems exactly when there's a quorum, the tally is possible, and the recorded
   result follows by exact fractions from the majority that applies.
 - Nothing passes as carried that nobody voted for, or on a tie where the bylaws ask for more than
-  half.
+  half. No finding says that a motion carried if it had no quorum.
 - The findings include short notice, a wrong date, each name that was read as unknown, each
   attendance or proxy line that can't have happened, and each problem of each vote. Every finding
   is true, with the reason that it gives.

@@ -314,7 +314,9 @@ fn Model.vote(edit self, ballot: Ballot) -> List<Text> {
     rows.push(
       "Majority:       {needed} of {whole} needed ({@rules.majority.shown} of {@rules.whole.words})"
     )
-    if @rules.majority.is_met(in_favor, whole) != ballot.is_carried {
+    has_votes = @rules.majority.is_met(in_favor, whole)
+    has_carried = has_votes and @rules.quorum.is_met(heads)
+    if (ballot.is_carried and not has_votes) or (has_carried and not ballot.is_carried) {
       truth = "it {outcome(not ballot.is_carried)} with {in_favor} for and {needed} needed"
       problems.push("wrong result: recorded as {outcome(ballot.is_carried)}, but {truth}")
     }

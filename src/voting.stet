@@ -71,8 +71,12 @@ pub fn judge(room: Attendance, quorum: Quorum, vote: Vote) -> Verdict {
     return Verdict { turnout: present, decision: none, problems: problems + impossibilities }
   }
 
+  // Without a quorum, "failed" is the right record however the votes went.
   decision = decide(vote.majority, vote.tally, present)
-  if decision.outcome != vote.recorded { problems.push(:wrong_result(decision)) }
+  if decision.outcome != vote.recorded and (present.has_quorum() or vote.recorded is :carried) {
+    problems.push(:wrong_result(decision))
+  }
+
   Verdict { turnout: present, decision, problems }
 }
 
@@ -190,8 +194,9 @@ pub spec fn is_verdict(verdict: Verdict, room: Attendance, quorum: Quorum, vote:
           tally.in_favor + tally.against + tally.abstaining > voters(room, vote.aside)
         :unable_to_vote(member) => vote.named.has(member) and not can_vote(room, vote.aside, member)
         :voted_twice(member) => vote.named.count_of(member) > 1
-        :wrong_result(decision) =>
-          verdict.decision == decision and decision.outcome != vote.recorded
+        :wrong_result(decision) => verdict.decision == decision
+          and decision.outcome != vote.recorded
+          and (decision.outcome is :failed or is_quorate(room, vote.aside, quorum))
       }
     }
 }
