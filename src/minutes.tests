@@ -26,6 +26,11 @@ test "attendance lines become events, in order" {
     ]
 }
 
+test "a name that was pasted with an invisible character is still that member's" {
+  expect happenings("present: \u{202a}Ada\u{202c}, B\u{ad}en, \u{200b}")
+    == [:event(:arrive(0)), :event(:arrive(1))]
+}
+
 test "a name that isn't on the roll is noted once" {
   body = "arrives: Jo\nleaves: jo"
   expect happenings(body) == [:stranger(9), :event(:arrive(9)), :event(:leave(9))]

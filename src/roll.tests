@@ -32,7 +32,9 @@ test "a spreadsheet's extra columns and empty rows are skipped" {
 test "a bad row is refused" {
   row = each(
     "ADA,yes,2020-01-01,",
+    "Ada\u{200b},yes,2020-01-01,",
     ",yes,2020-01-01,",
+    "\u{200b},yes,2020-01-01,",
     "42,yes,2020-01-01,",
     `"Ray, Jo",yes,2020-01-01,`,
     "Jo,maybe,2020-01-01,",
