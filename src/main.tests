@@ -6,20 +6,19 @@ const sample_roll: Str = embed "../example/roll.csv"
 const sample_notice: Str = embed "../example/notice.txt"
 const sample_minutes: Str = embed "../example/minutes.txt"
 const sample_report: Str = embed "../example/report.txt"
+
+const samples: List<(Text, Text)> = [
+  ("bylaws.txt", sample_bylaws),
+  ("roll.csv", sample_roll),
+  ("notice.txt", sample_notice),
+  ("minutes.txt", sample_minutes),
+]
+
 const arguments = "--bylaws bylaws.txt --roll roll.csv --notice notice.txt minutes.txt"
 
 fn with_samples(scene: fn()) {
-  scenarios.run(
-    main,
-    autostart: false,
-    files: [
-      ("bylaws.txt", sample_bylaws),
-      ("roll.csv", sample_roll),
-      ("notice.txt", sample_notice),
-      ("minutes.txt", sample_minutes),
-    ],
-    scene,
-  )
+  files = samples.map(sample => (sample.0[..], sample.1.bytes))
+  scenarios.run(main, autostart: false, files: files, scene)
 }
 
 // Checks a meeting that had enough notice. `body` starts on line 2 of its minutes.
@@ -255,5 +254,20 @@ test "files that can't be read give no report" with scenarios {
     expect run_command(arguments.replace("roll.csv", "lost.csv"))
       == refused("lost.csv: no such file or folder")
     expect run_command("minutes.txt").exit_code == 2
+  })
+}
+
+fn is_refusal(outcome: CommandResult) -> Bool {
+  outcome.exit_code == 2 and outcome.stdout.is_empty()
+}
+
+test "an invisible character, anywhere in any file, never gives another report" with scenarios {
+  (name, text) = samples[each(0..samples.size)]
+  with_samples(() => {
+    for at in 0..=text.size {
+      write_file(name, "{text[..at]}\u{200b}{text[at..]}")
+      outcome = run_command(arguments)
+      expect is_refusal(outcome) or outcome.stdout.replace("\u{200b}", "") == sample_report
+    }
   })
 }

@@ -47,6 +47,16 @@ test "a bad row is refused" {
   expect read(sample + row) fails Unreadable { line: 11, .. }
 }
 
+test "no invisible character can put a member on the roll twice" {
+  (before, after) = each(("", "Jo Ray"), ("J", "o Ray"), ("Jo ", " Ray"), ("Jo Ray ", ""))
+  for code in 0..=0x10ffff {
+    char = Char.of(u32(code)) else continue
+    if not unicode.is_default_ignorable(char) { continue }
+    rows = "Jo Ray,yes,2020-01-01,\n{before}{char}{after},yes,2020-01-01,"
+    expect read(sample + rows) fails Unreadable { line: 12, .. }
+  }
+}
+
 test "a misspelled column can't give a former member a vote" {
   expect read(sample.replace("last day", "lsat day")) fails Unreadable {
     line: none,
