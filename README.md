@@ -26,7 +26,8 @@ who could vote. Each vote from there on has an `In doubt` line, and isn't confir
 
 ## The four files
 [example/](example) has one of each to copy. The roll is CSV, and the others have a `label: value`
-on each line. A line that starts with `#` is a comment. Case and extra spaces don't matter.
+on each line. A line that starts with `#` is a comment. Case and extra spaces don't matter, and
+nor do invisible characters in a name.
 
 **The roll** has the columns `name`, `voting` (yes or no), `first day` and `last day` (blank for a
 current member), and may have others. A voting member has a vote from their first day through their

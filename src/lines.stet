@@ -8,15 +8,27 @@ pub data Unreadable { line: Int?, message: Text }
 // The label is folded, and the value is as it was written.
 pub data Line { number: Int, label: Text, value: Text }
 
-// Returns the form in which names and phrases are compared, which ignores case and spacing.
-pub fn fold(text: Str) -> Text { unicode.name_key(unicode.words(text).list().join(" ")) }
+// Returns the form in which names and phrases are compared. It ignores case, spacing, and the
+// invisible characters that come along with pasted text.
+pub fn fold(text: Str) -> Text {
+  var visible = ""
+  for char in text.chars {
+    if not unicode.is_default_ignorable(char) { visible.push_char(char) }
+  }
+
+  unicode.name_key(unicode.words(visible).list().join(" "))
+}
+
+fn is_unseen(char: Char) -> Bool { char.is_space() or unicode.is_default_ignorable(char) }
+
+pub fn trim(text: Str) -> Str { unicode.trim_where(text, char => is_unseen(char)) }
 
 // Leaves out blank lines and comments.
 pub fn read(text: Str) -> List<Line> {
   var found = List<Line>()
   for index, written in text.lines() {
     number = index + 1
-    content = unicode.trim(written)
+    content = trim(written)
     if content.chars.any(char => looks_like_line_end(char)) {
       fail Unreadable { line: number, message: "a line has to end with LF or CR LF" }
     }
@@ -25,7 +37,7 @@ pub fn read(text: Str) -> List<Line> {
     (label, some(value)) = content.cut(':')
       else fail Unreadable { line: number, message: `expected "label: value", or a # comment` }
 
-    found.push(Line { number, label: fold(label), value: unicode.trim(value) })
+    found.push(Line { number, label: fold(label), value: trim(value) })
   }
 
   found
@@ -71,7 +83,7 @@ pub fn parse_yes_or_no(text: Str) -> Bool? {
   }
 }
 
-const number_marks = ascii_set("0123456789+-., ")
-
 // Tells a count of votes, even a blank or malformed one, from a list of names.
-pub fn looks_like_number(text: Str) -> Bool { text.bytes.all(byte => number_marks.has(byte)) }
+pub fn looks_like_number(text: Str) -> Bool {
+  text.chars.all(char => char is '0'..='9' | '+' | '-' | '.' | ',' or is_unseen(char))
+}

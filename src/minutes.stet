@@ -149,7 +149,7 @@ fn Draft.missing(self, label: Str) -> lines.Unreadable {
 }
 
 fn split_names(text: Str) -> List<Text> {
-  text.split(',').map(name => Text(unicode.trim(name))).filter(name => not name.is_empty())
+  text.split(',').map(name => Text(lines.trim(name))).filter(name => not name.is_empty())
 }
 
 fn Reader.people(edit self, line: Line) -> List<MemberId> {

@@ -77,6 +77,6 @@ test "votes may be given by name" {
 }
 
 test "a malformed count isn't taken for a name" {
-  count = each("", "2.5", "1,000", "2 + 1", "99999999999999999999")
+  count = each("", ",\t,", "2.5", "1,000", "2 + 1", "99999999999999999999")
   expect read_body(motion.replace("for: 3", "for: {count}")) fails Unreadable { line: 4, .. }
 }

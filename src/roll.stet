@@ -1,7 +1,6 @@
 // Reads the membership roll, which is a CSV file.
 import csv
 import time { Date }
-import unicode
 import ./attendance { MemberId }
 import ./lines { Unreadable, fold }
 
@@ -69,7 +68,7 @@ fn read_member(row: csv.Reader) -> Member {
 }
 
 fn cell(row: csv.Reader, column: Str) -> Text {
-  unicode.trim(row.get(column)
+  lines.trim(row.get(column)
     else fail Unreadable { line: none, message: "there's no \"{column}\" column" })
 }
 

@@ -1,3 +1,5 @@
+import unicode
+
 const sample: Str = embed "../example/roll.csv"
 
 fn voters_on(day: Str) -> Text {
