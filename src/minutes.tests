@@ -37,6 +37,11 @@ test "a name that isn't on the roll is noted once" {
   expect read_body(body).names[9] == "Jo"
 }
 
+expect read_body("present: Ada\nleaves:") fails Unreadable {
+  line: 3,
+  message: `"leaves" needs a list of names, not ""`,
+}
+
 test "a motion has its votes and those who stood aside" {
   minutes = read_body(motion.replace("for:", "aside: Ben\naside: Dev\nabstain: 2\nfor:"))
   [Entry { line: 2, happening: :motion(found) }] = minutes.entries else panic("one motion")
