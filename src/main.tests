@@ -257,6 +257,12 @@ test "files that can't be read give no report" with scenarios {
   })
 }
 
+fn with_line(text: Str, at: Int, line: Str) -> Text {
+  var edited = text.lines().map(each => Text(each))
+  edited[at] = line
+  edited.join("\n")
+}
+
 fn is_refusal(outcome: CommandResult) -> Bool {
   outcome.exit_code == 2 and outcome.stdout.is_empty()
 }
@@ -268,6 +274,24 @@ test "an invisible character, anywhere in any file, never gives another report" 
       write_file(name, "{text[..at]}\u{200b}{text[at..]}")
       outcome = run_command(arguments)
       expect is_refusal(outcome) or outcome.stdout.replace("\u{200b}", "") == sample_report
+    }
+  })
+}
+
+test "no line can be left unfilled, apart from a motion's title and who stood aside"
+    with scenarios {
+  (name, text) = each(
+    ("bylaws.txt", sample_bylaws),
+    ("notice.txt", sample_notice),
+    ("minutes.txt", "{sample_minutes}proxy withdrawn: Farid\n"),
+  )
+  blank = each("", " ,", ",\t,\u{a0}")
+  with_samples(() => {
+    for at, line in text.lines() {
+      (label, some(_)) = line.trim().cut(':') else continue
+      if label.starts_with("#") { continue }
+      write_file(name, with_line(text, at, "{label}:{blank}"))
+      expect is_refusal(run_command(arguments)) == (label != "motion" and label != "aside")
     }
   })
 }
