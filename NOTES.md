@@ -36,6 +36,7 @@ SPEC.md is silent on these. Where one answer could pass a bad decision, the prog
 - A proxy counts toward its holder's limit from the line that records it, even if the holder is away.
 - Standing aside applies to one motion. Naming someone who is absent there is not a mistake.
 - Anyone on the roll may attend. Those with no vote that day aren't counted or listed.
+- A `present`, `arrives`, `leaves` or `proxy withdrawn` line that names nobody is refused.
 - A name that isn't on the roll is reported once, and then treated as someone with no vote.
 - An attendance or proxy line that's reported as impossible changes nothing.
 - Every later vote is in doubt after an unknown name, an arrival of someone who is in the room, a

@@ -81,6 +81,7 @@ fn Reader.read_attendance_line(edit self, line: Line) {
     else => fail line.unknown()
   }
 
+  if events.is_empty() { fail line.expected("a list of names") }
   for event in events { @add(line, :event(event)) }
 }
 
