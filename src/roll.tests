@@ -37,6 +37,7 @@ test "a bad row is refused" {
     "Ada\u{200b},yes,2020-01-01,",
     ",yes,2020-01-01,",
     "\u{200b},yes,2020-01-01,",
+    "# Jo,yes,2020-01-01,",
     "42,yes,2020-01-01,",
     `"Ray, Jo",yes,2020-01-01,`,
     "Jo,maybe,2020-01-01,",
