@@ -295,3 +295,17 @@ test "no line can be left unfilled, apart from a motion's title and who stood as
     }
   })
 }
+
+test "commenting out a line of any file is like erasing it, or else is refused" with scenarios {
+  (name, text) = samples[each(0..samples.size)]
+  mark = each("#", " # ")
+  with_samples(() => {
+    for at, line in text.lines() {
+      write_file(name, with_line(text, at, ""))
+      erased = run_command(arguments)
+      write_file(name, with_line(text, at, "{mark}{line}"))
+      commented = run_command(arguments)
+      expect commented == erased or (name == "roll.csv" and is_refusal(commented))
+    }
+  })
+}
