@@ -25,13 +25,13 @@ A misspelled name, or a line such as the departure of someone who never arrived,
 who could vote. Each vote from there on has an `In doubt` line, and isn't confirmed.
 
 ## The four files
-[example/](example) has one of each to copy. The roll is CSV, and the others have a `label: value`
-on each line. A line that starts with `#` is a comment. Case and extra spaces don't matter, and
-nor do invisible characters in a name.
+[example/](example) has one of each to copy. The roll is CSV, and has no comments. The others have
+a `label: value` on each line, or a comment that starts with `#`. Case and extra spaces don't
+matter, and nor do invisible characters in a name.
 
 **The roll** has the columns `name`, `voting` (yes or no), `first day` and `last day` (blank for a
 current member), and may have others. A voting member has a vote from their first day through their
-last. Names must all differ, and can't be numbers or have commas.
+last. Names must all differ, and can't be numbers, have commas or start with `#`.
 
 **The bylaws** have no defaults. Write a notice line for each kind of meeting and a majority line
 for each kind of motion, under names of your own.

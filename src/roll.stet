@@ -50,6 +50,7 @@ fn read_rows(text: Str) -> Roll {
 
 fn read_member(row: csv.Reader) -> Member {
   name = cell(row, "name")
+  if name.starts_with("#") { fail row_error(row, "the roll can't have # comments") }
 
   // The minutes separate names with commas, and give a count of votes as a number.
   if name.has(',') or lines.looks_like_number(name) {
