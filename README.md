@@ -108,6 +108,7 @@ These are proved for every input, starting from the records as they were read.
   is the fewest that would do.
 
 **What the command does**
+- It goes on to read the files unless the command line is wrong or asks for help.
 - Once the files are read and the report is written, it exits with 0 if the records have none of
   those mistakes, and otherwise with 1. It exits with 2 and no report if reading them fails, and
   with 3 if writing the report does.

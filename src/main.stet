@@ -43,6 +43,9 @@ fn load_records(options: Options) -> Records {
 }
 
 fn main() -> u8 {
+  // Only a mistake in the command line, or --help, keeps the records from being checked.
+  claim cli.read failed _ or load_records called
+
   // The exit code is 0 just if the records are in order, and the report was written.
   claim every load_records(_) returned records {
     result == if not io.write_stdout returned _ { 3 } else if is_in_order(records) { 0 } else { 1 }
