@@ -129,4 +129,6 @@ These are proved for every input, starting from the records as they were read.
 
 The tests are examples, a meeting of 20,000 members, and generated meetings on which the whole
 report and the exit code have to match those of an independent model. The model has one fixed roll,
-and writes only files that can be read.
+and writes only files that can be read. Other tests make one slip at a time, by misspelling a name,
+leaving a line unfilled, commenting one out or adding an invisible character, and check that it
+can't mislead.
