@@ -1,26 +1,15 @@
 # Notes
 
 ## Open questions
-SPEC.md is silent on these. On the first four, the answer here can pass a decision that the other
-answer would stop, with nothing reported.
+SPEC.md is silent on these. On both, the answer here can pass a decision that the other answer would
+stop, with nothing reported.
 
 - Has a member abstained if they could vote and no vote of theirs is recorded? Here they haven't,
   and it isn't a mistake. So with seven present, 2 for and 1 against is "at least 2/3 of votes and
   abstentions", even if the secretary just forgot the `abstain` line. Bylaws that count such members
   can ask for a share "of members present".
-- May a member who stands aside still cast the proxies that they hold? Here they may not, and the
-  members whom they represent are treated as standing aside too. That makes a quorum no easier, but
-  it lowers a majority "of members present".
-- Does a blank `aside:` mean that nobody stood aside? Here it does, so that a template can have the
-  line. Refusing it would catch a name that was never filled in.
 - Should the roll refuse names that only look alike, such as O'Neil with a straight and a curly
   apostrophe? Here they're two members.
-- Does standing aside shrink the membership? Here it doesn't: a quorum, or a majority "of all
-  members", is a share of every voting member on the roll.
-- When a member is given too many proxies, which ones count? Here the earliest in the minutes do.
-  One that was refused stays refused, even if the holder has room later.
-- When a member gives a second proxy without withdrawing the first, which stands? Here the first
-  does, and the second is reported.
 
 ## Rules that must always hold
 1. Nobody counts twice, and nobody counts who has no vote.
@@ -42,7 +31,16 @@ answer would stop, with nothing reported.
 - A proxy from someone who is in the room is reported and ignored. A member who hands one over on
   the way out is recorded as leaving first.
 - A proxy counts toward its holder's limit from the line that records it, even if the holder is away.
-- Standing aside applies to one motion. Naming someone who is absent there is not a mistake.
+- When a member is given too many proxies, the earliest in the minutes count. One that was refused
+  stays refused, even if the holder has room later.
+- When a member gives a second proxy without withdrawing the first, the first stands, and the second
+  is reported.
+- Standing aside applies to one motion. Naming someone who is absent there is not a mistake, and a
+  blank `aside:` means nobody.
+- A member who stands aside casts no proxies on that motion. The members whom they represent are
+  treated as standing aside too, which lowers a majority "of members present".
+- Standing aside doesn't shrink the membership. A quorum, or a majority "of all members", is a share
+  of every voting member on the roll.
 - Anyone on the roll may attend. Those with no vote that day aren't counted or listed.
 - A `present`, `arrives`, `leaves` or `proxy withdrawn` line that names nobody is refused.
 - A name that isn't on the roll is reported once, and then treated as someone with no vote.
