@@ -198,6 +198,190 @@ test "a vote isn't confirmed after a line that leaves it unclear who could vote"
   })
 }
 
+test "a result that depends on a forgotten abstain line isn't judged" with scenarios {
+  with_samples(() => {
+    outcome = check_body("""
+      present: Ada, Ben, Cleo, Dev, Esi, Farid, Gwen
+      motion: Shorten probation
+      majority: special
+      for: 2
+      against: 1
+      result: carried
+      motion: Change the name
+      majority: special
+      for: 2
+      against: 1
+      result: failed
+      motion: Buy a server
+      majority: special
+      for: 2
+      against: 1
+      abstain: 0
+      result: carried
+      """)
+    expect outcome == CommandResult {
+      exit_code: 1,
+      stdout: """
+        Meeting of 2027-03-01 (general), with 7 voting members on the roll
+        Notice: 14 days given, 14 needed
+
+        Motion 1: Shorten probation
+          In person:      Ada, Ben, Cleo, Dev, Esi, Farid, Gwen
+          Quorum:         7 counted, 4 needed
+          Votes:          2 for, 1 against, 0 abstaining, of 7 who could vote
+          Result:         recorded as carried, NOT confirmed
+
+        Motion 2: Change the name
+          In person:      Ada, Ben, Cleo, Dev, Esi, Farid, Gwen
+          Quorum:         7 counted, 4 needed
+          Votes:          2 for, 1 against, 0 abstaining, of 7 who could vote
+          Result:         recorded as failed, NOT confirmed
+
+        Motion 3: Buy a server
+          In person:      Ada, Ben, Cleo, Dev, Esi, Farid, Gwen
+          Quorum:         7 counted, 4 needed
+          Votes:          2 for, 1 against, 0 abstaining, of 7 who could vote
+          Majority:       2 of 3 needed (at least 2/3 of votes and abstentions)
+          Result:         recorded as carried, confirmed
+
+        2 problems:
+        minutes.txt:3: motion 1: incomplete tally: 3 recorded of 7 who could vote, and the result depends on how many abstained
+        minutes.txt:8: motion 2: incomplete tally: 3 recorded of 7 who could vote, and the result depends on how many abstained
+
+        """,
+    }
+  })
+}
+
+test "the abstain line may be left out where it couldn't change the result" with scenarios {
+  with_samples(() => {
+    outcome = check_body("""
+      present: Ada, Ben, Cleo, Dev, Esi, Farid, Gwen
+      motion: Shorten probation
+      majority: special
+      for: 5
+      against: 0
+      result: carried
+      motion: Change the name
+      majority: special
+      for: 1
+      against: 2
+      result: failed
+      motion: Buy a server
+      majority: ordinary
+      for: 2
+      against: 1
+      result: carried
+      """)
+    expect outcome == CommandResult {
+      stdout: """
+        Meeting of 2027-03-01 (general), with 7 voting members on the roll
+        Notice: 14 days given, 14 needed
+
+        Motion 1: Shorten probation
+          In person:      Ada, Ben, Cleo, Dev, Esi, Farid, Gwen
+          Quorum:         7 counted, 4 needed
+          Votes:          5 for, 0 against, 0 abstaining, of 7 who could vote
+          Majority:       4 of 5 needed (at least 2/3 of votes and abstentions)
+          Result:         recorded as carried, confirmed
+
+        Motion 2: Change the name
+          In person:      Ada, Ben, Cleo, Dev, Esi, Farid, Gwen
+          Quorum:         7 counted, 4 needed
+          Votes:          1 for, 2 against, 0 abstaining, of 7 who could vote
+          Majority:       2 of 3 needed (at least 2/3 of votes and abstentions)
+          Result:         recorded as failed, confirmed
+
+        Motion 3: Buy a server
+          In person:      Ada, Ben, Cleo, Dev, Esi, Farid, Gwen
+          Quorum:         7 counted, 4 needed
+          Votes:          2 for, 1 against, 0 abstaining, of 7 who could vote
+          Majority:       2 of 3 needed (more than 1/2 of votes for and against)
+          Result:         recorded as carried, confirmed
+
+        No problems found.
+
+        """,
+    }
+  })
+}
+
+test "only those who could vote, in person or by proxy, might have abstained" with scenarios {
+  with_samples(() => {
+    outcome = check_body("""
+      present: Ada, Ben, Cleo, Dev, Esi, Farid
+      proxy: Gwen, held by Ada
+      motion: Shorten probation
+      majority: special
+      for: 4
+      against: 2
+      result: carried
+      motion: Rent the office
+      majority: special
+      aside: Cleo
+      for: 4
+      against: 1
+      result: carried
+      leaves: Ada, Ben, Cleo
+      motion: Buy a server
+      majority: special
+      for: 1
+      against: 0
+      result: carried
+      motion: Change the name
+      majority: special
+      for: Ben
+      against: 0
+      result: carried
+      """)
+    expect outcome == CommandResult {
+      exit_code: 1,
+      stdout: """
+        Meeting of 2027-03-01 (general), with 7 voting members on the roll
+        Notice: 14 days given, 14 needed
+
+        Motion 1: Shorten probation
+          In person:      Ada, Ben, Cleo, Dev, Esi, Farid
+          By proxy:       Gwen (held by Ada)
+          Quorum:         7 counted, 4 needed
+          Votes:          4 for, 2 against, 0 abstaining, of 7 who could vote
+          Result:         recorded as carried, NOT confirmed
+
+        Motion 2: Rent the office
+          In person:      Ada, Ben, Dev, Esi, Farid
+          By proxy:       Gwen (held by Ada)
+          Standing aside: Cleo
+          Quorum:         6 counted, 4 needed
+          Votes:          4 for, 1 against, 0 abstaining, of 6 who could vote
+          Majority:       4 of 5 needed (at least 2/3 of votes and abstentions)
+          Result:         recorded as carried, confirmed
+
+        Motion 3: Buy a server
+          In person:      Dev, Esi, Farid
+          Absent:         Ada, Ben, Cleo, Gwen (holder Ada is away)
+          Quorum:         3 counted, 4 needed
+          Votes:          1 for, 0 against, 0 abstaining, of 3 who could vote
+          Result:         recorded as carried, NOT confirmed
+
+        Motion 4: Change the name
+          In person:      Dev, Esi, Farid
+          Absent:         Ada, Ben, Cleo, Gwen (holder Ada is away)
+          Quorum:         3 counted, 4 needed
+          Votes:          1 for, 0 against, 0 abstaining, of 3 who could vote
+          Result:         recorded as carried, NOT confirmed
+
+        5 problems:
+        minutes.txt:4: motion 1: incomplete tally: 6 recorded of 7 who could vote, and the result depends on how many abstained
+        minutes.txt:16: motion 3: no quorum: 3 counted, 4 needed
+        minutes.txt:16: motion 3: incomplete tally: 1 recorded of 3 who could vote, and the result depends on how many abstained
+        minutes.txt:21: motion 4: no quorum: 3 counted, 4 needed
+        minutes.txt:21: motion 4: impossible tally: Ben couldn't vote (absent)
+
+        """,
+    }
+  })
+}
+
 test "unlimited proxies, and several that are withdrawn on one line" with scenarios {
   givers = List.filled_by(100, number => "m{number}")
   with_samples(() => {
