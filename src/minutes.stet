@@ -136,7 +136,7 @@ fn Draft.finish(self, result_line: Line) -> Motion {
   tally = Tally {
     in_favor: @in_favor else fail @missing("for"),
     against: @against else fail @missing("against"),
-    abstaining: @abstaining else 0,
+    abstaining: @abstaining,
   }
 
   Motion {

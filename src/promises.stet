@@ -2,8 +2,8 @@
 // were written down, so that they don't share a mistake with the rules for following the room.
 import ./attendance { Event, MemberId }
 import ./audit { Audit, Records, is_audit, is_on_roll, motions_before, room_at }
-import ./turnout { speaker }
-import ./voting { is_sound }
+import ./turnout { speaker, voters }
+import ./voting { Count, Tally, Vote, is_sound, would_carry }
 
 spec fn says(records: Records, at: Int, event: Event) -> Bool {
   records.minutes.entries.get(at)?.happening is some(:event(recorded)) and recorded == event
@@ -28,6 +28,12 @@ spec fn is_confirmed(audit: Audit, records: Records, now: Int) -> Bool {
   records.minutes.entries.get(now)?.happening is some(:motion(_))
     and audit.motions.get(motions_before(records, now)) is some(checked)
     and checked.is_confirmed()
+}
+
+spec fn is_called_wrong(audit: Audit, records: Records, now: Int) -> Bool {
+  any finding in audit.findings {
+    finding is :bad_vote(index, :wrong_result(_)) and index == motions_before(records, now)
+  }
 }
 
 // I count in person just if I have a vote, and I arrived and haven't left since.
@@ -86,6 +92,29 @@ pub proof fn confirms_only_what_is_known(
 
   counts_in_person(records, earlier, me)
   keeps_rules(records, earlier)
+}
+
+// If I forget the `abstain` line, and the vote is still confirmed or its result called wrong, then
+// no number that I could have put there changes whether it reached its majority.
+pub proof fn never_guesses_abstentions(
+  audit: Audit,
+  records: Records,
+  now: Size,
+  vote: Vote,
+  forgotten: Count,
+) {
+  spec room = room_at(records, now)
+  spec tally = vote.tally
+
+  require is_audit(audit, records)
+  require records.minutes.entries.get(now)?.happening is some(:motion(motion))
+    and identical(motion.vote, vote)
+  require is_confirmed(audit, records, now) or is_called_wrong(audit, records, now)
+  require tally.abstaining is none
+  require tally.in_favor + tally.against + forgotten <= voters(room, vote.aside)
+
+  spec mended = Vote { ..vote, tally: Tally { ..tally, abstaining: forgotten } }
+  claim would_carry(tally.in_favor, room, mended) == would_carry(tally.in_favor, room, vote)
 }
 
 // The rest of this file is the proofs, each by induction over the entries.

@@ -111,8 +111,8 @@ fn describe_motion(records: Records, checked: CheckedMotion) -> List<Text> {
   }
 
   rows.push(row("Quorum", quorum_summary(checked)))
-  tally =
-    "{vote.tally.in_favor} for, {vote.tally.against} against, {vote.tally.abstaining} abstaining"
+  abstaining = vote.tally.abstaining else 0
+  tally = "{vote.tally.in_favor} for, {vote.tally.against} against, {abstaining} abstaining"
   rows.push(row("Votes", "{tally}, of {turnout.able_to_vote} who could vote"))
   if checked.verdict.decision is some(decision) {
     rows.push(row("Majority", majority_summary(checked, decision)))

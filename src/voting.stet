@@ -14,7 +14,12 @@ pub table Base     | words: Str {
 pub data Majority { share: Share, base: Base }
 
 pub type Count = Int where it >= 0
-pub data Tally { in_favor: Count, against: Count, abstaining: Count }
+
+pub data Tally {
+  in_favor: Count,
+  against: Count,
+  abstaining: Count?,  // none if the motion has no `abstain` line
+}
 
 pub type Outcome = carried | failed
 
@@ -39,7 +44,7 @@ pub type Problem =
 // There's no decision if the tally is impossible.
 pub data Verdict { turnout: Turnout, decision: Decision?, problems: List<Problem> }
 
-pub fn Tally.total(self) -> i128 { i128(@in_favor) + @against + @abstaining }
+pub fn Tally.total(self) -> i128 { i128(@in_favor) + @against + (@abstaining else 0) }
 
 pub fn judge(room: Attendance, quorum: Quorum, vote: Vote) -> Verdict {
   claim is_verdict(result, room, quorum, vote)
@@ -116,7 +121,7 @@ fn decide(majority: Majority, tally: Tally, present: Turnout) -> Decision {
 
   whole: Size = match majority.base {
     :for_and_against => tally.in_favor + tally.against
-    :with_abstentions => tally.in_favor + tally.against + tally.abstaining
+    :with_abstentions => tally.in_favor + tally.against + (tally.abstaining else 0)
     :able_to_vote => present.able_to_vote
     :membership => present.members
   }
@@ -128,7 +133,8 @@ fn decide(majority: Majority, tally: Tally, present: Turnout) -> Decision {
 // The rest of this file states the rules for the claims.
 
 spec fn is_possible(room: Attendance, vote: Vote) -> Bool {
-  vote.tally.in_favor + vote.tally.against + vote.tally.abstaining <= voters(room, vote.aside)
+  vote.tally.in_favor + vote.tally.against + (vote.tally.abstaining else 0)
+      <= voters(room, vote.aside)
     and are_distinct(vote.named)
     and every member in vote.named { can_vote(room, vote.aside, member) }
 }
@@ -154,13 +160,13 @@ spec fn electorate(room: Attendance, vote: Vote) -> Int {
   tally = vote.tally
   match vote.majority.base {
     :for_and_against => tally.in_favor + tally.against
-    :with_abstentions => tally.in_favor + tally.against + tally.abstaining
+    :with_abstentions => tally.in_favor + tally.against + (tally.abstaining else 0)
     :able_to_vote => voters(room, vote.aside)
     :membership => membership(room)
   }
 }
 
-spec fn would_carry(in_favor: Int, room: Attendance, vote: Vote) -> Bool {
+pub spec fn would_carry(in_favor: Int, room: Attendance, vote: Vote) -> Bool {
   in_favor >= 1 and reaches(in_favor, vote.majority.share, electorate(room, vote))
 }
 
@@ -191,7 +197,7 @@ pub spec fn is_verdict(verdict: Verdict, room: Attendance, quorum: Quorum, vote:
       verdict.problems.has(problem) == match problem {
         :no_quorum => not is_quorate(room, vote.aside, quorum)
         :too_many_votes =>
-          tally.in_favor + tally.against + tally.abstaining > voters(room, vote.aside)
+          tally.in_favor + tally.against + (tally.abstaining else 0) > voters(room, vote.aside)
         :unable_to_vote(member) => vote.named.has(member) and not can_vote(room, vote.aside, member)
         :voted_twice(member) => vote.named.count_of(member) > 1
         :wrong_result(decision) => verdict.decision == decision
