@@ -1,13 +1,6 @@
 # Notes
 
 ## Open questions
-SPEC.md is silent on these. On both, the answer here can pass a decision that the other answer would
-stop, with nothing reported.
-
-- Has a member abstained if they could vote and no vote of theirs is recorded? Here they haven't,
-  and it isn't a mistake. So with seven present, 2 for and 1 against is "at least 2/3 of votes and
-  abstentions", even if the secretary just forgot the `abstain` line. Bylaws that count such members
-  can ask for a share "of members present".
 - Should the roll refuse names that only look alike, such as O'Neil with a straight and a curly
   apostrophe? Here they're two members.
 
@@ -22,6 +15,8 @@ stop, with nothing reported.
    abstentions treated as the bylaws say.
 7. Short notice is always pointed out.
 8. No vote is confirmed after a line that leaves it unclear who could vote.
+9. No vote is confirmed, and no result is called wrong, where a forgotten `abstain` line could change
+   whether it reached its majority.
 
 ## Other rules
 - A quorum is at least one member, and a motion needs at least one vote in favor, whatever the
@@ -51,6 +46,9 @@ stop, with nothing reported.
   second one or for lack of a vote leaves no doubt.
 - A vote without a quorum is reported even if the motion failed, but "failed" is then never a wrong
   result. The result of an impossible tally isn't judged. There is no casting vote.
+- An incomplete tally is reported after any lack of a quorum, whether it's recorded as carried or
+  failed. It has no `Majority` row, and puts no vote in doubt. An impossible tally is never also
+  incomplete.
 - A line ends with LF or CR LF. The bylaws, the notice or the minutes are refused if a line has some
   other line break inside it, such as a lone CR, since that could hide the line that follows.
 - Notice and membership are reckoned on the date in the minutes. If the notice announced another

@@ -2,8 +2,8 @@
 
 Checks a cooperative's meeting records against its own bylaws, before the minutes are signed. It
 follows arrivals, departures and proxies, shows who could vote on each motion, and points to short
-notice, excess proxies, missing quorums, impossible tallies and results that don't follow from the
-votes.
+notice, excess proxies, missing quorums, impossible or incomplete tallies and results that don't
+follow from the votes.
 
     stet build -o tmp/check-minutes
     cd example
@@ -79,6 +79,11 @@ as `75%`. A majority's ending says what an abstention does:
 goes under the name of the member whose vote it is. A motion ends with its `result`, which is
 `carried` or `failed`. Record anyone who came or went during the debate above the `motion` line.
 
+An `abstain` line, even `abstain: 0`, is taken at its word: a member with no recorded vote hasn't
+abstained, and that's no mistake. Without one, a tally is *incomplete* if it reaches a majority `of
+votes and abstentions`, but wouldn't if everyone else who could vote had abstained. That's reported,
+and the result isn't judged.
+
 [NOTES.md](NOTES.md) has the finer rules, and the choices to compare with your own bylaws.
 
 ## What's proved, and what's tested
@@ -96,8 +101,10 @@ These are proved for every input, starting from the records as they were read.
   if they or their proxy's holder are in the room, and neither has to stand aside.
 
 **What's found**
-- A vote has no problems exactly when there's a quorum, the tally is possible, and the recorded
-  result follows by exact fractions from the majority that applies.
+- A vote has no problems exactly when there's a quorum, the tally is neither impossible nor
+  incomplete, and the recorded result follows by exact fractions from the majority that applies.
+- If a motion with no `abstain` line is confirmed, or its result is called wrong, then no number of
+  abstentions among the others who could vote would change whether it reached its majority.
 - Nothing passes as carried that nobody voted for, or on a tie where the bylaws ask for more than
   half. No finding says that a motion carried if it had no quorum.
 - The findings include short notice, a wrong date, each name that was read as unknown, each

@@ -74,7 +74,7 @@ data Notice { sent: Day, announced: Day }
 
 type Votes = number(Few) | names(Person, People)
 
-data Ballot { aside: People, in_favor: Votes, against: Votes, abstaining: Votes, is_carried: Bool }
+data Ballot { aside: People, in_favor: Votes, against: Votes, abstaining: Votes?, is_carried: Bool }
 
 type Step = arrive(Person) | leave(Person) | give(Person, Person) | withdraw(Person) | vote(Ballot)
 
@@ -116,6 +116,8 @@ fn Votes.words(self) -> Text {
   if self is :number(count) { "{count}" } else { listed(@named()) }
 }
 
+fn Ballot.abstentions(self) -> Votes { @abstaining else :number(0) }
+
 fn outcome(is_carried: Bool) -> Str {
   if is_carried { "carried" } else { "failed" }
 }
@@ -132,7 +134,7 @@ fn step_lines(step: Step) -> List<Text> {
       "aside: {listed(ballot.aside)}",
       "for: {ballot.in_favor.words()}",
       "against: {ballot.against.words()}",
-      "abstain: {ballot.abstaining.words()}",
+      if ballot.abstaining is some(votes) { "abstain: {votes.words()}" } else { "" },
       "result: {outcome(ballot.is_carried)}",
     ]
   }
@@ -295,13 +297,23 @@ fn Model.vote(edit self, ballot: Ballot) -> List<Text> {
   }
 
   (in_favor, against, abstaining) =
-    (ballot.in_favor.size(), ballot.against.size(), ballot.abstaining.size())
+    (ballot.in_favor.size(), ballot.against.size(), ballot.abstentions().size())
   quorum = "{heads} counted, {fewest(count => @rules.quorum.is_met(count))} needed"
   tally = "{in_favor} for, {against} against, {abstaining} abstaining"
   var rows = @attendance_rows(voters, aside)
     + ["Quorum:         {quorum}", "Votes:          {tally}, of {voters.size} who could vote"]
 
   var problems = @tally_problems(ballot, voters, aside)
+  is_incomplete = @rules.whole is :recorded
+    and ballot.abstaining is none
+    and problems.is_empty()
+    and @rules.majority.is_met(in_favor, in_favor + against)
+    and not @rules.majority.is_met(in_favor, voters.size)
+  if is_incomplete {
+    counts = "{in_favor + against} recorded of {voters.size} who could vote"
+    problems.push("incomplete tally: {counts}, and the result depends on how many abstained")
+  }
+
   if problems.is_empty() {
     whole = match @rules.whole {
       :cast => in_favor + against
@@ -367,12 +379,12 @@ fn Model.label(self, member: Person) -> Text {
 
 fn Model.tally_problems(self, ballot: Ballot, voters: [Person], aside: [Person]) -> List<Text> {
   var faults = List<Text>()
-  total = ballot.in_favor.size() + ballot.against.size() + ballot.abstaining.size()
+  total = ballot.in_favor.size() + ballot.against.size() + ballot.abstentions().size()
   if total > voters.size {
     faults.push("{total} recorded, but {voters.size} could vote")
   }
 
-  named = ballot.in_favor.named() + ballot.against.named() + ballot.abstaining.named()
+  named = ballot.in_favor.named() + ballot.against.named() + ballot.abstentions().named()
   for at, person in named {
     if named[..at].has(person) {
       faults.push("{person.name} is counted more than once")
@@ -459,6 +471,23 @@ test "it agrees on meetings that are in order until their last step" (
 
   model.compare_with_command()
   model.add(last)
+  model.compare_with_command()
+}
+
+// A random tally is seldom incomplete.
+test "it agrees on every small tally that has no abstain line" (rules: Rules, aside: People)
+    with scenarios {
+  var model = Model(rules, Notice { sent: :feb_25, announced: :mar_1 })
+  for step in opening { model.add(step) }
+  counts: List<Votes> = [:number(0), :number(1), :number(2)]
+  for in_favor in counts {
+    for against in counts {
+      for is_carried in [true, false] {
+        model.add(:vote(Ballot { aside, in_favor, against, abstaining: none, is_carried }))
+      }
+    }
+  }
+
   model.compare_with_command()
 }
 

@@ -195,17 +195,19 @@ fn describe_refusal(records: Records, refusal: Refusal) -> Text {
 fn describe_problem(records: Records, checked: CheckedMotion, problem: Problem) -> Text {
   names = records.minutes.names
   vote = checked.motion.vote
+  able = checked.verdict.turnout.able_to_vote
   match problem {
     :no_quorum => "no quorum: {quorum_summary(checked)}"
-    :too_many_votes => {
-      able = checked.verdict.turnout.able_to_vote
-      "impossible tally: {vote.tally.total()} recorded, but {able} could vote"
-    }
+    :too_many_votes => "impossible tally: {vote.tally.total()} recorded, but {able} could vote"
     :unable_to_vote(member) => {
       reason = why_unable(checked.verdict.turnout.standings[member])
       "impossible tally: {names[member]} couldn't vote ({reason})"
     }
     :voted_twice(member) => "impossible tally: {names[member]} is counted more than once"
+    :incomplete_tally => {
+      counts = "{vote.tally.total()} recorded of {able} who could vote"
+      "incomplete tally: {counts}, and the result depends on how many abstained"
+    }
     :wrong_result(decision) => {
       reason = "{vote.tally.in_favor} for and {decision.needed} needed"
       "wrong result: recorded as {vote.recorded.name}, but it {decision.outcome.name} with {reason}"

@@ -39,9 +39,10 @@ pub type Problem =
   | too_many_votes
   | unable_to_vote(MemberId)
   | voted_twice(MemberId)
+  | incomplete_tally
   | wrong_result(Decision)
 
-// There's no decision if the tally is impossible.
+// There's no decision if the tally is impossible or incomplete.
 pub data Verdict { turnout: Turnout, decision: Decision?, problems: List<Problem> }
 
 pub fn Tally.total(self) -> i128 { i128(@in_favor) + @against + (@abstaining else 0) }
@@ -74,6 +75,11 @@ pub fn judge(room: Attendance, quorum: Quorum, vote: Vote) -> Verdict {
   impossibilities = check_tally(vote, present)
   if not impossibilities.is_empty() {
     return Verdict { turnout: present, decision: none, problems: problems + impossibilities }
+  }
+
+  if needs_abstain_line(vote.majority, vote.tally, present) {
+    problems.push(:incomplete_tally)
+    return Verdict { turnout: present, decision: none, problems }
   }
 
   // Without a quorum, "failed" is the right record however the votes went.
@@ -116,6 +122,15 @@ fn check_tally(vote: Vote, present: Turnout) -> List<Problem> {
   problems
 }
 
+// Abstentions never help a motion, so it's enough to try the most that there could have been.
+fn needs_abstain_line(majority: Majority, tally: Tally, present: Turnout) -> Bool {
+  require tally.total() <= present.able_to_vote
+
+  if tally.abstaining is not none { return false }
+  fullest = Tally { ..tally, abstaining: present.able_to_vote - tally.in_favor - tally.against }
+  decide(majority, fullest, present).outcome != decide(majority, tally, present).outcome
+}
+
 fn decide(majority: Majority, tally: Tally, present: Turnout) -> Decision {
   require tally.total() <= present.able_to_vote
 
@@ -151,7 +166,7 @@ spec fn spoils_tally(problem: Problem, tally: Tally, named: [MemberId], present:
     :unable_to_vote(member) =>
       named.has(member) and present.standings.get(member)?.is_able_to_vote() != true
     :voted_twice(member) => named.count_of(member) > 1
-    :no_quorum | :wrong_result(_) => false
+    :no_quorum | :incomplete_tally | :wrong_result(_) => false
   }
 }
 
@@ -170,6 +185,15 @@ pub spec fn would_carry(in_favor: Int, room: Attendance, vote: Vote) -> Bool {
   in_favor >= 1 and reaches(in_favor, vote.majority.share, electorate(room, vote))
 }
 
+// The votes reach the majority as they're recorded, but wouldn't if everyone else had abstained.
+spec fn is_incomplete(room: Attendance, vote: Vote) -> Bool {
+  vote.majority.base is :with_abstentions
+    and vote.tally.abstaining is none
+    and is_possible(room, vote)
+    and would_carry(vote.tally.in_favor, room, vote)
+    and not reaches(vote.tally.in_favor, vote.majority.share, voters(room, vote.aside))
+}
+
 // The number needed is the fewest votes in favor that would carry the motion.
 spec fn is_decision(decision: Decision, room: Attendance, vote: Vote) -> Bool {
   decision.whole == electorate(room, vote)
@@ -179,10 +203,11 @@ spec fn is_decision(decision: Decision, room: Attendance, vote: Vote) -> Bool {
     and (decision.outcome is :carried) == would_carry(vote.tally.in_favor, room, vote)
 }
 
-// There was a quorum, the tally is possible, and the recorded result follows from it.
+// There was a quorum, the tally is possible and complete, and the recorded result follows from it.
 pub spec fn is_sound(room: Attendance, quorum: Quorum, vote: Vote) -> Bool {
   is_quorate(room, vote.aside, quorum)
     and is_possible(room, vote)
+    and not is_incomplete(room, vote)
     and (vote.recorded is :carried) == would_carry(vote.tally.in_favor, room, vote)
 }
 
@@ -190,7 +215,8 @@ pub spec fn is_sound(room: Attendance, quorum: Quorum, vote: Vote) -> Bool {
 pub spec fn is_verdict(verdict: Verdict, room: Attendance, quorum: Quorum, vote: Vote) -> Bool {
   tally = vote.tally
   is_turnout(verdict.turnout, room, vote.aside, quorum)
-    and (verdict.decision is not none) == is_possible(room, vote)
+    and (verdict.decision is not none)
+      == (is_possible(room, vote) and not is_incomplete(room, vote))
     and if verdict.decision is some(decision) { is_decision(decision, room, vote) } else { true }
     and verdict.problems.is_empty() == is_sound(room, quorum, vote)
     and every problem: Problem {
@@ -200,6 +226,7 @@ pub spec fn is_verdict(verdict: Verdict, room: Attendance, quorum: Quorum, vote:
           tally.in_favor + tally.against + (tally.abstaining else 0) > voters(room, vote.aside)
         :unable_to_vote(member) => vote.named.has(member) and not can_vote(room, vote.aside, member)
         :voted_twice(member) => vote.named.count_of(member) > 1
+        :incomplete_tally => is_incomplete(room, vote)
         :wrong_result(decision) => verdict.decision == decision
           and decision.outcome != vote.recorded
           and (decision.outcome is :failed or is_quorate(room, vote.aside, quorum))
