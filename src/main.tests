@@ -382,6 +382,61 @@ test "only those who could vote, in person or by proxy, might have abstained" wi
   })
 }
 
+test "none may be written for a count, or for who stood aside" with scenarios {
+  with_samples(() => {
+    outcome = check_body("""
+      present: Ada, Ben, Cleo, Dev, Esi, Farid, Gwen
+      motion: Approve the accounts
+      majority: ordinary
+      aside: none
+      for: 7
+      against: none
+      result: carried
+      motion: Change the name
+      majority: ordinary
+      for: None
+      against: 7
+      result: failed
+      motion: Shorten probation
+      majority: special
+      for: 2
+      against: 1
+      abstain: NONE
+      result: carried
+      """)
+    expect outcome == CommandResult {
+      stdout: """
+        Meeting of 2027-03-01 (general), with 7 voting members on the roll
+        Notice: 14 days given, 14 needed
+
+        Motion 1: Approve the accounts
+          In person:      Ada, Ben, Cleo, Dev, Esi, Farid, Gwen
+          Quorum:         7 counted, 4 needed
+          Votes:          7 for, 0 against, 0 abstaining, of 7 who could vote
+          Majority:       4 of 7 needed (more than 1/2 of votes for and against)
+          Result:         recorded as carried, confirmed
+
+        Motion 2: Change the name
+          In person:      Ada, Ben, Cleo, Dev, Esi, Farid, Gwen
+          Quorum:         7 counted, 4 needed
+          Votes:          0 for, 7 against, 0 abstaining, of 7 who could vote
+          Majority:       4 of 7 needed (more than 1/2 of votes for and against)
+          Result:         recorded as failed, confirmed
+
+        Motion 3: Shorten probation
+          In person:      Ada, Ben, Cleo, Dev, Esi, Farid, Gwen
+          Quorum:         7 counted, 4 needed
+          Votes:          2 for, 1 against, 0 abstaining, of 7 who could vote
+          Majority:       2 of 3 needed (at least 2/3 of votes and abstentions)
+          Result:         recorded as carried, confirmed
+
+        No problems found.
+
+        """,
+    }
+  })
+}
+
 test "unlimited proxies, and several that are withdrawn on one line" with scenarios {
   givers = List.filled_by(100, number => "m{number}")
   with_samples(() => {
@@ -438,6 +493,15 @@ test "files that can't be read give no report" with scenarios {
     expect run_command(arguments.replace("roll.csv", "lost.csv"))
       == refused("lost.csv: no such file or folder")
     expect run_command("minutes.txt").exit_code == 2
+  })
+}
+
+test "a roll can't have a member named None" with scenarios {
+  name = each("None", "none", "NO\u{200b}NE")
+  with_samples(() => {
+    write_file("roll.csv", "{sample_roll}{name},yes,2020-01-01,\n")
+    expect check_body("present: Ada, Ben, Cleo, Dev, Esi, Farid, Gwen")
+      == refused(`roll.csv:11: a name can't be "None", which means nobody in the minutes`)
   })
 }
 
