@@ -85,3 +85,33 @@ test "a malformed count isn't taken for a name" {
   count = each("", ",\t,", "2.5", "1,000", "2 + 1", "99999999999999999999")
   expect read_body(motion.replace("for: 3", "for: {count}")) fails Unreadable { line: 4, .. }
 }
+
+test "anywhere else, none is a name that isn't on the roll" {
+  body = each(
+    "present: none",
+    "arrives: none",
+    "leaves: none",
+    "proxy withdrawn: none",
+    "proxy: Ada, held by none",
+    motion.replace("for: 3", "for: Ada, none"),
+    motion.replace("for: 3", "for: none,"),
+    motion.replace("for: 3", "for: none of us"),
+    motion.replace("for: 3", "aside: none, Ada\nfor: 3"),
+  )
+  expect happenings(body)[0] == :stranger(9)
+}
+
+test "any name that the roll accepts is read as that member, and never as a count or as nobody" {
+  name = each("", " ", "\u{200b}", "-", "Jo ")
+    + each("None", "nONE", "no\u{ad}ne", "0")
+    + each("", "\u{a0}", ".", "t")
+  members = roll.read("{sample_roll}{name},yes,2020-01-01,") catch e {
+    expect e.line == 11 and not name.starts_with("Jo") and not name.ends_with("t")
+    return
+  }
+
+  body = motion.replace("for: 3", "aside: {name}\nfor: {name}")
+  minutes = read("date: 2027-03-01\n{body}", members, bylaws.read(sample_bylaws))
+  [Entry { happening: :motion(found), .. }] = minutes.entries else panic("one motion")
+  expect found.vote.named == [9] and found.vote.aside == Set.of([9])
+}

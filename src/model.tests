@@ -433,13 +433,12 @@ fn Model.with_files(self, scene: fn()) {
   )
 }
 
-fn Model.compare_with_command(self) {
-  expected = CommandResult {
-    exit_code: if @problems.is_empty() { 0 } else { 1 },
-    stdout: @report(),
-  }
+fn Model.expected(self) -> CommandResult {
+  CommandResult { exit_code: if @problems.is_empty() { 0 } else { 1 }, stdout: @report() }
+}
 
-  @with_files(() => { expect run_command(arguments) == expected })
+fn Model.compare_with_command(self) {
+  @with_files(() => { expect run_command(arguments) == @expected() })
 }
 
 // Random steps seldom fill a room, so a meeting opens with three members and a proxy.
@@ -522,5 +521,38 @@ test "a vote that's confirmed despite a misspelled name is just as it really was
         expect not paragraph.ends_with(", confirmed") or model.motions.has(paragraph)
       }
     }
+  })
+}
+
+test "none, in any case, gives the same report as 0 or a blank aside" (
+  rules: Rules,
+  middle: List<Step>,
+  last: Ballot,
+  capitals: [Bool; 4],
+) with scenarios {
+  var word = ""
+  for at, is_capital in capitals {
+    word.push_char(Char(if is_capital { "NONE"[at] } else { "none"[at] }))
+  }
+
+  // These give every meeting a place for the word on each kind of line.
+  closing: List<Step> = [
+    :vote(Ballot { ..last, aside: [] }),
+    :vote(Ballot { ..last, in_favor: :number(0) }),
+    :vote(Ballot { ..last, against: :number(0) }),
+    :vote(Ballot { ..last, abstaining: :number(0) }),
+  ]
+
+  var model = Model(rules, Notice { sent: :feb_25, announced: :mar_1 })
+  for step in opening + middle + closing { model.add(step) }
+
+  minutes = model.minutes.map(line => match line {
+    "aside: " => "aside: {word}"
+    else => line.replace(": 0", ": {word}")
+  })
+
+  model.with_files(() => {
+    write_file("minutes", minutes.join("\n"))
+    expect run_command(arguments) == model.expected()
   })
 }
