@@ -17,6 +17,7 @@
 8. No vote is confirmed after a line that leaves it unclear who could vote.
 9. No vote is confirmed, and no result is called wrong, where a forgotten `abstain` line could change
    whether it reached its majority.
+10. A motion with `none` for a count gets the very same report as with 0.
 
 ## Other rules
 - A quorum is at least one member, and a motion needs at least one vote in favor, whatever the

@@ -31,7 +31,7 @@ matter, and nor do invisible characters in a name.
 
 **The roll** has the columns `name`, `voting` (yes or no), `first day` and `last day` (blank for a
 current member), and may have others. A voting member has a vote from their first day through their
-last. Names must all differ, and can't be numbers, have commas or start with `#`.
+last. Names must all differ, and can't be numbers or `None`, have commas or start with `#`.
 
 **The bylaws** have no defaults. Write a notice line for each kind of meeting and a majority line
 for each kind of motion, under names of your own.
@@ -78,6 +78,9 @@ as `75%`. A majority's ending says what an abstention does:
 `aside` and `abstain` may be left out. Votes are a number or a list of names, and a vote by proxy
 goes under the name of the member whose vote it is. A motion ends with its `result`, which is
 `carried` or `failed`. Record anyone who came or went during the debate above the `motion` line.
+
+`none`, as the whole value, is the same as 0 after `for`, `against` or `abstain`, and the same as a
+blank after `aside`. Anywhere else that names go, it's a name that isn't on the roll.
 
 An `abstain` line, even `abstain: 0`, is taken at its word: a member with no recorded vote hasn't
 abstained, and that's no mistake. Without one, a tally is *incomplete* if it reaches a majority `of

@@ -83,6 +83,8 @@ pub fn parse_yes_or_no(text: Str) -> Bool? {
   }
 }
 
+pub fn says_none(text: Str) -> Bool { fold(text) == "none" }
+
 // Tells a count of votes, even a blank or malformed one, from a list of names.
 pub fn looks_like_number(text: Str) -> Bool {
   text.chars.all(char => char is '0'..='9' | '+' | '-' | '.' | ',' or is_unseen(char))

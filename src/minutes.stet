@@ -105,7 +105,7 @@ fn Reader.read_motion_line(edit self, line: Line, edit draft: Draft, rules: Byla
         else fail line.error("the bylaws have no \"{name} majority\" line")
       line.set(edit draft.majority, majority)
     }
-    "aside" => draft.aside.extend(@people(line))
+    "aside" => if not lines.says_none(line.value) { draft.aside.extend(@people(line)) }
     "for" => line.set(edit draft.in_favor, @read_votes(line, edit draft.named))
     "against" => line.set(edit draft.against, @read_votes(line, edit draft.named))
     "abstain" => line.set(edit draft.abstaining, @read_votes(line, edit draft.named))
@@ -118,6 +118,7 @@ fn Reader.read_motion_line(edit self, line: Line, edit draft: Draft, rules: Byla
 
 // Reads a count, or else the names of the members whose votes they are, which it adds to `named`.
 fn Reader.read_votes(edit self, line: Line, edit named: List<MemberId>) -> Count {
+  if lines.says_none(line.value) { return 0 }
   if lines.looks_like_number(line.value) {
     return parse_count(line.value) else fail line.expected("a whole number or a list of names")
   }

@@ -57,6 +57,10 @@ fn read_member(row: csv.Reader) -> Member {
     fail row_error(row, "a name can't be blank, be a number or have a comma")
   }
 
+  if lines.says_none(name) {
+    fail row_error(row, `a name can't be "None", which means nobody in the minutes`)
+  }
+
   is_voting =
     lines.parse_yes_or_no(cell(row, "voting")) else fail row_error(row, `"voting" needs yes or no`)
   first_day = date_cell(row, "first day") else fail row_error(row, `"first day" is blank`)
