@@ -437,6 +437,39 @@ test "none may be written for a count, or for who stood aside" with scenarios {
   })
 }
 
+test "a name matches with any apostrophe, and is shown as on the roll" with scenarios {
+  with_samples(() => {
+    write_file("roll.csv", "{sample_roll}Lou O'Neil,yes,2020-01-01,\n")
+    outcome = check_body("""
+      present: Ada, Ben, Cleo, Lou O’Neil
+      proxy: Dev, held by Lou O‘Neil
+      motion: Approve the accounts
+      majority: ordinary
+      for: 4
+      against: lou oʼneil
+      result: carried
+      """)
+    expect outcome == CommandResult {
+      stdout: """
+        Meeting of 2027-03-01 (general), with 8 voting members on the roll
+        Notice: 14 days given, 14 needed
+
+        Motion 1: Approve the accounts
+          In person:      Ada, Ben, Cleo, Lou O'Neil
+          By proxy:       Dev (held by Lou O'Neil)
+          Absent:         Esi, Farid, Gwen
+          Quorum:         5 counted, 5 needed
+          Votes:          4 for, 1 against, 0 abstaining, of 5 who could vote
+          Majority:       3 of 5 needed (more than 1/2 of votes for and against)
+          Result:         recorded as carried, confirmed
+
+        No problems found.
+
+        """,
+    }
+  })
+}
+
 test "unlimited proxies, and several that are withdrawn on one line" with scenarios {
   givers = List.filled_by(100, number => "m{number}")
   with_samples(() => {
@@ -502,6 +535,14 @@ test "a roll can't have a member named None" with scenarios {
     write_file("roll.csv", "{sample_roll}{name},yes,2020-01-01,\n")
     expect check_body("present: Ada, Ben, Cleo, Dev, Esi, Farid, Gwen")
       == refused(`roll.csv:11: a name can't be "None", which means nobody in the minutes`)
+  })
+}
+
+test "another apostrophe can't put a member on the roll twice" with scenarios {
+  with_samples(() => {
+    write_file("roll.csv", "{sample_roll}Lou O'Neil,yes,2020-01-01,\nLou O’Neil,yes,2020-01-01,\n")
+    expect check_body("present: Ada, Ben, Cleo, Dev, Esi, Farid, Gwen")
+      == refused("roll.csv:12: Lou O’Neil is on the roll twice")
   })
 }
 
