@@ -20,3 +20,7 @@ test "another kind of line break can't hide the line after it" {
 test "an accent may be typed either way" {
   expect fold(" ZOE\u{308}\u{a0} Ray") == fold("Zo\u{eb} Ray")
 }
+
+test "a label keeps its apostrophe, since it isn't a member's name" {
+  expect read("Members\u{2019} notice: 7 days")[0].label == "members\u{2019} notice"
+}

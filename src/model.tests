@@ -1,5 +1,6 @@
 // Writes out generated meetings, runs the real command on them, and compares its whole report with
 // the one that a slow model writes. The model shares no code with the program.
+import sim
 import server/scenarios { CommandResult, run_command, write_file }
 import ./main
 
@@ -554,5 +555,48 @@ test "none, in any case, gives the same report as 0 or a blank aside" (
   model.with_files(() => {
     write_file("minutes", minutes.join("\n"))
     expect run_command(arguments) == model.expected()
+  })
+}
+
+table Apostrophe | mark: Str {
+  straight       | "'"
+  left           | "\u{2018}"
+  right          | "\u{2019}"
+  modifier       | "\u{2bc}"
+}
+
+// Renames everyone on the roll, so that ada becomes 'a'da.
+fn with_apostrophes(text: Str, first: Apostrophe, second: Apostrophe) -> Text {
+  var renamed = Text(text)
+  for person in Person.all.filter(each => each is not :stranger) {
+    name = person.name
+    renamed = renamed.replace(name, "{first.mark}{name[..1]}{second.mark}{name[1..]}")
+  }
+
+  renamed
+}
+
+test "whichever apostrophes each line has, the report is the same, with the roll's spelling" (
+  rules: Rules,
+  middle: List<Step>,
+  last: Ballot,
+  first: Apostrophe,
+  second: Apostrophe,
+) with scenarios {
+  var model = Model(rules, Notice { sent: :feb_25, announced: :mar_1 })
+  for step in opening + middle + [Step.vote(last)] { model.add(step) }
+
+  minutes = model.minutes.map(
+    line => with_apostrophes(line, sim.one_of(Apostrophe.all), sim.one_of(Apostrophe.all))
+  )
+  expected = CommandResult {
+    ..model.expected(),
+    stdout: with_apostrophes(model.report(), first, second),
+  }
+
+  model.with_files(() => {
+    write_file("roll", with_apostrophes(roll_text, first, second))
+    write_file("minutes", minutes.join("\n"))
+    expect run_command(arguments) == expected
   })
 }

@@ -60,6 +60,29 @@ test "no invisible character can put a member on the roll twice" {
   }
 }
 
+const apostrophes: List<Text> = ["'", "\u{2018}", "\u{2019}", "\u{2bc}"]
+
+fn with_two_more(one: Str, other: Str) -> Roll {
+  read("{sample}{one},yes,2020-01-01,\n{other},yes,2020-01-01,")
+}
+
+test "no two apostrophes can put a member on the roll twice" {
+  name = each("O'Neil", "'t Hooft", "Ka'", "D'Arcy O'Neil")
+  (one, other) = (name.replace("'", each(apostrophes)), name.replace("'", each(apostrophes)))
+  expect with_two_more(one, other) fails Unreadable {
+    line: 12,
+    message: "{other} is on the roll twice",
+  }
+}
+
+// U+0149 is an apostrophe and an n in one character.
+expect with_two_more("Jo \u{149}", "Jo \u{2bc}n") fails Unreadable { line: 12, .. }
+
+test "names with other look-alikes, or with no apostrophe, are different members" {
+  look_alike = each("", "`", "\u{b4}", "\u{2bb}", "\u{201b}", "\u{2032}", "\u{ff07}")
+  expect with_two_more("O{each(apostrophes)}Neil", "O{look_alike}Neil").members.size == 11
+}
+
 test "a misspelled column can't give a former member a vote" {
   expect read(sample.replace("last day", "lsat day")) fails Unreadable {
     line: none,
