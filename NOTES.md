@@ -1,9 +1,5 @@
 # Notes
 
-## Open questions
-- Should the roll refuse names that only look alike, such as O'Neil with a straight and a curly
-  apostrophe? Here they're two members.
-
 ## Rules that must always hold
 1. Nobody counts twice, and nobody counts who has no vote.
 2. Once I arrive in person my proxy is over, and it doesn't come back when I leave.
@@ -18,6 +14,8 @@
 9. No vote is confirmed, and no result is called wrong, where a forgotten `abstain` line could change
    whether it reached its majority.
 10. A motion with `none` for a count gets the very same report as with 0.
+11. Which of the four apostrophes I type never changes who counts, and never lets a member count
+    twice.
 
 ## Other rules
 - A quorum is at least one member, and a motion needs at least one vote in favor, whatever the

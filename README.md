@@ -33,6 +33,11 @@ matter, and nor do invisible characters in a name.
 current member), and may have others. A voting member has a vote from their first day through their
 last. Names must all differ, and can't be numbers or `None`, have commas or start with `#`.
 
+In members' names, ' (U+0027), ‘ (U+2018), ’ (U+2019) and ʼ (U+02BC) are the same character, and the
+report uses the roll's spelling. Other look-alikes aren't matched. Names that differ by ´ for an
+apostrophe, a dash for a hyphen or a Cyrillic letter for a Latin one are different names, and count
+as two members if both are on the roll.
+
 **The bylaws** have no defaults. Write a notice line for each kind of meeting and a majority line
 for each kind of motion, under names of your own.
 
@@ -128,8 +133,9 @@ These are proved for every input, starting from the records as they were read.
   have the figures above. The findings are headed "No problems found" just if there are none.
 
 **Where the proofs stop.** These are only tested:
-- Reading the four files. That includes matching names to the roll, and choosing the notice period
-  and the majority that apply.
+- Reading the four files. That includes matching names to the roll, whichever apostrophes they have,
+  reading `none`, noticing that there's no `abstain` line, and choosing the notice period and the
+  majority that apply.
 - The order of the findings, and how often one is listed.
 - The rest of the report: the order of the motions, the lists of names, the words and figures on its
   other lines and in each finding, and the last step, which joins the lines and replaces control
@@ -139,6 +145,7 @@ These are proved for every input, starting from the records as they were read.
 
 The tests are examples, a meeting of 20,000 members, and generated meetings on which the whole
 report and the exit code have to match those of an independent model. The model has one fixed roll,
-and writes only files that can be read. Other tests make one slip at a time, by misspelling a name,
-leaving a line unfilled, commenting one out or adding an invisible character, and check that it
-can't mislead.
+and writes only files that can be read. Its meetings are also run with `none` for each 0, and with
+mixed apostrophes in the names. Other tests make one slip at a time, by misspelling a name, leaving
+a line unfilled, commenting one out or adding an invisible character, and check that it can't
+mislead.

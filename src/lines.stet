@@ -8,7 +8,7 @@ pub data Unreadable { line: Int?, message: Text }
 // The label is folded, and the value is as it was written.
 pub data Line { number: Int, label: Text, value: Text }
 
-// Returns the form in which names and phrases are compared. It ignores case, spacing, and the
+// Returns the form in which labels and phrases are compared. It ignores case, spacing, and the
 // invisible characters that come along with pasted text.
 pub fn fold(text: Str) -> Text {
   var visible = ""

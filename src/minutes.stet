@@ -159,7 +159,7 @@ fn Reader.people(edit self, line: Line) -> List<MemberId> {
 }
 
 fn Reader.person(edit self, line: Line, name: Str) -> MemberId {
-  key = fold(name)
+  key = roll.name_key(name)
   if @ids.get(key) is some(known) { return known }
 
   stranger = @names.size

@@ -8,7 +8,14 @@ pub data Member { name: Text, is_voting: Bool, first_day: Date, last_day: Date? 
 
 pub data Roll {
   members: List<Member>,
-  ids: Map<Text, MemberId>,  // by folded name
+  ids: Map<Text, MemberId>,  // by name_key
+}
+
+// Returns the form in which members' names are compared. Word processors change apostrophes.
+pub fn name_key(name: Str) -> Text {
+  folded = fold(name)
+  if folded.is_ascii() { return folded }  // This spares most names three copies.
+  folded.replace("\u{2018}", "'").replace("\u{2019}", "'").replace("\u{2bc}", "'")
 }
 
 pub fn Member.has_vote_on(self, day: Date) -> Bool {
@@ -35,7 +42,7 @@ fn read_rows(text: Str) -> Roll {
   while rows.next() {
     if rows.row.all(each => each.is_blank()) { continue }
     member = read_member(rows)
-    key = fold(member.name)
+    key = name_key(member.name)
     if roll.ids.has(key) { fail row_error(rows, "{member.name} is on the roll twice") }
     roll.ids[key] = roll.members.size
     roll.members.push(member)
