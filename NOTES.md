@@ -16,6 +16,10 @@
 10. A motion with `none` for a count gets the very same report as with 0.
 11. Which of the four apostrophes I type never changes who counts, and never lets a member count
     twice.
+12. Where the agenda is checked, no motion is confirmed that's late, or that needed announcing and
+    wasn't, and no `item` vote is confirmed under another majority than was announced.
+13. No item with a majority has two `item` votes confirmed, or drops out of the minutes unreported.
+14. Records with no agenda lines, in any file, get no `Agenda` row and no finding about the agenda.
 
 ## Other rules
 - A quorum is at least one member, and a motion needs at least one vote in favor, whatever the
@@ -52,5 +56,18 @@
   other line break inside it, such as a lone CR, since that could hide the line that follows.
 - Notice and membership are reckoned on the date in the minutes. If the notice announced another
   date, that's reported.
-- "Confirmed" is about one vote's quorum, tally and result. Short notice is reported once, for the
-  whole meeting, and the votes are still checked.
+- "Confirmed" is about one vote's place on the agenda, quorum, tally and result. The meeting's short
+  notice is reported once, and the votes are still checked. Where the agenda is checked, it may also
+  make items late.
+- A motion's findings about the agenda come in the order not announced, late item, wrong majority,
+  already decided, and before any lack of a quorum. They put no other vote in doubt, and the quorum,
+  tally and result are still checked, by the motion's own `majority` line.
+- A late item is reported at each vote or amendment on it, so not at all if it's only `not put`.
+- An item is decided by its first `item` vote that had a quorum as recorded, even one that's in
+  doubt. An item for discussion is never late, decided or missing.
+- An `item` vote without a quorum decides nothing, but keeps its item from being missing. Missing
+  items come last, in the agenda's order.
+- `not put` may name any item, any number of times. An item that's named twice on one line counts
+  once.
+- Only `none` excuses a motion from being announced. `0 days` doesn't.
+- IDs are compared as text, so `4`, `04` and `4.` are three items. `none` is an ID like any other.
