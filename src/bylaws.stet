@@ -53,6 +53,16 @@ pub fn read(text: Str) -> Bylaws {
   }
 }
 
+// Reads a line of another file, whose value is the name of a majority.
+pub fn Bylaws.majority_name(self, line: Line) -> Text {
+  name = fold(line.value)
+  if not @majorities.has(name) {
+    fail line.error("the bylaws have no \"{name} majority\" line")
+  }
+
+  name
+}
+
 fn read_notice_period(line: Line) -> NoticePeriod {
   parse_notice_period(fold(line.value))
     else fail line.expected(`a period such as "14 days" or "14 clear days"`)

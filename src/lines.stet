@@ -6,7 +6,7 @@ import unicode
 pub data Unreadable { line: Int?, message: Text }
 
 // The label is folded, and the value is as it was written.
-pub data Line { number: Int, label: Text, value: Text }
+pub data Line { number: Int, label: Text, written_label: Text, value: Text }
 
 // Returns the form in which labels and phrases are compared. It ignores case, spacing, and the
 // invisible characters that come along with pasted text.
@@ -23,6 +23,11 @@ fn is_unseen(char: Char) -> Bool { char.is_space() or unicode.is_default_ignorab
 
 pub fn trim(text: Str) -> Str { unicode.trim_where(text, char => is_unseen(char)) }
 
+// Folding can't show this, since it turns a few other letters into ASCII ones, such as ß into ss.
+pub fn looks_like_ascii(text: Str) -> Bool {
+  text.chars.all(char => char.utf8_size() == 1 or is_unseen(char))
+}
+
 // Leaves out blank lines and comments.
 pub fn read(text: Str) -> List<Line> {
   var found = List<Line>()
@@ -37,7 +42,7 @@ pub fn read(text: Str) -> List<Line> {
     (label, some(value)) = content.cut(':')
       else fail Unreadable { line: number, message: `expected "label: value", or a # comment` }
 
-    found.push(Line { number, label: fold(label), value: trim(value) })
+    found.push(Line { number, label: fold(label), written_label: trim(label), value: trim(value) })
   }
 
   found

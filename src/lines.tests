@@ -1,6 +1,12 @@
 test "comments, blank lines, case and spacing don't matter" {
-  expect read("\u{feff}# a note\r\n\r\n  Proxies  Per Holder :  Item #2: Pay \r\n")
-    == [Line { number: 3, label: "proxies per holder", value: "Item #2: Pay" }]
+  expect read("\u{feff}# a note\r\n\r\n  Proxies  Per Holder :  Item #2: Pay \r\n") == [
+    Line {
+      number: 3,
+      label: "proxies per holder",
+      written_label: "Proxies  Per Holder",
+      value: "Item #2: Pay",
+    },
+  ]
 }
 
 test "a line that has no label is refused" {
@@ -14,7 +20,7 @@ test "another kind of line break can't hide the line after it" {
 
   // At either end of a line, it hides nothing.
   expect read("{line_break}leaves: Ada{line_break}\r\n")
-    == [Line { number: 1, label: "leaves", value: "Ada" }]
+    == [Line { number: 1, label: "leaves", written_label: "leaves", value: "Ada" }]
 }
 
 test "an accent may be typed either way" {

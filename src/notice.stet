@@ -1,7 +1,18 @@
-// Reads the notice of a meeting, and says whether it went out in time.
+// Reads the notice of a meeting and its agenda, and says whether it went out in time.
 import time { Date }
 import ./bylaws { Bylaws, NoticePeriod }
-import ./lines
+import ./lines { Line }
+
+// An item's position on the agenda.
+pub type ItemIndex = Size
+
+pub data Item {
+  id: Text,  // in lower case
+  title: Text,
+  line: Int,
+  majority: Text? = none,   // none for an item that's for discussion
+  announced: Date? = none,  // none if it went out with the notice
+}
 
 pub data Notice {
   kind: Text,
@@ -10,10 +21,13 @@ pub data Notice {
   sent_line: Int,
   announced: Date,
   announced_line: Int,
+  items: List<Item>,
+  indexes: Map<Text, ItemIndex>,  // by ID
 }
 
 pub fn read(text: Str, rules: Bylaws) -> Notice {
   var meeting: (Text, NoticePeriod)? = none, sent: (Date, Int)? = none, date: (Date, Int)? = none
+  var items = List<Item>(), indexes = Map<Text, ItemIndex>()
   for line in lines.read(text) {
     match line.label {
       "meeting" => {
@@ -24,14 +38,39 @@ pub fn read(text: Str, rules: Bylaws) -> Notice {
       }
       "sent" => line.set(edit sent, (line.date(), line.number))
       "date" => line.set(edit date, (line.date(), line.number))
-      else => fail line.unknown()
+      "majority" | "announced" => {
+        edit item = items.last() else fail line.error("\"{line.label}\" belongs below an item")
+        if line.label == "majority" {
+          line.set(edit item.majority, rules.majority_name(line))
+        } else {
+          line.set(edit item.announced, line.date())
+        }
+      }
+      else => {
+        item = read_item(line)
+        if indexes.has(item.id) { fail line.repeated() }
+        indexes[item.id] = items.size
+        items.push(item)
+      }
     }
   }
 
   (kind, period) = meeting else fail lines.missing("meeting")
   (sent_on, sent_line) = sent else fail lines.missing("sent")
   (announced, announced_line) = date else fail lines.missing("date")
-  Notice { kind, period, sent: sent_on, sent_line, announced, announced_line }
+  Notice { kind, period, sent: sent_on, sent_line, announced, announced_line, items, indexes }
+}
+
+fn read_item(line: Line) -> Item {
+  ("item", rest) = line.label.cut(' ') else fail line.unknown()
+  id = rest else fail line.error(`an item needs an ID, as in "item 4a: TITLE"`)
+  is_well_formed = id.bytes.all(byte => byte is 'a'..='z' | '0'..='9' | '.')
+  if not is_well_formed or not lines.looks_like_ascii(line.written_label) {
+    fail line.error("\"{line.written_label}\" needs an ID of ASCII letters, digits and dots")
+  }
+
+  if line.value.is_empty() { fail line.expected("a title") }
+  Item { id, title: line.value, line: line.number }
 }
 
 // Counts days as the bylaws do. Returns none if the notice was sent after the meeting.

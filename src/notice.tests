@@ -39,3 +39,57 @@ test "a notice that can't be checked is refused" {
   label = each("meeting", "sent", "date")
   expect read(sample.replace(label, "# {label}"), rules) fails Unreadable { line: none, .. }
 }
+
+test "a majority or a date belongs to the nearest item above" {
+  agenda = """
+    Item  4A : Probation: six months
+      announced: 2027-02-05
+    {sample}  majority: Special
+    item 3.1: Sales report
+    """
+  expect read(agenda, bylaws.read(sample_bylaws)).items == [
+    Item {
+      id: "4a",
+      title: "Probation: six months",
+      line: 1,
+      majority: "special",
+      announced: Date.parse("2027-02-05"),
+    },
+    Item { id: "3.1", title: "Sales report", line: 7 },
+  ]
+}
+
+test "an item that's malformed, repeated or blank is refused" {
+  // The last three would be ASCII once they're folded.
+  label = each(
+    "item",
+    "item5",
+    "item 4-a",
+    "item 4 a",
+    "item 4,5",
+    "item é",
+    "ITEM 4A",
+    "items 5",
+    "item ß",
+    "item \u{212a}",
+    "item \u{fb01}",
+  )
+  rules = bylaws.read(sample_bylaws)
+  expect read("{sample}item 4a: Tea\n{label}: Coffee", rules) fails Unreadable { line: 5, .. }
+  expect read("{sample}item 4a: \u{200b}", rules) fails Unreadable { line: 4, .. }
+}
+
+test "an item's line is refused if it has no item, or is given twice" {
+  line = each("majority: special", "announced: 2027-02-05")
+  rules = bylaws.read(sample_bylaws)
+  expect read("{sample}{line}\nitem 1: Tea", rules) fails Unreadable { line: 4, .. }
+  expect read("{sample}item 1: Tea\n{line}\n{line}", rules) fails Unreadable { line: 6, .. }
+}
+
+test "an item's majority has to be in the bylaws, and its date on the calendar" {
+  line = each("majority: simple", "majority:", "announced: 2027-02-30", "announced:")
+  expect read("{sample}item 1: Tea\n{line}", bylaws.read(sample_bylaws)) fails Unreadable {
+    line: 5,
+    ..,
+  }
+}
