@@ -34,9 +34,10 @@ fn load<T: Owned>(file: cli.File, parse: fn(Str) -> T fails Unreadable) -> T {
 fn load_records(options: Options) -> Records {
   rules = load(options.bylaws, text => bylaws.read(text))
   members = load(options.roll, text => roll.read(text))
+  announcement = load(options.notice, text => notice.read(text, rules))
   Records {
-    notice: load(options.notice, text => notice.read(text, rules)),
-    minutes: load(options.minutes, text => minutes.read(text, members, rules)),
+    minutes: load(options.minutes, text => minutes.read(text, members, rules, announcement)),
+    notice: announcement,
     rules,
     roll: members,
   }

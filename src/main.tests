@@ -598,3 +598,16 @@ test "commenting out a line of any file is like erasing it, or else is refused" 
     }
   })
 }
+
+test "a motion's first row gives its item's title from the notice" with scenarios {
+  (line, row) = each(("item: 4A", "item 4a"), ("amends: 4a", "amends item 4a"))
+  with_samples(() => {
+    write_file("notice.txt", "{sample_notice}item 4A: Tea\u{1b}[2J\nmajority: ordinary")
+    write_file("minutes.txt", sample_minutes.replace("accounts", "accounts\n{line}"))
+    expect run_command(arguments).stdout.lines()[3..6] == [
+      "Motion 1: Approve the 2026 accounts",
+      "  Agenda:         {row}, Tea\u{fffd}[2J",
+      "  In person:      Ada, Ben, Cleo",
+    ]
+  })
+}

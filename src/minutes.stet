@@ -4,10 +4,14 @@ import unicode
 import ./attendance { Event, MemberId }
 import ./bylaws { Bylaws }
 import ./lines { Line, fold }
+import ./notice { ItemIndex, Notice }
 import ./roll { Roll }
-import ./voting { Count, Majority, Outcome, Tally, Vote }
+import ./voting { Count, Outcome, Tally, Vote }
 
-pub data Motion { title: Text, vote: Vote }
+// The item that a motion is about. Unless it's an amendment, it's the vote on that item.
+pub data Subject { item: ItemIndex, is_amendment: Bool }
+
+pub data Motion { title: Text, subject: Subject?, majority_name: Text, vote: Vote }
 
 pub type Happening =
   | event(Event)
@@ -29,7 +33,8 @@ type Reader { names: List<Text>, ids: Map<Text, MemberId>, entries: List<Entry> 
 // A motion whose result hasn't been read yet.
 type Draft {
   opening: Line,
-  majority: Majority? = none,
+  subject: Subject? = none,
+  majority_name: Text? = none,
   aside: Set<MemberId> = Set(),
   in_favor: Count? = none,
   against: Count? = none,
@@ -37,17 +42,17 @@ type Draft {
   named: List<MemberId> = [],
 }
 
-pub fn read(text: Str, members: Roll, rules: Bylaws) -> Minutes {
+pub fn read(text: Str, members: Roll, rules: Bylaws, announcement: Notice) -> Minutes {
   var reader = Reader { names: members.members.map(member => member.name), ids: members.ids }
   var date: Date? = none, open: Draft? = none
 
   for line in lines.read(text) {
     if edit open is some(draft) {
       if line.label == "result" {
-        reader.add(draft.opening, :motion(draft.finish(line)))
+        reader.add(draft.opening, :motion(draft.finish(line, rules)))
         open = none
       } else {
-        reader.read_motion_line(line, edit draft, rules)
+        reader.read_motion_line(line, edit draft, rules, announcement)
       }
     } else if line.label == "motion" {
       open = Draft { opening: line }
@@ -76,7 +81,7 @@ fn Reader.read_attendance_line(edit self, line: Line) {
     "leaves" => @people(line).map(member => :leave(member))
     "proxy" => [@read_proxy(line)]
     "proxy withdrawn" => @people(line).map(member => :withdraw_proxy(member))
-    "majority" | "aside" | "for" | "against" | "abstain" | "result" =>
+    "item" | "amends" | "majority" | "aside" | "for" | "against" | "abstain" | "result" =>
       fail line.error("\"{line.label}\" belongs in a motion, which ends at its \"result\" line")
     else => fail line.unknown()
   }
@@ -97,14 +102,23 @@ fn parse_proxy(text: Str) -> (Text, Text)? {
   (giver, words[2..].join(" "))
 }
 
-fn Reader.read_motion_line(edit self, line: Line, edit draft: Draft, rules: Bylaws) {
+fn Reader.read_motion_line(
+  edit self,
+  line: Line,
+  edit draft: Draft,
+  rules: Bylaws,
+  announcement: Notice,
+) {
   match line.label {
-    "majority" => {
-      name = fold(line.value)
-      majority = rules.majorities.get(name)
-        else fail line.error("the bylaws have no \"{name} majority\" line")
-      line.set(edit draft.majority, majority)
+    "item" | "amends" => {
+      if draft.subject is not none {
+        fail line.error(`a motion can have only one "item" or "amends" line`)
+      }
+
+      item = announcement.find_item(line, line.value)
+      draft.subject = Subject { item, is_amendment: line.label == "amends" }
     }
+    "majority" => line.set(edit draft.majority_name, rules.majority_name(line))
     "aside" => if not lines.says_none(line.value) { draft.aside.extend(@people(line)) }
     "for" => line.set(edit draft.in_favor, @read_votes(line, edit draft.named))
     "against" => line.set(edit draft.against, @read_votes(line, edit draft.named))
@@ -130,10 +144,11 @@ fn Reader.read_votes(edit self, line: Line, edit named: List<MemberId>) -> Count
 
 fn parse_count(digits: Str) -> Count? { Count.of(try digits.parse_digits(10)) }
 
-fn Draft.finish(self, result_line: Line) -> Motion {
+fn Draft.finish(self, result_line: Line, rules: Bylaws) -> Motion {
   recorded =
     Outcome.from_name(fold(result_line.value)) else fail result_line.expected("carried or failed")
-  majority = @majority else fail @missing("majority")
+  majority_name = @majority_name else fail @missing("majority")
+  majority = rules.majorities.get(majority_name) else panic("the name was checked as it was read")
   tally = Tally {
     in_favor: @in_favor else fail @missing("for"),
     against: @against else fail @missing("against"),
@@ -142,6 +157,8 @@ fn Draft.finish(self, result_line: Line) -> Motion {
 
   Motion {
     title: @opening.value,
+    subject: @subject,
+    majority_name,
     vote: Vote { majority, aside: @aside, tally, named: @named, recorded },
   }
 }

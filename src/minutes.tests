@@ -2,11 +2,14 @@ import ./lines { Unreadable }
 
 const sample_bylaws: Str = embed "../example/bylaws.txt"
 const sample_roll: Str = embed "../example/roll.csv"
+const sample_notice: Str = embed "../example/notice.txt"
 const motion = "motion: Tea\nmajority: ordinary\nfor: 3\nagainst: 1\nresult: carried\n"
 
 // The first line is the date, so `body` starts on line 2.
-fn read_body(body: Str) -> Minutes {
-  read("date: 2027-03-01\n{body}", roll.read(sample_roll), bylaws.read(sample_bylaws))
+fn read_body(body: Str, roll_text: Str = sample_roll) -> Minutes {
+  rules = bylaws.read(sample_bylaws)
+  announcement = notice.read("{sample_notice}item 1: Tea\nitem 4k: Coffee", rules)
+  read("date: 2027-03-01\n{body}", roll.read(roll_text), rules, announcement)
 }
 
 fn happenings(body: Str) -> List<Happening> {
@@ -105,13 +108,38 @@ test "any name that the roll accepts is read as that member, and never as a coun
   name = each("", " ", "\u{200b}", "-", "Jo ")
     + each("None", "nONE", "no\u{ad}ne", "0")
     + each("", "\u{a0}", ".", "t")
-  members = roll.read("{sample_roll}{name},yes,2020-01-01,") catch e {
+  roll_text = "{sample_roll}{name},yes,2020-01-01,"
+  _ = roll.read(roll_text) catch e {
     expect e.line == 11 and not name.starts_with("Jo") and not name.ends_with("t")
     return
   }
 
   body = motion.replace("for: 3", "aside: {name}\nfor: {name}")
-  minutes = read("date: 2027-03-01\n{body}", members, bylaws.read(sample_bylaws))
+  minutes = read_body(body, roll_text)
   [Entry { happening: :motion(found), .. }] = minutes.entries else panic("one motion")
   expect found.vote.named == [9] and found.vote.aside == Set.of([9])
+}
+
+test "a motion may be the vote on an item, or amend one" {
+  (line, subject) = each(
+    ("item: 1", Subject { item: 0, is_amendment: false }),
+    ("Amends: 4K", Subject { item: 1, is_amendment: true }),
+  )
+  [:motion(found)] = happenings(motion.replace("for:", "{line}\nfor:")) else panic("one motion")
+  expect found.subject == subject and found.majority_name == "ordinary"
+}
+
+test "a motion can name only an item that the notice has" {
+  line = each("item: ", "amends: ") + each("", "7", "01", "1.", "1, 4k", "none", "4\u{212a}")
+  expect read_body(motion.replace("for:", "{line}\nfor:")) fails Unreadable { line: 4, .. }
+}
+
+test "a motion can name only one item, and only above its result" {
+  (first, second) = (each("item: 1", "amends: 1"), each("item: 1", "item: 4k", "amends: 1"))
+  expect read_body(motion.replace("for:", "{first}\n{second}\nfor:")) fails Unreadable {
+    line: 5,
+    ..,
+  }
+
+  expect read_body(motion + first) fails Unreadable { line: 7, .. }
 }

@@ -73,6 +73,13 @@ fn read_item(line: Line) -> Item {
   Item { id, title: line.value, line: line.number }
 }
 
+// Reads an ID on a line of the minutes.
+pub fn Notice.find_item(self, line: Line, id: Str) -> ItemIndex {
+  if id.is_empty() { fail line.expected("an item's ID") }
+  if lines.looks_like_ascii(id) and @indexes.get(lines.fold(id)) is some(index) { return index }
+  fail line.error("the notice has no item \"{id}\"")
+}
+
 // Counts days as the bylaws do. Returns none if the notice was sent after the meeting.
 pub fn Notice.days_given(self, held: Date) -> Int? {
   // It's the longest period that this notice would have been in time for.

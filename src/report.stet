@@ -100,6 +100,12 @@ fn describe_motion(records: Records, checked: CheckedMotion) -> List<Text> {
   turnout = checked.verdict.turnout
   vote = checked.motion.vote
   var groups = List.filled(Group.all.size, List<Text>()), rows = List<Text>()
+  if checked.motion.subject is some(subject) {
+    item = records.notice.items[subject.item]
+    verb = if subject.is_amendment { "amends " } else { "" }
+    rows.push(row("Agenda", "{verb}item {item.id}, {item.title}"))
+  }
+
   for member, standing in turnout.standings {
     (group, label) = describe_standing(records, member, standing) else continue
     groups[Int(group)].push(label)
