@@ -1,4 +1,5 @@
 // Goes through a meeting in order, and collects what's wrong with its records.
+import ./agenda { Objection }
 import ./attendance {
   Attendance, MemberId, Refusal, empty_room, is_contradiction, is_possible, is_reason,
 }
@@ -13,11 +14,14 @@ pub data Records { rules: Bylaws, roll: Roll, notice: Notice, minutes: Minutes }
 pub data CheckedMotion {
   line: Int,
   motion: Motion,
+  objections: List<Objection>,
   verdict: Verdict,
   doubt: Int?,  // the first line before the vote that leaves it unclear who could vote
 }
 
-pub fn CheckedMotion.is_confirmed(self) -> Bool { @verdict.problems.is_empty() and @doubt is none }
+pub fn CheckedMotion.is_confirmed(self) -> Bool {
+  @objections.is_empty() and @verdict.problems.is_empty() and @doubt is none
+}
 
 // A line is in the minutes.
 pub type Finding =
@@ -25,6 +29,7 @@ pub type Finding =
   | other_date_announced
   | stranger(line: Int, MemberId)
   | refused(line: Int, Refusal)
+  | bad_motion(motion_index: Size, Objection)
   | bad_vote(motion_index: Size, Problem)
 
 pub data Audit { voting_members: Size, motions: List<CheckedMotion>, findings: List<Finding> }
@@ -65,9 +70,11 @@ pub fn check(records: Records) -> Audit {
         if room.record(event) is some(refusal) { findings.push(:refused(entry.line, refusal)) }
       }
       :motion(motion) => {
+        objections = agenda.objections(motion, records.rules, records.notice)
+        for objection in objections { findings.push(:bad_motion(motions.size, objection)) }
         verdict = voting.judge(room, records.rules.quorum, motion.vote)
         for problem in verdict.problems { findings.push(:bad_vote(motions.size, problem)) }
-        motions.push(CheckedMotion { line: entry.line, motion, verdict, doubt })
+        motions.push(CheckedMotion { line: entry.line, motion, objections, verdict, doubt })
       }
     }
   }
@@ -147,6 +154,8 @@ spec fn is_true(finding: Finding, motions: [CheckedMotion], records: Records) ->
         and not is_possible(room_at(records, at), event)
         and is_reason(reason, room_at(records, at), event)
     }
+    :bad_motion(index, objection) =>
+      motions.get(index) is some(checked) and checked.objections.has(objection)
     :bad_vote(index, problem) =>
       motions.get(index) is some(checked) and checked.verdict.problems.has(problem)
   }

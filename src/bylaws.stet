@@ -7,11 +7,14 @@ import ./voting { Base, Majority }
 // Clear days leave out both the day of sending and the day of the meeting.
 pub data NoticePeriod { days: Size, in_clear_days: Bool }
 
+pub type MotionNotice = not_needed | period(NoticePeriod)
+
 pub data Bylaws {
   notice_periods: Map<Text, NoticePeriod>,  // by kind of meeting
   quorum: Quorum,
   proxy_limit: Size,
-  majorities: Map<Text, Majority>,  // by name
+  majorities: Map<Text, Majority>,         // by name
+  motion_notice: Map<Text, MotionNotice>,  // by the name of a majority
 }
 
 const no_limit = Size.largest()
@@ -20,6 +23,7 @@ pub fn read(text: Str) -> Bylaws {
   var notice_periods = Map<Text, NoticePeriod>(), majorities = Map<Text, Majority>()
   var size: QuorumSize? = none, proxy_limit: Size? = none
   var counts_proxies: Bool? = none, counts_aside: Bool? = none
+  var motion_lines = Map<Text, Line>()  // Each may come before the majority that it names.
 
   for line in lines.read(text) {
     if line.label.strip_suffix(" notice") is some(kind) {
@@ -28,6 +32,9 @@ pub fn read(text: Str) -> Bylaws {
     } else if line.label.strip_suffix(" majority") is some(name) {
       if majorities.has(name) { fail line.repeated() }
       majorities[name] = read_majority(line)
+    } else if line.label.strip_prefix("notice for ")?.strip_suffix(" motions") is some(name) {
+      if motion_lines.has(name) { fail line.repeated() }
+      motion_lines[name] = line
     } else {
       match line.label {
         "quorum" => line.set(edit size, read_quorum_size(line))
@@ -37,6 +44,12 @@ pub fn read(text: Str) -> Bylaws {
         else => fail line.unknown()
       }
     }
+  }
+
+  var motion_notice = Map<Text, MotionNotice>()
+  for name, line in motion_lines {
+    if not majorities.has(name) { fail no_such_majority(line, name) }
+    motion_notice[name] = read_motion_notice(line)
   }
 
   quorum = Quorum {
@@ -50,17 +63,26 @@ pub fn read(text: Str) -> Bylaws {
     quorum,
     proxy_limit: proxy_limit else fail lines.missing("proxies per holder"),
     majorities,
+    motion_notice,
   }
 }
 
 // Reads a line of another file, whose value is the name of a majority.
 pub fn Bylaws.majority_name(self, line: Line) -> Text {
   name = fold(line.value)
-  if not @majorities.has(name) {
-    fail line.error("the bylaws have no \"{name} majority\" line")
-  }
-
+  if not @majorities.has(name) { fail no_such_majority(line, name) }
   name
+}
+
+fn no_such_majority(line: Line, name: Str) -> lines.Unreadable {
+  line.error("the bylaws have no \"{name} majority\" line")
+}
+
+fn read_motion_notice(line: Line) -> MotionNotice {
+  if lines.says_none(line.value) { return :not_needed }
+  period = parse_notice_period(fold(line.value))
+    else fail line.expected(`a period such as "21 clear days", or "none"`)
+  :period(period)
 }
 
 fn read_notice_period(line: Line) -> NoticePeriod {

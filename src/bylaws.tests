@@ -20,6 +20,7 @@ test "the sample bylaws" {
       ("ordinary", Majority { share: over_half, base: :for_and_against }),
       ("special", Majority { share: two_thirds, base: :with_abstentions }),
     ]),
+    motion_notice: Map(),
   }
 }
 
@@ -75,4 +76,24 @@ test "no rule has a default" {
     line: none,
     message: "there's no \"{label}\" line",
   }
+}
+
+test "notice for motions may come above or below its majority" {
+  text = "Notice for Special motions: 21 clear days\n{sample}notice for ordinary motions: NONE"
+  expect read(text).motion_notice == Map.of_pairs([
+    ("special", MotionNotice.period(NoticePeriod { days: 21, in_clear_days: true })),
+    ("ordinary", MotionNotice.not_needed),
+  ])
+}
+
+test "notice for motions is refused if it's repeated or unclear" {
+  extra = each(
+    "notice for special motions: none",
+    "notice for ordinary motions:",
+    "notice for ordinary motions: 3 weeks",
+    "notice for general motions: none",
+    "notice for motions: none",
+    "annual notice: none",
+  )
+  expect read("{sample}notice for special motions: none\n{extra}") fails Unreadable { line: 13, .. }
 }

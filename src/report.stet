@@ -1,5 +1,6 @@
 // Words an audit for the secretary: how each vote stood, and then each problem with its line.
 import printf
+import ./agenda { Objection }
 import ./attendance { MemberId, Refusal }
 import ./audit { Audit, CheckedMotion, Finding, Records }
 import ./turnout { Standing }
@@ -82,8 +83,9 @@ table Group | heading: Str {
 }
 
 fn describe_motion(records: Records, checked: CheckedMotion) -> List<Text> {
-  // Any problem or doubt at all keeps a vote from being confirmed.
-  spec is_clear = checked.verdict.problems.is_empty() and checked.doubt is none
+  // Any objection, problem or doubt at all keeps a vote from being confirmed.
+  spec is_clear =
+    checked.objections.is_empty() and checked.verdict.problems.is_empty() and checked.doubt is none
   claim result.last() is some(last)
     and last.ends_with(", confirmed") == is_clear
     and last.ends_with(", NOT confirmed") != is_clear
@@ -171,6 +173,11 @@ fn describe_finding(records: Records, checked: Audit, files: FileNames, finding:
     :stranger(line, person) =>
       "{files.minutes}:{line}: unknown name: {records.minutes.names[person]} isn't on the roll"
     :refused(line, refusal) => "{files.minutes}:{line}: {describe_refusal(records, refusal)}"
+    :bad_motion(index, objection) => {
+      motion = checked.motions[index]
+      words = describe_objection(records, objection)
+      "{files.minutes}:{motion.line}: motion {index + 1}: {words}"
+    }
     :bad_vote(index, problem) => {
       motion = checked.motions[index]
       words = describe_problem(records, motion, problem)
@@ -195,6 +202,14 @@ fn describe_refusal(records: Records, refusal: Refusal) -> Text {
       "excess proxy: {names[holder]} may hold {limit}, so {names[giver]}'s isn't counted"
     }
     :no_proxy(giver) => "invalid proxy: {names[giver]} has none to withdraw"
+  }
+}
+
+fn describe_objection(records: Records, objection: Objection) -> Text {
+  items = records.notice.items
+  match objection {
+    :no_item => "not announced: it has no item on the agenda"
+    :for_discussion(item) => "not announced: item {items[item].id} is for discussion only"
   }
 }
 
