@@ -1,15 +1,46 @@
 // Judges a motion against the agenda that the members were sent.
-import ./bylaws { Bylaws }
+import time { Date }
+import ./bylaws { Bylaws, NoticePeriod }
 import ./minutes { Motion }
 import ./notice { ItemIndex, Notice }
 
 // Why a motion shouldn't have been put as it was, however the votes went.
-pub type Objection = no_item | for_discussion(ItemIndex)
+pub type Objection =
+  | no_item
+  | for_discussion(ItemIndex)
+  | late(ItemIndex, needed: NoticePeriod)
+  | wrong_majority(ItemIndex, announced_as: Text)
 
-pub fn objections(motion: Motion, rules: Bylaws, announcement: Notice) -> List<Objection> {
+pub fn objections(
+  motion: Motion,
+  rules: Bylaws,
+  announcement: Notice,
+  held: Date,
+) -> List<Objection> {
   is_checked = not announcement.items.is_empty() or not rules.motion_notice.is_empty()
   is_excused = rules.motion_notice.get(motion.majority_name) is some(:not_needed)
   subject = motion.subject else return if is_checked and not is_excused { [:no_item] } else { [] }
   item = announcement.items[subject.item]
-  if item.majority is none and not is_excused { [:for_discussion(subject.item)] } else { [] }
+  majority = item.majority else return if is_excused { [] } else { [:for_discussion(subject.item)] }
+
+  var found = List<Objection>()
+  if period_for(majority, rules, announcement) is some(period)
+      and notice.is_late(announcement.sent_on(item), held, period) {
+    found.push(:late(subject.item, period))
+  }
+
+  if not subject.is_amendment and motion.majority_name != majority {
+    found.push(:wrong_majority(subject.item, majority))
+  }
+
+  found
+}
+
+// Returns none if an item with this majority needs no notice.
+fn period_for(majority: Str, rules: Bylaws, announcement: Notice) -> NoticePeriod? {
+  match rules.motion_notice.get(majority) {
+    some(:not_needed) => none
+    some(:period(period)) => period
+    none => announcement.period
+  }
 }

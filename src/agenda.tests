@@ -156,3 +156,240 @@ test "notice for motions has the agenda checked, even if it has no items" with s
     stdout: report,
   })
 }
+
+test "a motion has to be announced, and put under the majority that was announced" with scenarios {
+  notice_text = """
+    meeting: general
+    sent: 2027-02-01
+    date: 2027-03-01
+    item 2: Sales report
+    item 3: Change the name
+      majority: special
+    item 4: Raise the share price
+      majority: special
+    """
+  minutes_text = """
+    date: 2027-03-01
+    present: Ada, Ben, Cleo, Dev, Esi
+    motion: Dissolve the cooperative
+      majority: ordinary
+      for: 3
+      against: 2
+      result: carried
+    motion: Hire a salesperson
+      item: 2
+      majority: ordinary
+      for: 2
+      against: 3
+      result: carried
+    motion: Change the name
+      item: 3
+      majority: ordinary
+      for: 3
+      against: 2
+      result: carried
+    motion: Raise the share price
+      item: 4
+      majority: procedural
+      for: 5
+      against: 0
+      result: carried
+    """
+  report = """
+    Meeting of 2027-03-01 (general), with 7 voting members on the roll
+    Notice: 28 days given, 14 needed
+
+    Motion 1: Dissolve the cooperative
+      In person:      Ada, Ben, Cleo, Dev, Esi
+      Absent:         Farid, Gwen
+      Quorum:         5 counted, 4 needed
+      Votes:          3 for, 2 against, 0 abstaining, of 5 who could vote
+      Majority:       3 of 5 needed (more than 1/2 of votes for and against)
+      Result:         recorded as carried, NOT confirmed
+
+    Motion 2: Hire a salesperson
+      Agenda:         item 2, Sales report
+      In person:      Ada, Ben, Cleo, Dev, Esi
+      Absent:         Farid, Gwen
+      Quorum:         5 counted, 4 needed
+      Votes:          2 for, 3 against, 0 abstaining, of 5 who could vote
+      Majority:       3 of 5 needed (more than 1/2 of votes for and against)
+      Result:         recorded as carried, NOT confirmed
+
+    Motion 3: Change the name
+      Agenda:         item 3, Change the name
+      In person:      Ada, Ben, Cleo, Dev, Esi
+      Absent:         Farid, Gwen
+      Quorum:         5 counted, 4 needed
+      Votes:          3 for, 2 against, 0 abstaining, of 5 who could vote
+      Majority:       3 of 5 needed (more than 1/2 of votes for and against)
+      Result:         recorded as carried, NOT confirmed
+
+    Motion 4: Raise the share price
+      Agenda:         item 4, Raise the share price
+      In person:      Ada, Ben, Cleo, Dev, Esi
+      Absent:         Farid, Gwen
+      Quorum:         5 counted, 4 needed
+      Votes:          5 for, 0 against, 0 abstaining, of 5 who could vote
+      Majority:       3 of 5 needed (more than 1/2 of votes for and against)
+      Result:         recorded as carried, NOT confirmed
+
+    5 problems:
+    minutes.txt:3: motion 1: not announced: it has no item on the agenda
+    minutes.txt:8: motion 2: not announced: item 2 is for discussion only
+    minutes.txt:8: motion 2: wrong result: recorded as carried, but it failed with 2 for and 3 needed
+    minutes.txt:14: motion 3: wrong majority: item 3 was announced as special, but put as ordinary
+    minutes.txt:20: motion 4: wrong majority: item 4 was announced as special, but put as procedural
+
+    """
+  expect_outcome(agenda_bylaws, notice_text, minutes_text, CommandResult {
+    exit_code: 1,
+    stdout: report,
+  })
+}
+
+test "an item's own majority sets its period, which runs from when it was announced"
+    with scenarios {
+  notice_text = """
+    meeting: general
+    sent: 2027-02-16
+    date: 2027-03-01
+    item 1: Shorten probation
+      announced: 2027-02-08
+      majority: special
+    item 2: Buy a server
+      majority: ordinary
+    item 3: Move office
+      majority: ordinary
+      announced: 2027-03-02
+    item 4: Approve the accounts
+      majority: ordinary
+      announced: 2027-02-15
+    item 5: Elect a chair for the day
+      majority: procedural
+      announced: 2027-03-01
+    """
+  minutes_text = """
+    date: 2027-03-01
+    present: Ada, Ben, Cleo, Dev, Esi
+    motion: Ada to chair
+      item: 5
+      majority: procedural
+      for: 5
+      against: 0
+      result: carried
+    motion: Make it nine months
+      amends: 1
+      majority: procedural
+      for: 2
+      against: 3
+      result: failed
+    motion: Shorten probation
+      item: 1
+      majority: special
+      for: 4
+      against: 1
+      result: carried
+    motion: Buy a server
+      item: 2
+      majority: ordinary
+      for: 5
+      against: 0
+      result: carried
+    motion: Move office
+      item: 3
+      majority: ordinary
+      for: 1
+      against: 4
+      result: failed
+    motion: Approve the accounts
+      item: 4
+      majority: ordinary
+      for: 5
+      against: 0
+      result: carried
+    """
+  report = """
+    Meeting of 2027-03-01 (general), with 7 voting members on the roll
+    Notice: 13 days given, 14 needed
+
+    Motion 1: Ada to chair
+      Agenda:         item 5, Elect a chair for the day
+      In person:      Ada, Ben, Cleo, Dev, Esi
+      Absent:         Farid, Gwen
+      Quorum:         5 counted, 4 needed
+      Votes:          5 for, 0 against, 0 abstaining, of 5 who could vote
+      Majority:       3 of 5 needed (more than 1/2 of votes for and against)
+      Result:         recorded as carried, confirmed
+
+    Motion 2: Make it nine months
+      Agenda:         amends item 1, Shorten probation
+      In person:      Ada, Ben, Cleo, Dev, Esi
+      Absent:         Farid, Gwen
+      Quorum:         5 counted, 4 needed
+      Votes:          2 for, 3 against, 0 abstaining, of 5 who could vote
+      Majority:       3 of 5 needed (more than 1/2 of votes for and against)
+      Result:         recorded as failed, NOT confirmed
+
+    Motion 3: Shorten probation
+      Agenda:         item 1, Shorten probation
+      In person:      Ada, Ben, Cleo, Dev, Esi
+      Absent:         Farid, Gwen
+      Quorum:         5 counted, 4 needed
+      Votes:          4 for, 1 against, 0 abstaining, of 5 who could vote
+      Majority:       4 of 5 needed (at least 2/3 of votes and abstentions)
+      Result:         recorded as carried, NOT confirmed
+
+    Motion 4: Buy a server
+      Agenda:         item 2, Buy a server
+      In person:      Ada, Ben, Cleo, Dev, Esi
+      Absent:         Farid, Gwen
+      Quorum:         5 counted, 4 needed
+      Votes:          5 for, 0 against, 0 abstaining, of 5 who could vote
+      Majority:       3 of 5 needed (more than 1/2 of votes for and against)
+      Result:         recorded as carried, NOT confirmed
+
+    Motion 5: Move office
+      Agenda:         item 3, Move office
+      In person:      Ada, Ben, Cleo, Dev, Esi
+      Absent:         Farid, Gwen
+      Quorum:         5 counted, 4 needed
+      Votes:          1 for, 4 against, 0 abstaining, of 5 who could vote
+      Majority:       3 of 5 needed (more than 1/2 of votes for and against)
+      Result:         recorded as failed, NOT confirmed
+
+    Motion 6: Approve the accounts
+      Agenda:         item 4, Approve the accounts
+      In person:      Ada, Ben, Cleo, Dev, Esi
+      Absent:         Farid, Gwen
+      Quorum:         5 counted, 4 needed
+      Votes:          5 for, 0 against, 0 abstaining, of 5 who could vote
+      Majority:       3 of 5 needed (more than 1/2 of votes for and against)
+      Result:         recorded as carried, confirmed
+
+    5 problems:
+    notice.txt:2: short notice: 13 days given, 14 needed
+    minutes.txt:9: motion 2: late item: item 1: 20 clear days given, 21 needed
+    minutes.txt:15: motion 3: late item: item 1: 20 clear days given, 21 needed
+    minutes.txt:21: motion 4: late item: item 2: 13 days given, 14 needed
+    minutes.txt:27: motion 5: late item: item 3: sent after the meeting
+
+    """
+  expect_outcome(agenda_bylaws, notice_text, minutes_text, CommandResult {
+    exit_code: 1,
+    stdout: report,
+  })
+}
+
+test "majorities are compared by name, and an amendment may use any" with scenarios {
+  body = unanimous("amends: 1", "special") + unanimous("item: 1", "Procedural")
+  expect_findings(plain_bylaws, "item 1: Tea\nmajority: Ordinary", body, [
+    "minutes.txt:9: motion 2: wrong majority: item 1 was announced as ordinary, but put as procedural",
+  ])
+}
+
+test "an item that needs no notice is never late, whatever amends it" with scenarios {
+  item = "item 1: Tea\nmajority: procedural\nannounced: 9999-12-31"
+  body = unanimous("amends: 1", "special") + unanimous("item: 1", "procedural")
+  expect_findings(agenda_bylaws, item, body, [])
+}

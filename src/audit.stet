@@ -70,7 +70,7 @@ pub fn check(records: Records) -> Audit {
         if room.record(event) is some(refusal) { findings.push(:refused(entry.line, refusal)) }
       }
       :motion(motion) => {
-        objections = agenda.objections(motion, records.rules, records.notice)
+        objections = agenda.objections(motion, records.rules, records.notice, held)
         for objection in objections { findings.push(:bad_motion(motions.size, objection)) }
         verdict = voting.judge(room, records.rules.quorum, motion.vote)
         for problem in verdict.problems { findings.push(:bad_vote(motions.size, problem)) }

@@ -80,29 +80,37 @@ pub fn Notice.find_item(self, line: Line, id: Str) -> ItemIndex {
   fail line.error("the notice has no item \"{id}\"")
 }
 
-// Counts days as the bylaws do. Returns none if the notice was sent after the meeting.
-pub fn Notice.days_given(self, held: Date) -> Int? {
-  // It's the longest period that this notice would have been in time for.
-  claim every days: Size {
-    (result is some(given) and days <= given)
-      == is_in_time(@sent.day_number(), held.day_number(), NoticePeriod { ..@period, days })
-  }
-
-  claim if result is some(given) { given >= 0 }
-
-  days = time.days_between(@sent, held)
-  if days < 0 { return none }
-  if @period.in_clear_days and days > 0 { days - 1 } else { days }
-}
+pub fn Notice.sent_on(self, item: Item) -> Date { item.announced else @sent }
 
 pub fn Notice.is_short(self, held: Date) -> Bool {
   claim result == not is_in_time(@sent.day_number(), held.day_number(), @period)
 
-  // Whatever the bylaws say, nobody was told in time by a notice that came after the meeting.
-  claim if @sent.day_number() > held.day_number() { result }
+  is_late(@sent, held, @period)
+}
 
-  given = @days_given(held) else return true
-  given < @period.days
+// Counts days as the bylaws do. Returns none if the notice was sent after the meeting.
+pub fn days_given(sent: Date, held: Date, period: NoticePeriod) -> Int? {
+  // It's the longest period that this notice would have been in time for.
+  claim every days: Size {
+    (result is some(given) and days <= given)
+      == is_in_time(sent.day_number(), held.day_number(), NoticePeriod { ..period, days })
+  }
+
+  claim if result is some(given) { given >= 0 }
+
+  days = time.days_between(sent, held)
+  if days < 0 { return none }
+  if period.in_clear_days and days > 0 { days - 1 } else { days }
+}
+
+pub fn is_late(sent: Date, held: Date, period: NoticePeriod) -> Bool {
+  claim result == not is_in_time(sent.day_number(), held.day_number(), period)
+
+  // Whatever the bylaws say, nobody was told in time by a notice that came after the meeting.
+  claim if sent.day_number() > held.day_number() { result }
+
+  given = days_given(sent, held, period) else return true
+  given < period.days
 }
 
 spec fn is_in_time(sent: Int, held: Int, period: NoticePeriod) -> Bool {

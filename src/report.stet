@@ -1,8 +1,11 @@
 // Words an audit for the secretary: how each vote stood, and then each problem with its line.
 import printf
+import time { Date }
 import ./agenda { Objection }
 import ./attendance { MemberId, Refusal }
 import ./audit { Audit, CheckedMotion, Finding, Records }
+import ./bylaws { NoticePeriod }
+import ./notice { days_given }
 import ./turnout { Standing }
 import ./voting { Decision, Problem }
 
@@ -69,9 +72,12 @@ fn describe_audit(records: Records, checked: Audit, files: FileNames) -> List<Te
 }
 
 fn notice_summary(records: Records) -> Text {
-  period = records.notice.period
+  timing_summary(records.notice.sent, records.minutes.date, records.notice.period)
+}
+
+fn timing_summary(sent: Date, held: Date, period: NoticePeriod) -> Text {
   unit = if period.in_clear_days { "clear day" } else { "day" }
-  given = records.notice.days_given(records.minutes.date) else return "sent after the meeting"
+  given = days_given(sent, held, period) else return "sent after the meeting"
   "{given.with_noun(unit, "{unit}s")} given, {period.days} needed"
 }
 
@@ -175,7 +181,7 @@ fn describe_finding(records: Records, checked: Audit, files: FileNames, finding:
     :refused(line, refusal) => "{files.minutes}:{line}: {describe_refusal(records, refusal)}"
     :bad_motion(index, objection) => {
       motion = checked.motions[index]
-      words = describe_objection(records, objection)
+      words = describe_objection(records, motion, objection)
       "{files.minutes}:{motion.line}: motion {index + 1}: {words}"
     }
     :bad_vote(index, problem) => {
@@ -205,11 +211,19 @@ fn describe_refusal(records: Records, refusal: Refusal) -> Text {
   }
 }
 
-fn describe_objection(records: Records, objection: Objection) -> Text {
+fn describe_objection(records: Records, checked: CheckedMotion, objection: Objection) -> Text {
   items = records.notice.items
   match objection {
     :no_item => "not announced: it has no item on the agenda"
     :for_discussion(item) => "not announced: item {items[item].id} is for discussion only"
+    :late(item, needed) => {
+      timing = timing_summary(records.notice.sent_on(items[item]), records.minutes.date, needed)
+      "late item: item {items[item].id}: {timing}"
+    }
+    :wrong_majority(item, announced_as) => {
+      names = "announced as {announced_as}, but put as {checked.motion.majority_name}"
+      "wrong majority: item {items[item].id} was {names}"
+    }
   }
 }
 
