@@ -10,12 +10,17 @@ pub type Objection =
   | for_discussion(ItemIndex)
   | late(ItemIndex, needed: NoticePeriod)
   | wrong_majority(ItemIndex, announced_as: Text)
+  | already_decided(ItemIndex, motion_index: Size)
+
+// The index of the motion that decided each item, for those that are decided so far.
+pub type Decided = Map<ItemIndex, Size>
 
 pub fn objections(
   motion: Motion,
   rules: Bylaws,
   announcement: Notice,
   held: Date,
+  decided: Decided,
 ) -> List<Objection> {
   is_checked = not announcement.items.is_empty() or not rules.motion_notice.is_empty()
   is_excused = rules.motion_notice.get(motion.majority_name) is some(:not_needed)
@@ -33,7 +38,18 @@ pub fn objections(
     found.push(:wrong_majority(subject.item, majority))
   }
 
+  if decided.get(subject.item) is some(earlier) {
+    found.push(:already_decided(subject.item, earlier))
+  }
+
   found
+}
+
+// Returns the item that a motion can decide, if it has a quorum and is the first to.
+pub fn item_at_stake(motion: Motion, announcement: Notice) -> ItemIndex? {
+  subject = try motion.subject
+  if subject.is_amendment or announcement.items[subject.item].majority is none { return none }
+  subject.item
 }
 
 // Returns none if an item with this majority needs no notice.

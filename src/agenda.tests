@@ -393,3 +393,243 @@ test "an item that needs no notice is never late, whatever amends it" with scena
   body = unanimous("amends: 1", "special") + unanimous("item: 1", "procedural")
   expect_findings(agenda_bylaws, item, body, [])
 }
+
+test "an agenda that's followed, with an amendment and items that aren't put" with scenarios {
+  notice_text = """
+    meeting: general
+    sent: 2027-02-15
+    date: 2027-03-01
+    item 1: Approve the accounts
+      majority: ordinary
+    item 2: Sales report
+    item 4A: Shorten probation
+      majority: special
+      announced: 2027-02-07
+    item 5: Buy a server
+      majority: ordinary
+    item 6: Move office
+      majority: ordinary
+    """
+  minutes_text = """
+    date: 2027-03-01
+    present: Ada, Ben, Cleo, Dev, Esi
+    not put: 1
+    motion: Take the accounts last
+      majority: procedural
+      for: 5
+      against: 0
+      result: carried
+    motion: Make it nine months
+      amends: 4a
+      majority: ordinary
+      for: 3
+      against: 2
+      result: carried
+    motion: Shorten probation to nine months
+      item: 4A
+      majority: special
+      for: 4
+      against: 1
+      result: carried
+    motion: Close the discussion
+      item: 2
+      majority: procedural
+      for: 4
+      against: 1
+      result: carried
+    not put: 5, 6
+    motion: Approve the 2026 accounts
+      item: 1
+      majority: ordinary
+      for: 5
+      against: 0
+      result: carried
+    """
+  report = """
+    Meeting of 2027-03-01 (general), with 7 voting members on the roll
+    Notice: 14 days given, 14 needed
+
+    Motion 1: Take the accounts last
+      In person:      Ada, Ben, Cleo, Dev, Esi
+      Absent:         Farid, Gwen
+      Quorum:         5 counted, 4 needed
+      Votes:          5 for, 0 against, 0 abstaining, of 5 who could vote
+      Majority:       3 of 5 needed (more than 1/2 of votes for and against)
+      Result:         recorded as carried, confirmed
+
+    Motion 2: Make it nine months
+      Agenda:         amends item 4a, Shorten probation
+      In person:      Ada, Ben, Cleo, Dev, Esi
+      Absent:         Farid, Gwen
+      Quorum:         5 counted, 4 needed
+      Votes:          3 for, 2 against, 0 abstaining, of 5 who could vote
+      Majority:       3 of 5 needed (more than 1/2 of votes for and against)
+      Result:         recorded as carried, confirmed
+
+    Motion 3: Shorten probation to nine months
+      Agenda:         item 4a, Shorten probation
+      In person:      Ada, Ben, Cleo, Dev, Esi
+      Absent:         Farid, Gwen
+      Quorum:         5 counted, 4 needed
+      Votes:          4 for, 1 against, 0 abstaining, of 5 who could vote
+      Majority:       4 of 5 needed (at least 2/3 of votes and abstentions)
+      Result:         recorded as carried, confirmed
+
+    Motion 4: Close the discussion
+      Agenda:         item 2, Sales report
+      In person:      Ada, Ben, Cleo, Dev, Esi
+      Absent:         Farid, Gwen
+      Quorum:         5 counted, 4 needed
+      Votes:          4 for, 1 against, 0 abstaining, of 5 who could vote
+      Majority:       3 of 5 needed (more than 1/2 of votes for and against)
+      Result:         recorded as carried, confirmed
+
+    Motion 5: Approve the 2026 accounts
+      Agenda:         item 1, Approve the accounts
+      In person:      Ada, Ben, Cleo, Dev, Esi
+      Absent:         Farid, Gwen
+      Quorum:         5 counted, 4 needed
+      Votes:          5 for, 0 against, 0 abstaining, of 5 who could vote
+      Majority:       3 of 5 needed (more than 1/2 of votes for and against)
+      Result:         recorded as carried, confirmed
+
+    No problems found.
+
+    """
+  expect_outcome(agenda_bylaws, notice_text, minutes_text, CommandResult { stdout: report })
+}
+
+test "an item is decided by its first vote that had a quorum" with scenarios {
+  notice_text = """
+    meeting: general
+    sent: 2027-02-15
+    date: 2027-03-01
+    item 1: Rent the office from Cleo's brother
+      majority: ordinary
+    """
+  minutes_text = """
+    date: 2027-03-01
+    present: Ada, Ben, Cleo, Dev
+    motion: Rent the office
+      item: 1
+      majority: ordinary
+      aside: Cleo
+      for: 2
+      against: 1
+      result: carried
+    arrives: Esi
+    motion: Rent the office
+      item: 1
+      majority: ordinary
+      aside: Cleo
+      for: 2
+      against: 2
+      result: failed
+    motion: For one year only
+      amends: 1
+      majority: ordinary
+      aside: Cleo
+      for: 3
+      against: 1
+      result: carried
+    leaves: Dev
+    motion: Rent the office
+      item: 1
+      majority: special
+      aside: Cleo
+      for: 3
+      against: 0
+      result: carried
+    not put: 1
+    """
+  report = """
+    Meeting of 2027-03-01 (general), with 7 voting members on the roll
+    Notice: 14 days given, 14 needed
+
+    Motion 1: Rent the office
+      Agenda:         item 1, Rent the office from Cleo's brother
+      In person:      Ada, Ben, Dev
+      Standing aside: Cleo
+      Absent:         Esi, Farid, Gwen
+      Quorum:         3 counted, 4 needed
+      Votes:          2 for, 1 against, 0 abstaining, of 3 who could vote
+      Majority:       2 of 3 needed (more than 1/2 of votes for and against)
+      Result:         recorded as carried, NOT confirmed
+
+    Motion 2: Rent the office
+      Agenda:         item 1, Rent the office from Cleo's brother
+      In person:      Ada, Ben, Dev, Esi
+      Standing aside: Cleo
+      Absent:         Farid, Gwen
+      Quorum:         4 counted, 4 needed
+      Votes:          2 for, 2 against, 0 abstaining, of 4 who could vote
+      Majority:       3 of 4 needed (more than 1/2 of votes for and against)
+      Result:         recorded as failed, confirmed
+
+    Motion 3: For one year only
+      Agenda:         amends item 1, Rent the office from Cleo's brother
+      In person:      Ada, Ben, Dev, Esi
+      Standing aside: Cleo
+      Absent:         Farid, Gwen
+      Quorum:         4 counted, 4 needed
+      Votes:          3 for, 1 against, 0 abstaining, of 4 who could vote
+      Majority:       3 of 4 needed (more than 1/2 of votes for and against)
+      Result:         recorded as carried, NOT confirmed
+
+    Motion 4: Rent the office
+      Agenda:         item 1, Rent the office from Cleo's brother
+      In person:      Ada, Ben, Esi
+      Standing aside: Cleo
+      Absent:         Dev, Farid, Gwen
+      Quorum:         3 counted, 4 needed
+      Votes:          3 for, 0 against, 0 abstaining, of 3 who could vote
+      Majority:       2 of 3 needed (at least 2/3 of votes and abstentions)
+      Result:         recorded as carried, NOT confirmed
+
+    6 problems:
+    minutes.txt:3: motion 1: no quorum: 3 counted, 4 needed
+    minutes.txt:18: motion 3: already decided: item 1, by motion 2
+    minutes.txt:26: motion 4: wrong majority: item 1 was announced as ordinary, but put as special
+    minutes.txt:26: motion 4: already decided: item 1, by motion 2
+    minutes.txt:26: motion 4: no quorum: 3 counted, 4 needed
+    minutes.txt:33: already decided: item 1, by motion 2
+
+    """
+  expect_outcome(agenda_bylaws, notice_text, minutes_text, CommandResult {
+    exit_code: 1,
+    stdout: report,
+  })
+}
+
+test "a vote decides its item whatever else was wrong with it" with scenarios {
+  (right, wrong, problem) = each(
+    ("for: 5", "for: 6", "impossible tally: 6 recorded, but 5 could vote"),
+    (
+      "carried",
+      "failed",
+      "wrong result: recorded as failed, but it carried with 5 for and 3 needed",
+    ),
+    ("ordinary", "special", "wrong majority: item 1 was announced as ordinary, but put as special"),
+  )
+  vote = unanimous("item: 1", "ordinary")
+  expect_findings(
+    plain_bylaws,
+    "item 1: Tea\nmajority: ordinary",
+    "{vote.replace(right, wrong)}{vote}not put: 1, 1",
+    [
+      "minutes.txt:3: motion 1: {problem}",
+      "minutes.txt:9: motion 2: already decided: item 1, by motion 1",
+      "minutes.txt:15: already decided: item 1, by motion 1",
+    ],
+  )
+}
+
+test "an item for discussion is never late or decided" with scenarios {
+  vote = unanimous("item: 2", "procedural")
+  expect_findings(
+    agenda_bylaws,
+    "item 2: Sales\nannounced: 2027-03-02",
+    "{vote}{vote}not put: 2",
+    [],
+  )
+}

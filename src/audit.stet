@@ -1,11 +1,11 @@
 // Goes through a meeting in order, and collects what's wrong with its records.
-import ./agenda { Objection }
+import ./agenda { Decided, Objection }
 import ./attendance {
   Attendance, MemberId, Refusal, empty_room, is_contradiction, is_possible, is_reason,
 }
 import ./bylaws { Bylaws }
 import ./minutes { Minutes, Motion }
-import ./notice { Notice }
+import ./notice { ItemIndex, Notice }
 import ./roll { Roll, is_voter }
 import ./voting { Problem, Verdict, is_sound, is_verdict }
 
@@ -29,6 +29,7 @@ pub type Finding =
   | other_date_announced
   | stranger(line: Int, MemberId)
   | refused(line: Int, Refusal)
+  | not_put_but_decided(line: Int, ItemIndex, motion_index: Size)
   | bad_motion(motion_index: Size, Objection)
   | bad_vote(motion_index: Size, Problem)
 
@@ -49,7 +50,7 @@ pub fn check(records: Records) -> Audit {
   has_vote.grow_to(records.minutes.names.size, false)  // Strangers have none.
   prove has_vote.count(each => each) == records.roll.members.count(member => is_voter(member, held))
   var room = Attendance(has_vote, records.rules.proxy_limit)
-  var doubt: Int? = none
+  var doubt: Int? = none, decided: Decided = Map()
 
   for at, entry in records.minutes.entries {
     // The claims hold of the minutes so far.
@@ -69,11 +70,20 @@ pub fn check(records: Records) -> Audit {
         if room.contradicts(event) { doubt = doubt else entry.line }
         if room.record(event) is some(refusal) { findings.push(:refused(entry.line, refusal)) }
       }
+      :not_put(item) => if decided.get(item) is some(earlier) {
+        findings.push(:not_put_but_decided(entry.line, item, earlier))
+      }
       :motion(motion) => {
-        objections = agenda.objections(motion, records.rules, records.notice, held)
+        objections = agenda.objections(motion, records.rules, records.notice, held, decided)
         for objection in objections { findings.push(:bad_motion(motions.size, objection)) }
         verdict = voting.judge(room, records.rules.quorum, motion.vote)
         for problem in verdict.problems { findings.push(:bad_vote(motions.size, problem)) }
+        if verdict.turnout.has_quorum()
+            and agenda.item_at_stake(motion, records.notice) is some(item)
+            and not decided.has(item) {
+          decided[item] = motions.size
+        }
+
         motions.push(CheckedMotion { line: entry.line, motion, objections, verdict, doubt })
       }
     }
@@ -154,6 +164,9 @@ spec fn is_true(finding: Finding, motions: [CheckedMotion], records: Records) ->
         and not is_possible(room_at(records, at), event)
         and is_reason(reason, room_at(records, at), event)
     }
+    :not_put_but_decided(line, item, _) => any entry in records.minutes.entries {
+      entry.line == line and entry.happening is :not_put(named) and named == item
+    }
     :bad_motion(index, objection) =>
       motions.get(index) is some(checked) and checked.objections.has(objection)
     :bad_vote(index, problem) =>
@@ -173,7 +186,7 @@ spec fn has_mistakes(findings: [Finding], records: Records, end: Int) -> Bool {
             and line == entry.line
             and is_reason(reason, room_at(records, at), event)
         }
-        :motion(_) => true
+        :motion(_) | :not_put(_) => true
       }
     }
 }
@@ -201,6 +214,7 @@ spec fn is_in_order_before(records: Records, end: Int) -> Bool {
     and every at, entry in records.minutes.entries {
       at >= end or match entry.happening {
         :stranger(_) => false
+        :not_put(_) => true
         :event(event) => is_possible(room_at(records, at), event)
         :motion(motion) => is_sound(room_at(records, at), records.rules.quorum, motion.vote)
       }

@@ -16,6 +16,7 @@ pub data Motion { title: Text, subject: Subject?, majority_name: Text, vote: Vot
 pub type Happening =
   | event(Event)
   | motion(Motion)
+  | not_put(ItemIndex)
   | stranger(MemberId)  // the first mention of a name that isn't on the roll
 
 pub data Entry { line: Int, happening: Happening }
@@ -58,6 +59,8 @@ pub fn read(text: Str, members: Roll, rules: Bylaws, announcement: Notice) -> Mi
       open = Draft { opening: line }
     } else if line.label == "date" {
       line.set(edit date, line.date())
+    } else if line.label == "not put" {
+      for item in read_items(line, announcement) { reader.add(line, :not_put(item)) }
     } else {
       reader.read_attendance_line(line)
     }
@@ -73,6 +76,12 @@ pub fn read(text: Str, members: Roll, rules: Bylaws, announcement: Notice) -> Mi
 
 fn Reader.add(edit self, line: Line, take happening: Happening) {
   @entries.push(Entry { line: line.number, happening })
+}
+
+fn read_items(line: Line, announcement: Notice) -> Set<ItemIndex> {
+  ids = split_names(line.value)
+  if ids.is_empty() { fail line.expected("a list of items' IDs") }
+  Set.of(ids.map(id => announcement.find_item(line, id)))
 }
 
 fn Reader.read_attendance_line(edit self, line: Line) {

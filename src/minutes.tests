@@ -143,3 +143,12 @@ test "a motion can name only one item, and only above its result" {
 
   expect read_body(motion + first) fails Unreadable { line: 7, .. }
 }
+
+test "items that aren't put are listed between motions" {
+  expect happenings("not put: 4K, 1, 4k,\nnot put: 1") == [:not_put(1), :not_put(0), :not_put(0)]
+  expect read_body(motion.replace("for:", "not put: 1\nfor:")) fails Unreadable { line: 4, .. }
+  expect read_body("not put: {each("", ",", "1, 7", "1 4k", "none")}") fails Unreadable {
+    line: 2,
+    ..,
+  }
+}

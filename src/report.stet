@@ -5,7 +5,7 @@ import ./agenda { Objection }
 import ./attendance { MemberId, Refusal }
 import ./audit { Audit, CheckedMotion, Finding, Records }
 import ./bylaws { NoticePeriod }
-import ./notice { days_given }
+import ./notice { ItemIndex, days_given }
 import ./turnout { Standing }
 import ./voting { Decision, Problem }
 
@@ -179,6 +179,8 @@ fn describe_finding(records: Records, checked: Audit, files: FileNames, finding:
     :stranger(line, person) =>
       "{files.minutes}:{line}: unknown name: {records.minutes.names[person]} isn't on the roll"
     :refused(line, refusal) => "{files.minutes}:{line}: {describe_refusal(records, refusal)}"
+    :not_put_but_decided(line, item, earlier) =>
+      "{files.minutes}:{line}: {describe_decided(records, item, earlier)}"
     :bad_motion(index, objection) => {
       motion = checked.motions[index]
       words = describe_objection(records, motion, objection)
@@ -224,7 +226,12 @@ fn describe_objection(records: Records, checked: CheckedMotion, objection: Objec
       names = "announced as {announced_as}, but put as {checked.motion.majority_name}"
       "wrong majority: item {items[item].id} was {names}"
     }
+    :already_decided(item, earlier) => describe_decided(records, item, earlier)
   }
+}
+
+fn describe_decided(records: Records, item: ItemIndex, motion_index: Size) -> Text {
+  "already decided: item {records.notice.items[item].id}, by motion {motion_index + 1}"
 }
 
 fn describe_problem(records: Records, checked: CheckedMotion, problem: Problem) -> Text {
