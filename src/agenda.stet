@@ -1,7 +1,7 @@
-// Judges a motion against the agenda that the members were sent.
+// Judges the minutes against the agenda that the members were sent.
 import time { Date }
 import ./bylaws { Bylaws, NoticePeriod }
-import ./minutes { Motion }
+import ./minutes { Entry, Motion }
 import ./notice { ItemIndex, Notice }
 
 // Why a motion shouldn't have been put as it was, however the votes went.
@@ -50,6 +50,24 @@ pub fn item_at_stake(motion: Motion, announcement: Notice) -> ItemIndex? {
   subject = try motion.subject
   if subject.is_amendment or announcement.items[subject.item].majority is none { return none }
   subject.item
+}
+
+// Returns the items that have a majority, and neither a vote nor a `not put` line.
+pub fn missing_items(announcement: Notice, entries: [Entry]) -> List<ItemIndex> {
+  var named = Set<ItemIndex>(), missing = List<ItemIndex>()
+  for entry in entries {
+    match entry.happening {
+      :not_put(item) => named.add(item)
+      :motion(motion) => if item_at_stake(motion, announcement) is some(item) { named.add(item) }
+      :event(_) | :stranger(_) => {}
+    }
+  }
+
+  for index, item in announcement.items {
+    if item.majority is not none and not named.has(index) { missing.push(index) }
+  }
+
+  missing
 }
 
 // Returns none if an item with this majority needs no notice.

@@ -633,3 +633,67 @@ test "an item for discussion is never late or decided" with scenarios {
     [],
   )
 }
+
+test "missing items come last, in the agenda's order, even if they were amended" with scenarios {
+  notice_text = """
+    meeting: general
+    sent: 2027-02-15
+    date: 2027-03-01
+    item 10: Shorten probation
+      majority: special
+    item 2: Sales report
+    item 3.1: Buy a server
+      majority: ordinary
+    """
+  minutes_text = """
+    date: 2027-03-01
+    present: Ada, Ben, Cleo, Dev, Esi
+    motion: Make it nine months
+      amends: 10
+      majority: ordinary
+      for: 4
+      against: 1
+      result: carried
+    leaves: Gwen
+    """
+  report = """
+    Meeting of 2027-03-01 (general), with 7 voting members on the roll
+    Notice: 14 days given, 14 needed
+
+    Motion 1: Make it nine months
+      Agenda:         amends item 10, Shorten probation
+      In person:      Ada, Ben, Cleo, Dev, Esi
+      Absent:         Farid, Gwen
+      Quorum:         5 counted, 4 needed
+      Votes:          4 for, 1 against, 0 abstaining, of 5 who could vote
+      Majority:       3 of 5 needed (more than 1/2 of votes for and against)
+      Result:         recorded as carried, confirmed
+
+    3 problems:
+    minutes.txt:9: attendance: Gwen leaves, but isn't in the room
+    notice.txt:4: missing item: item 10 has no vote, and isn't recorded as not put
+    notice.txt:7: missing item: item 3.1 has no vote, and isn't recorded as not put
+
+    """
+  expect_outcome(plain_bylaws, notice_text, minutes_text, CommandResult {
+    exit_code: 1,
+    stdout: report,
+  })
+}
+
+test "an item isn't missing if it's not put, or if its vote had no quorum" with scenarios {
+  items = "item 1: Tea\nmajority: ordinary\nitem 2: Cake\nmajority: special\nannounced: 2027-02-28"
+  vote = unanimous("item: 1", "ordinary").replace("for: 5", "for: 3")
+  expect_findings(agenda_bylaws, items, "leaves: Ada, Ben\n{vote}not put: 2, 1", [
+    "minutes.txt:4: motion 1: no quorum: 3 counted, 4 needed",
+  ])
+}
+
+test "a missing item is enough to fail the check, even if it needs no notice" with scenarios {
+  expect_findings(
+    agenda_bylaws,
+    "item 1: Elect a chair\nmajority: procedural",
+    unanimous("", "procedural"),
+    ["notice.txt:4: missing item: item 1 has no vote, and isn't recorded as not put"],
+  )
+}

@@ -32,6 +32,7 @@ pub type Finding =
   | not_put_but_decided(line: Int, ItemIndex, motion_index: Size)
   | bad_motion(motion_index: Size, Objection)
   | bad_vote(motion_index: Size, Problem)
+  | missing_item(ItemIndex)
 
 pub data Audit { voting_members: Size, motions: List<CheckedMotion>, findings: List<Finding> }
 
@@ -87,6 +88,10 @@ pub fn check(records: Records) -> Audit {
         motions.push(CheckedMotion { line: entry.line, motion, objections, verdict, doubt })
       }
     }
+  }
+
+  for item in agenda.missing_items(records.notice, records.minutes.entries) {
+    findings.push(:missing_item(item))
   }
 
   Audit { voting_members: has_vote.count(each => each), motions, findings }
@@ -171,6 +176,7 @@ spec fn is_true(finding: Finding, motions: [CheckedMotion], records: Records) ->
       motions.get(index) is some(checked) and checked.objections.has(objection)
     :bad_vote(index, problem) =>
       motions.get(index) is some(checked) and checked.verdict.problems.has(problem)
+    :missing_item(item) => agenda.missing_items(records.notice, records.minutes.entries).has(item)
   }
 }
 

@@ -191,6 +191,11 @@ fn describe_finding(records: Records, checked: Audit, files: FileNames, finding:
       words = describe_problem(records, motion, problem)
       "{files.minutes}:{motion.line}: motion {index + 1}: {words}"
     }
+    :missing_item(index) => {
+      item = notice.items[index]
+      words = "item {item.id} has no vote, and isn't recorded as not put"
+      "{files.notice}:{item.line}: missing item: {words}"
+    }
   }
 }
 
