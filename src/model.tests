@@ -73,6 +73,18 @@ table Day | date: Str {
 
 data Notice { sent: Day, announced: Day }
 
+// The names of the majorities. Only a meeting that has an Agenda has the last two.
+type Kind = usual | grave | formal
+
+type Period = unneeded | days(Few, in_clear_days: Bool)
+data Item { kind: Kind?, announced: Day? }
+type Items = List<Item> where it.size <= 3
+data Agenda { items: Items, periods: [Period?; 3] }  // The periods are by Kind.
+
+const ids: List<Text> = ["10", "4a", "2.1"]  // by position on the agenda
+
+data Proposal { kind: Kind = :usual, item: Few? = none, is_amendment: Bool = false }
+
 type Votes = number(Few) | names(Person, People)
 
 data Ballot { aside: People, in_favor: Votes, against: Votes, abstaining: Votes?, is_carried: Bool }
@@ -103,6 +115,33 @@ fn bylaws_text(rules: Rules) -> Text {
     """
 }
 
+fn Agenda.bylaws_lines(self) -> List<Text> {
+  periods = Kind.all.filter_map(kind => match try @periods[Int(kind)] {
+    :unneeded => "notice for {kind.name} motions: none"
+    :days(days, is_clear) =>
+      "notice for {kind.name} motions: {days} {if is_clear { "clear days" } else { "days" }}"
+  })
+
+  periods + [
+    "grave majority: at least 2/3 of members present",
+    "formal majority: at least 50% of votes for and against",
+  ]
+}
+
+// Three for each item.
+fn Agenda.notice_lines(self) -> List<Text> {
+  var written = List<Text>()
+  for at, item in @items {
+    written.append([
+      "item {ids[at].upper_ascii()}: Topic {at}",
+      if item.kind is some(kind) { "majority: {kind.name}" } else { "" },
+      if item.announced is some(day) { "announced: {day.date}" } else { "" },
+    ])
+  }
+
+  written
+}
+
 fn listed(people: [Person]) -> Text { people.map(person => person.name).join(", ") }
 
 fn Votes.named(self) -> List<Person> {
@@ -123,15 +162,19 @@ fn outcome(is_carried: Bool) -> Str {
   if is_carried { "carried" } else { "failed" }
 }
 
-fn step_lines(step: Step) -> List<Text> {
+fn Proposal.lines(self) -> List<Text> {
+  at = @item else return []
+  ["{if @is_amendment { "amends" } else { "item" }}: {ids[at]}"]
+}
+
+fn step_lines(step: Step, proposal: Proposal) -> List<Text> {
   match step {
     :arrive(person) => ["arrives: {person.name}"]
     :leave(person) => ["leaves: {person.name}"]
     :give(giver, holder) => ["proxy: {giver.name}, held by {holder.name}"]
     :withdraw(giver) => ["proxy withdrawn: {giver.name}"]
-    :vote(ballot) => [
-      "motion: Tea",
-      "majority: usual",
+    :vote(ballot) => [Text("motion: Tea")] + proposal.lines() + [
+      "majority: {proposal.kind.name}",
       "aside: {listed(ballot.aside)}",
       "for: {ballot.in_favor.words()}",
       "against: {ballot.against.words()}",
@@ -178,6 +221,9 @@ type Model {
   motions: List<Text> = [],  // each one's paragraph in the report
   problems: List<Text> = [],
   doubtful_lines: List<Int> = [],
+  agenda: Agenda? = none,
+  votes: List<(Proposal, Bool)> = [],  // each motion, and whether it had a quorum
+  not_put: List<Few> = [],
 }
 
 // Counts the days on a calendar. Returns none if the notice was sent after the meeting.
@@ -193,9 +239,13 @@ fn notice_words(rules: Rules, notice: Notice) -> Text {
   "{given} {unit}{if given == 1 { "" } else { "s" }} given, {rules.notice_days} needed"
 }
 
-fn Model.new(rules: Rules, notice: Notice) -> Model {
+fn is_short(rules: Rules, notice: Notice) -> Bool {
+  not (days_given(rules, notice) is some(given) and given >= rules.notice_days)
+}
+
+fn Model.new(rules: Rules, notice: Notice, agenda: Agenda? = none) -> Model {
   var problems = List<Text>()
-  if not (days_given(rules, notice) is some(given) and given >= rules.notice_days) {
+  if is_short(rules, notice) {
     problems.push("notice:2: short notice: {notice_words(rules, notice)}")
   }
 
@@ -205,12 +255,12 @@ fn Model.new(rules: Rules, notice: Notice) -> Model {
     )
   }
 
-  Model { rules, notice, problems }
+  Model { rules, notice, problems, agenda }
 }
 
-fn Model.add(edit self, step: Step) {
+fn Model.add(edit self, step: Step, proposal: Proposal = Proposal {}) {
   start = @minutes.size + 1
-  for line in step_lines(step) {
+  for line in step_lines(step, proposal) {
     if line.contains("stranger") and not @minutes.any(earlier => earlier.contains("stranger")) {
       @problems.push("minutes:{@minutes.size + 1}: unknown name: stranger isn't on the roll")
       @doubtful_lines.push(@minutes.size + 1)
@@ -220,7 +270,7 @@ fn Model.add(edit self, step: Step) {
   }
 
   if not @makes_sense(step) { @doubtful_lines.push(start) }
-  for problem in @apply(step) { @problems.push("minutes:{start}: {problem}") }
+  for problem in @apply(step, proposal) { @problems.push("minutes:{start}: {problem}") }
 }
 
 fn Model.holder_for(self, giver: Person) -> Person? {
@@ -238,7 +288,7 @@ fn Model.makes_sense(self, step: Step) -> Bool {
 }
 
 // Returns the problems that the step has.
-fn Model.apply(edit self, step: Step) -> List<Text> {
+fn Model.apply(edit self, step: Step, proposal: Proposal) -> List<Text> {
   match step {
     :arrive(person) => {
       if @room.has(person) { return ["attendance: {person.name} is already in the room"] }
@@ -265,7 +315,7 @@ fn Model.apply(edit self, step: Step) -> List<Text> {
       if @holder_for(giver) is none { return ["invalid proxy: {giver.name} has none to withdraw"] }
       @proxies.retain(proxy => proxy.0 != giver)
     }
-    :vote(ballot) => return @vote(ballot)
+    :vote(ballot) => return @vote(ballot, proposal)
   }
 
   []
@@ -284,7 +334,75 @@ fn Model.proxy_fault(self, giver: Person, holder: Person) -> Text? {
   "{giver.name} already gave one to {(try @holder_for(giver)).name}, which stands"
 }
 
-fn Model.vote(edit self, ballot: Ballot) -> List<Text> {
+fn Model.items(self) -> List<Item> {
+  if @agenda is some(agenda) { agenda.items } else { [] }
+}
+
+// Looks back through the motions so far.
+fn Model.earlier_decision(self, at: Few) -> Text? {
+  _ = try @items()[at].kind
+  index = try @votes.find_where(
+    ((proposal, had_quorum)) => had_quorum and proposal.item == at and not proposal.is_amendment
+  )
+  "already decided: item {ids[at]}, by motion {index + 1}"
+}
+
+fn Model.agenda_problems(self, proposal: Proposal) -> List<Text> {
+  agenda = @agenda else return []
+  if agenda.items.is_empty() and agenda.periods.all(each => each is none) { return [] }
+
+  if proposal.item is some(at) and agenda.items[at].kind is some(kind) {
+    var problems = List<Text>(), rules = copy @rules
+    period = agenda.periods[Int(kind)]
+    if period is some(:days(notice_days, in_clear_days)) {
+      rules = Rules { ..rules, notice_days, in_clear_days }
+    }
+
+    notice = Notice { ..@notice, sent: agenda.items[at].announced else @notice.sent }
+    if period != :unneeded and is_short(rules, notice) {
+      problems.push("late item: item {ids[at]}: {notice_words(rules, notice)}")
+    }
+
+    if proposal.kind != kind and not proposal.is_amendment {
+      names = "announced as {kind.name}, but put as {proposal.kind.name}"
+      problems.push("wrong majority: item {ids[at]} was {names}")
+    }
+
+    if @earlier_decision(at) is some(problem) { problems.push(problem) }
+    return problems
+  }
+
+  if agenda.periods[Int(proposal.kind)] == :unneeded { return [] }
+  at = proposal.item else return ["not announced: it has no item on the agenda"]
+  ["not announced: item {ids[at]} is for discussion only"]
+}
+
+fn Model.leave_unput(edit self, at: Few) {
+  @minutes.push("not put: {ids[at]}")
+  @not_put.push(at)
+  if @earlier_decision(at) is some(problem) { @problems.push("minutes:{@minutes.size}: {problem}") }
+}
+
+fn Model.all_problems(self) -> List<Text> {
+  var problems = copy @problems
+  for at, item in @items() {
+    has_vote = @votes.any(((proposal, _)) => proposal.item == at and not proposal.is_amendment)
+    if item.kind is not none and not has_vote and not @not_put.any(each => each == at) {
+      words = "item {ids[at]} has no vote, and isn't recorded as not put"
+      problems.push("notice:{4 + 3 * at}: missing item: {words}")
+    }
+  }
+
+  problems
+}
+
+fn Model.vote(edit self, ballot: Ballot, proposal: Proposal) -> List<Text> {
+  (majority, base): (Fraction, Whole) = match proposal.kind {
+    :usual => (@rules.majority, @rules.whole)
+    :grave => (:two_thirds, :present)
+    :formal => (:half, :cast)
+  }
+
   // Goes around the room, and has each person speak for themselves and for their givers.
   var voters = List<Person>(), aside = List<Person>(), heads = 0
   for person in @room.filter(each => each.is_eligible) {
@@ -305,29 +423,27 @@ fn Model.vote(edit self, ballot: Ballot) -> List<Text> {
     + ["Quorum:         {quorum}", "Votes:          {tally}, of {voters.size} who could vote"]
 
   var problems = @tally_problems(ballot, voters, aside)
-  is_incomplete = @rules.whole is :recorded
+  is_incomplete = base is :recorded
     and ballot.abstaining is none
     and problems.is_empty()
-    and @rules.majority.is_met(in_favor, in_favor + against)
-    and not @rules.majority.is_met(in_favor, voters.size)
+    and majority.is_met(in_favor, in_favor + against)
+    and not majority.is_met(in_favor, voters.size)
   if is_incomplete {
     counts = "{in_favor + against} recorded of {voters.size} who could vote"
     problems.push("incomplete tally: {counts}, and the result depends on how many abstained")
   }
 
   if problems.is_empty() {
-    whole = match @rules.whole {
+    whole = match base {
       :cast => in_favor + against
       :recorded => in_favor + against + abstaining
       :present => voters.size
       :everyone => members
     }
 
-    needed = fewest(count => @rules.majority.is_met(count, whole))
-    rows.push(
-      "Majority:       {needed} of {whole} needed ({@rules.majority.shown} of {@rules.whole.words})"
-    )
-    has_votes = @rules.majority.is_met(in_favor, whole)
+    needed = fewest(count => majority.is_met(count, whole))
+    rows.push("Majority:       {needed} of {whole} needed ({majority.shown} of {base.words})")
+    has_votes = majority.is_met(in_favor, whole)
     has_carried = has_votes and @rules.quorum.is_met(heads)
     if (ballot.is_carried and not has_votes) or (has_carried and not ballot.is_carried) {
       truth = "it {outcome(not ballot.is_carried)} with {in_favor} for and {needed} needed"
@@ -336,6 +452,13 @@ fn Model.vote(edit self, ballot: Ballot) -> List<Text> {
   }
 
   if not @rules.quorum.is_met(heads) { problems.insert(0, "no quorum: {quorum}") }
+  problems = @agenda_problems(proposal) + problems
+  @votes.push((proposal, @rules.quorum.is_met(heads)))
+  if proposal.item is some(at) {
+    verb = if proposal.is_amendment { "amends item" } else { "item" }
+    rows.insert(0, "Agenda:         {verb} {ids[at]}, Topic {at}")
+  }
+
   if @doubtful_lines.min() is some(line) {
     rows.push("In doubt:       who could vote, until line {line} is put right")
   }
@@ -409,10 +532,11 @@ fn Model.report(self) -> Text {
     Meeting of 2027-03-01 (general), with {members} voting members on the roll
     Notice: {notice_words(@rules, @notice)}
     """
-  ending = match @problems.size {
+  problems = @all_problems()
+  ending = match problems.size {
     0 => "No problems found."
-    1 => "1 problem:\n{@problems[0]}"
-    else => "{@problems.size} problems:\n{@problems.join("\n")}"
+    1 => "1 problem:\n{problems[0]}"
+    else => "{problems.size} problems:\n{problems.join("\n")}"
   }
 
   ([heading] + @motions + [ending]).join("\n\n") + "\n"
@@ -421,13 +545,20 @@ fn Model.report(self) -> Text {
 const arguments = "--bylaws bylaws --roll roll --notice notice minutes"
 
 fn Model.with_files(self, scene: fn()) {
+  var bylaws = bylaws_text(@rules)
+  var notice = "meeting: general\nsent: {@notice.sent.date}\ndate: {@notice.announced.date}"
+  if @agenda is some(agenda) {
+    bylaws.add("\n{agenda.bylaws_lines().join("\n")}")
+    notice.add("\n{agenda.notice_lines().join("\n")}")
+  }
+
   scenarios.run(
     main.main,
     autostart: false,
     files: [
-      ("bylaws", bylaws_text(@rules)),
+      ("bylaws", bylaws),
       ("roll", roll_text),
-      ("notice", "meeting: general\nsent: {@notice.sent.date}\ndate: {@notice.announced.date}"),
+      ("notice", notice),
       ("minutes", @minutes.join("\n")),
     ],
     scene,
@@ -435,7 +566,7 @@ fn Model.with_files(self, scene: fn()) {
 }
 
 fn Model.expected(self) -> CommandResult {
-  CommandResult { exit_code: if @problems.is_empty() { 0 } else { 1 }, stdout: @report() }
+  CommandResult { exit_code: if @all_problems().is_empty() { 0 } else { 1 }, stdout: @report() }
 }
 
 fn Model.compare_with_command(self) {
@@ -471,6 +602,76 @@ test "it agrees on meetings that are in order until their last step" (
 
   model.compare_with_command()
   model.add(last)
+  model.compare_with_command()
+}
+
+// Random tallies are seldom sound, so `pass` is a vote that has little but its quorum to go wrong.
+type Business = step(Step) | put(Proposal, Ballot) | pass(Proposal, aside: People) | not_put(Few)
+
+// Wraps a drawn position around to an item that the agenda has.
+fn Model.position(self, drawn: Few?) -> Few? {
+  if @items().is_empty() { none } else { Few.of((try drawn) % @items().size) }
+}
+
+fn Model.take_up(edit self, business: Business) {
+  match business {
+    :step(step) => @add(step)
+    :put(proposal, ballot) =>
+      @add(:vote(ballot), Proposal { ..proposal, item: @position(proposal.item) })
+    :pass(proposal, aside) => @take_up(:put(proposal, Ballot {
+      aside,
+      in_favor: :names(:ada, [:ben, :dev]),
+      against: :number(0),
+      abstaining: :number(0),
+      is_carried: true,
+    }))
+    :not_put(drawn) => if @position(drawn) is some(at) { @leave_unput(at) }
+  }
+}
+
+test "it agrees on meetings that have an agenda" (
+  rules: Rules,
+  notice: Notice,
+  agenda: Agenda,
+  meeting: List<Business>,
+) with scenarios {
+  var model = Model(rules, notice, agenda)
+  for step in opening { model.add(step) }
+  for business in meeting { model.take_up(business) }
+  model.compare_with_command()
+}
+
+// Random motions seldom come back to an item, or have the agenda as their only mistake.
+test "it agrees on every kind of motion on an item, before and after it's decided" (
+  rules: Rules,
+  agenda: Agenda,
+  item: Few,
+  first: Kind,
+) with scenarios {
+  // There's a quorum unless Cleo stands aside.
+  tight = Rules {
+    ..rules,
+    quorum: :one(:heads(4)),
+    proxies_count: true,
+    aside_counts: false,
+    proxy_limit: none,
+  }
+
+  var model = Model(tight, Notice { sent: :feb_26, announced: :mar_1 }, agenda)
+  for step in opening { model.add(step) }
+
+  amendments = Kind.all.map(kind => Business.pass(Proposal { kind, item, is_amendment: true }, []))
+  votes = Kind.all.map(kind => Business.pass(Proposal { kind, item }, []))
+  first_vote = Proposal { kind: first, item }
+  middle: List<Business> = [
+    :pass(first_vote, aside: [:cleo]),
+    :not_put(item),
+    :pass(first_vote, []),
+  ]
+  for business in amendments + middle + amendments + votes + [Business.not_put(item)] {
+    model.take_up(business)
+  }
+
   model.compare_with_command()
 }
 
