@@ -1,5 +1,5 @@
 // These tests run the real main on a simulated machine.
-import server/scenarios { CommandResult, run_command }
+import server/scenarios { CommandResult, run_command, write_file }
 import ./main
 
 const sample_roll = """
@@ -696,4 +696,54 @@ test "a missing item is enough to fail the check, even if it needs no notice" wi
     unanimous("", "procedural"),
     ["notice.txt:4: missing item: item 1 has no vote, and isn't recorded as not put"],
   )
+}
+
+// A meeting that has each kind of line about the agenda, and whose item is late.
+const full_bylaws = "{plain_bylaws}\nnotice for special motions: 21 clear days"
+const full_notice = "{bare_notice}\nitem 4a: Tea\nmajority: special\nannounced: 2027-02-10"
+
+const full_minutes =
+  "{opening}\nnot put: 4a\n{unanimous("amends: 4a", "ordinary")}{unanimous("item: 4a", "special")}"
+
+const agenda_lines: List<(Text, Text, Text)> = [
+  ("bylaws.txt", full_bylaws, "notice for special motions: 21 clear days"),
+  ("notice.txt", full_notice, "item 4a: Tea"),
+  ("notice.txt", full_notice, "majority: special"),
+  ("notice.txt", full_notice, "announced: 2027-02-10"),
+  ("minutes.txt", full_minutes, "not put: 4a"),
+  ("minutes.txt", full_minutes, "amends: 4a"),
+  ("minutes.txt", full_minutes, "item: 4a"),
+]
+
+test "an invisible character in a line about the agenda never gives another report" with scenarios {
+  (name, text, line) = agenda_lines[each(0..agenda_lines.size)]
+  with_records(full_bylaws, full_notice, full_minutes, () => {
+    report = run_command(arguments).stdout
+    expect report.count("late item") == 2
+    for at in 0..=line.size {
+      write_file(name, text.replace(line, "{line[..at]}\u{200b}{line[at..]}"))
+      outcome = run_command(arguments)
+      is_refused = outcome.exit_code == 2 and outcome.stdout.is_empty()
+      expect is_refused or outcome.stdout.replace("\u{200b}", "") == report
+    }
+  })
+}
+
+test "a line about the agenda is refused where it's blank or repeated, but for a second not put"
+    with scenarios {
+  (name, text, line) = agenda_lines[each(0..agenda_lines.size)]
+  number = (text.lines().find(line) else panic("the file has the line")) + 1
+  with_records(full_bylaws, full_notice, full_minutes, () => {
+    write_file(name, text.replace(line, "{line.cut(':').0}: "))
+    blank = run_command(arguments)
+    expect blank.exit_code == 2 and blank.stderr.contains("{name}:{number}: ")
+
+    write_file(name, text.replace(line, "{line}\n{line.upper_ascii()}"))
+    repeated = run_command(arguments)
+    if line.starts_with("not put") {
+      expect repeated.exit_code == 1
+    } else {
+      expect repeated.exit_code == 2 and repeated.stderr.contains("{name}:{number + 1}: ")
+    }
+  })
 }
