@@ -2,7 +2,7 @@
 import time { Date }
 import ./bylaws { Bylaws, NoticePeriod }
 import ./minutes { Entry, Motion }
-import ./notice { ItemIndex, Notice }
+import ./notice { Item, ItemIndex, Notice, is_in_time }
 
 // Why a motion shouldn't have been put as it was, however the votes went.
 pub type Objection =
@@ -22,6 +22,9 @@ pub fn objections(
   held: Date,
   decided: Decided,
 ) -> List<Objection> {
+  spec earlier = if motion.subject is some(about) { decided.get(about.item) } else { none }
+  claim are_objections(result, motion, rules, announcement, held, earlier)
+
   is_checked = not announcement.items.is_empty() or not rules.motion_notice.is_empty()
   is_excused = rules.motion_notice.get(motion.majority_name) is some(:not_needed)
   subject = motion.subject else return if is_checked and not is_excused { [:no_item] } else { [] }
@@ -38,15 +41,17 @@ pub fn objections(
     found.push(:wrong_majority(subject.item, majority))
   }
 
-  if decided.get(subject.item) is some(earlier) {
-    found.push(:already_decided(subject.item, earlier))
-  }
+  if decided.get(subject.item) is some(index) { found.push(:already_decided(subject.item, index)) }
 
   found
 }
 
 // Returns the item that a motion can decide, if it has a quorum and is the first to.
 pub fn item_at_stake(motion: Motion, announcement: Notice) -> ItemIndex? {
+  claim every item: ItemIndex {
+    (result == item) == (is_vote_on(motion, item) and has_majority(announcement, item))
+  }
+
   subject = try motion.subject
   if subject.is_amendment or announcement.items[subject.item].majority is none { return none }
   subject.item
@@ -54,8 +59,15 @@ pub fn item_at_stake(motion: Motion, announcement: Notice) -> ItemIndex? {
 
 // Returns the items that have a majority, and neither a vote nor a `not put` line.
 pub fn missing_items(announcement: Notice, entries: [Entry]) -> List<ItemIndex> {
+  claim every item: ItemIndex { result.has(item) == is_missing(item, announcement, entries) }
+
   var named = Set<ItemIndex>(), missing = List<ItemIndex>()
-  for entry in entries {
+  for at, entry in entries {
+    invariant every item: ItemIndex {
+      named.has(item) == any earlier in 0..at { accounts_for(entries[earlier], item) }
+        or not has_majority(announcement, item)
+    }
+
     match entry.happening {
       :not_put(item) => named.add(item)
       :motion(motion) => if item_at_stake(motion, announcement) is some(item) { named.add(item) }
@@ -64,6 +76,10 @@ pub fn missing_items(announcement: Notice, entries: [Entry]) -> List<ItemIndex> 
   }
 
   for index, item in announcement.items {
+    invariant every each: ItemIndex {
+      missing.has(each) == (each < index and is_missing(each, announcement, entries))
+    }
+
     if item.majority is not none and not named.has(index) { missing.push(index) }
   }
 
@@ -77,4 +93,108 @@ fn period_for(majority: Str, rules: Bylaws, announcement: Notice) -> NoticePerio
     some(:period(period)) => period
     none => announcement.period
   }
+}
+
+// The rest of this file states the rules for the claims. In them, `earlier` is the index of the
+// motion that has already decided this motion's item, if any has.
+
+pub spec fn has_majority(announcement: Notice, item: Int) -> Bool {
+  announcement.items.get(item) is some(listed) and listed.majority is not none
+}
+
+pub spec fn is_vote_on(motion: Motion, item: Int) -> Bool {
+  motion.subject is some(subject) and subject.item == item and not subject.is_amendment
+}
+
+spec fn accounts_for(entry: Entry, item: Int) -> Bool {
+  match entry.happening {
+    :not_put(named) => named == item
+    :motion(motion) => is_vote_on(motion, item)
+    :event(_) | :stranger(_) => false
+  }
+}
+
+pub spec fn is_missing(item: Int, announcement: Notice, entries: [Entry]) -> Bool {
+  has_majority(announcement, item) and every entry in entries { not accounts_for(entry, item) }
+}
+
+spec fn needs_announcing(motion: Motion, rules: Bylaws, announcement: Notice) -> Bool {
+  (announcement.items.size > 0 or rules.motion_notice.size > 0)
+    and rules.motion_notice.get(motion.majority_name) is not some(:not_needed)
+}
+
+spec fn is_due(period: NoticePeriod, majority: Text, rules: Bylaws, announcement: Notice) -> Bool {
+  rules.motion_notice.get(majority) == :period(period)
+    or (not rules.motion_notice.has(majority) and period == announcement.period)
+}
+
+spec fn is_timely(item: Item, period: NoticePeriod, announcement: Notice, held: Date) -> Bool {
+  is_in_time((item.announced else announcement.sent).day_number(), held.day_number(), period)
+}
+
+spec fn applies(
+  objection: Objection,
+  motion: Motion,
+  rules: Bylaws,
+  announcement: Notice,
+  held: Date,
+  earlier: Int?,
+) -> Bool {
+  subject = motion.subject
+    else return objection is :no_item and needs_announcing(motion, rules, announcement)
+  item = announcement.items.get(subject.item) else return false
+  match objection {
+    :no_item => false
+    :for_discussion(index) => index == subject.item
+      and item.majority is none
+      and needs_announcing(motion, rules, announcement)
+    :late(index, period) => index == subject.item
+      and item.majority is some(majority)
+      and is_due(period, majority, rules, announcement)
+      and not is_timely(item, period, announcement, held)
+    :wrong_majority(index, announced_as) => is_vote_on(motion, index)
+      and item.majority == announced_as
+      and motion.majority_name != announced_as
+    :already_decided(index, motion_index) =>
+      index == subject.item and item.majority is not none and earlier == motion_index
+  }
+}
+
+// The motion needed no announcing, or else it's on an undecided item that was announced in time,
+// and is an amendment or has that item's majority.
+pub spec fn is_proper(
+  motion: Motion,
+  rules: Bylaws,
+  announcement: Notice,
+  held: Date,
+  earlier: Int?,
+) -> Bool {
+  if motion.subject is some(subject)
+      and announcement.items.get(subject.item) is some(item)
+      and item.majority is some(majority) {
+    earlier is none
+      and (subject.is_amendment or motion.majority_name == majority)
+      and match rules.motion_notice.get(majority) {
+        some(:not_needed) => true
+        some(:period(period)) => is_timely(item, period, announcement, held)
+        none => is_timely(item, announcement.period, announcement, held)
+      }
+  } else {
+    not needs_announcing(motion, rules, announcement)
+  }
+}
+
+// These are just the objections that there are to the motion.
+pub spec fn are_objections(
+  found: [Objection],
+  motion: Motion,
+  rules: Bylaws,
+  announcement: Notice,
+  held: Date,
+  earlier: Int?,
+) -> Bool {
+  found.is_empty() == is_proper(motion, rules, announcement, held, earlier)
+    and every objection: Objection {
+      found.has(objection) == applies(objection, motion, rules, announcement, held, earlier)
+    }
 }

@@ -113,7 +113,7 @@ pub fn is_late(sent: Date, held: Date, period: NoticePeriod) -> Bool {
   given < period.days
 }
 
-spec fn is_in_time(sent: Int, held: Int, period: NoticePeriod) -> Bool {
+pub spec fn is_in_time(sent: Int, held: Int, period: NoticePeriod) -> Bool {
   if period.in_clear_days and period.days > 0 {
     sent + period.days < held
   } else {

@@ -1,7 +1,11 @@
 // What members can rely on at any point in any minutes. These are put in terms of the lines that
 // were written down, so that they don't share a mistake with the rules for following the room.
+import ./agenda { has_majority, is_vote_on }
 import ./attendance { Event, MemberId }
-import ./audit { Audit, Records, is_audit, is_on_roll, motions_before, room_at }
+import ./audit { Audit, Finding, Records, is_audit, is_on_roll, motions_before, room_at }
+import ./bylaws { NoticePeriod }
+import ./minutes { Motion, Subject }
+import ./notice { Item, ItemIndex }
 import ./turnout { speaker, voters }
 import ./voting { Count, Tally, Vote, is_sound, would_carry }
 
@@ -117,6 +121,85 @@ pub proof fn never_guesses_abstentions(
   claim would_carry(tally.in_favor, room, mended) == would_carry(tally.in_favor, room, vote)
 }
 
+spec fn is_motion(records: Records, now: Int, motion: Motion) -> Bool {
+  records.minutes.entries.get(now)?.happening is some(:motion(put)) and identical(put, motion)
+}
+
+// Once there's an agenda, I can stay at home and know that nothing is confirmed that wasn't down
+// for a decision, unless the bylaws say that its kind needs no notice.
+pub proof fn springs_no_surprise(audit: Audit, records: Records, now: Size, motion: Motion) {
+  require is_audit(audit, records) and is_confirmed(audit, records, now)
+  require is_motion(records, now, motion)
+  require records.notice.items.size > 0 or records.rules.motion_notice.size > 0
+  claim records.rules.motion_notice.get(motion.majority_name) is some(:not_needed)
+    or (motion.subject is some(subject) and has_majority(records.notice, subject.item))
+}
+
+// If a motion on such an item is confirmed, I had at least the days that the bylaws give me to
+// think about it, and unless it's an amendment, it was put under the majority that I was told.
+pub proof fn keeps_to_what_was_announced(
+  audit: Audit,
+  records: Records,
+  now: Size,
+  motion: Motion,
+  index: ItemIndex,
+  item: Item,
+  majority: Text,
+) {
+  spec days =
+    records.minutes.date.day_number() - (item.announced else records.notice.sent).day_number()
+  spec rule = records.rules.motion_notice.get(majority)
+
+  require is_audit(audit, records) and is_confirmed(audit, records, now)
+  require is_motion(records, now, motion) and motion.subject?.item == index
+  require records.notice.items.get(index) == item and item.majority == majority
+
+  claim if is_vote_on(motion, index) { motion.majority_name == majority }
+  claim if rule is none { is_long_enough(days, records.notice.period) }
+  claim if rule is some(:period(period)) { is_long_enough(days, period) }
+}
+
+spec fn is_long_enough(days: Int, period: NoticePeriod) -> Bool {
+  days >= 0 and period.days <= if period.in_clear_days { max(days - 1, 0) } else { days }
+}
+
+// Once the vote on an item is confirmed, I can leave. No later vote or amendment on it is.
+pub proof fn decides_once(
+  audit: Audit,
+  records: Records,
+  first: Size,
+  vote: Motion,
+  later: Size,
+  other: Motion,
+  item: ItemIndex,
+) {
+  require is_audit(audit, records) and has_majority(records.notice, item) and first < later
+  require is_motion(records, first, vote) and is_vote_on(vote, item)
+  require is_motion(records, later, other) and other.subject?.item == item
+  claim not (is_confirmed(audit, records, first) and is_confirmed(audit, records, later))
+}
+
+// An item that was down for a decision has a vote or a `not put` line, or else I'm told.
+pub proof fn drops_no_item(audit: Audit, records: Records, item: ItemIndex) {
+  require is_audit(audit, records) and has_majority(records.notice, item)
+  claim audit.findings.has(:missing_item(item)) or any entry in records.minutes.entries {
+    (entry.happening is :not_put(named) and named == item)
+      or (entry.happening is :motion(motion)
+        and motion.subject == Subject { item, is_amendment: false })
+  }
+}
+
+// Records that have no lines about an agenda get no findings about one.
+pub proof fn needs_no_agenda(audit: Audit, records: Records, finding: Finding) {
+  require is_audit(audit, records) and audit.findings.has(finding)
+  require records.notice.items.size == 0 and records.rules.motion_notice.size == 0
+  claim finding is not :bad_motion(_, _) | :not_put_but_decided(_, _, _) | :missing_item(_)
+
+  if finding is :bad_motion(index, _) {
+    numbers_every_motion(records, records.minutes.entries.size, index)
+  }
+}
+
 // The rest of this file is the proofs, each by induction over the entries.
 
 proof fn keeps_rules(records: Records, now: Size) {
@@ -135,4 +218,13 @@ proof fn follows_proxies(records: Records, now: Size, giver: MemberId, holder: M
   }
 
   if now > 0 { follows_proxies(records, now - 1, giver, holder) }
+}
+
+proof fn numbers_every_motion(records: Records, now: Size, index: Size) {
+  claim index >= motions_before(records, now) or any at in 0..now {
+    records.minutes.entries.get(at)?.happening is some(:motion(_))
+      and motions_before(records, at) == index
+  }
+
+  if now > 0 { numbers_every_motion(records, now - 1, index) }
 }
