@@ -2,8 +2,8 @@
 
 Checks a cooperative's meeting records against its own bylaws, before the minutes are signed. It
 follows arrivals, departures and proxies, shows who could vote on each motion, and points to short
-notice, excess proxies, missing quorums, impossible or incomplete tallies and results that don't
-follow from the votes.
+notice, excess proxies, missing quorums, impossible or incomplete tallies, results that don't follow
+from the votes, and motions that stray from the agenda.
 
     stet build -o tmp/check-minutes
     cd example
@@ -38,8 +38,8 @@ report uses the roll's spelling. Other look-alikes aren't matched. Names that di
 apostrophe, a dash for a hyphen or a Cyrillic letter for a Latin one are different names, and count
 as two members if both are on the roll.
 
-**The bylaws** have no defaults. Write a notice line for each kind of meeting and a majority line
-for each kind of motion, under names of your own.
+**The bylaws** have no defaults, apart from `notice for`. Write a notice line for each kind of
+meeting and a majority line for each kind of motion, under names of your own.
 
 | Label | Value |
 |-|-|
@@ -49,6 +49,7 @@ for each kind of motion, under names of your own.
 | `standing aside counts toward quorum` | `yes` or `no` |
 | `proxies per holder` | a number, which may be 0, or `unlimited` |
 | `NAME majority` | `SHARE`, and then one of the endings below |
+| `notice for NAME motions` | optional: a period, or `none` (see [The agenda](#the-agenda)) |
 
 A share is `at least` or `more than`, and then a fraction such as `2/3` or a whole percentage such
 as `75%`. A majority's ending says what an abstention does:
@@ -92,6 +93,40 @@ abstained, and that's no mistake. Without one, a tally is *incomplete* if it rea
 votes and abstentions`, but wouldn't if everyone else who could vote had abstained. That's reported,
 and the result isn't judged.
 
+## The agenda
+The agenda is checked once the notice has an item, or the bylaws have a `notice for` line.
+
+    item 2: Sales report
+    item 4a: Shorten probation
+      majority: special
+      announced: 2027-02-05
+
+An ID is ASCII letters, digits and dots, in any case. `majority` and `announced` are optional, and
+belong to the nearest item above. An item with no `majority` is for discussion. `announced` may be
+before or after the notice's `sent`, which is its default.
+
+In the bylaws, `notice for special motions: 21 clear days` sets the period for items with the
+`special` majority. Without such a line, the meeting's own period applies. With `none`, those items
+are never late, and a motion under that majority needn't be announced.
+
+In the minutes, a motion may have `item: 4a` if it's the vote on that item, or `amends: 4a` if it's
+an amendment to it. Between motions, `not put: 5, 6` records items that were withdrawn or deferred.
+They may still be voted on later. An ID that the notice lacks is refused.
+
+| Finding | When |
+|-|-|
+| `not announced` | A motion has no item, or one that's for discussion, and its own majority needs notice |
+| `late item` | A vote or an amendment is on an item that was announced too late for that item's majority |
+| `wrong majority` | An `item` vote names another majority than was announced. An amendment may use any |
+| `already decided` | A vote, an amendment or a `not put` comes after an `item` vote on that item that had a quorum |
+| `missing item` | No `item` or `not put` line names an item. Amendments aren't enough |
+
+The last four concern only items that have a majority. A motion that has any of the first four is
+NOT confirmed.
+
+**Titles aren't compared.** A motion is matched to its item by the ID alone, so "Dissolve the
+cooperative" passes as `item: 4a`. Its `Agenda` row gives the notice's title, for you to compare.
+
 [NOTES.md](NOTES.md) has the finer rules, and the choices to compare with your own bylaws.
 
 ## What's proved, and what's tested
@@ -109,8 +144,9 @@ These are proved for every input, starting from the records as they were read.
   if they or their proxy's holder are in the room, and neither has to stand aside.
 
 **What's found**
-- A vote has no problems exactly when there's a quorum, the tally is neither impossible nor
-  incomplete, and the recorded result follows by exact fractions from the majority that applies.
+- Apart from the agenda, a vote has no problems exactly when there's a quorum, the tally is neither
+  impossible nor incomplete, and the recorded result follows by exact fractions from the majority
+  that applies.
 - If a motion with no `abstain` line is confirmed, or its result is called wrong, then no number of
   abstentions among the others who could vote would change whether it reached its majority.
 - Nothing passes as carried that nobody voted for, or on a tie where the bylaws ask for more than
@@ -122,20 +158,31 @@ These are proved for every input, starting from the records as they were read.
   who could vote, and what a majority is a share of. The number needed for a quorum or a majority
   is the fewest that would do.
 
+**The agenda**
+- Each of the five findings is made exactly when the table above says, and records with no items and
+  no `notice for` line get none of them. An item is decided by its first `item` vote with a quorum.
+- Where the agenda is checked, a motion is confirmed only if it's on an item that has a majority, or
+  its own majority needs no notice.
+- A confirmed motion on an item that has a majority had all the notice that the item needs. Unless
+  it's an amendment, it was put under that majority.
+- Once the vote on such an item is confirmed, no later vote or amendment on it is.
+- Each such item has a vote or a `not put` line, or else is reported as missing.
+
 **What the command does**
 - It goes on to read the files unless the command line is wrong or asks for help.
 - Once the files are read and the report is written, it exits with 0 if the records have none of
   those mistakes, and otherwise with 1. It exits with 2 and no report if reading them fails, and
   with 3 if writing the report does.
 - The report has each motion under its own heading, and ends with a line for each finding. A
-  motion's `Result` line says "confirmed" just if the vote has no problems, and comes after no
-  unknown name and no line that contradicts the attendance so far. Its `Quorum` and `Majority` lines
-  have the figures above. The findings are headed "No problems found" just if there are none.
+  motion's `Result` line says "confirmed" just if the vote has no problems, has no finding about the
+  agenda, and comes after no unknown name and no line that contradicts the attendance so far. Its
+  `Quorum` and `Majority` lines have the figures above. The findings are headed "No problems found"
+  just if there are none.
 
 **Where the proofs stop.** These are only tested:
 - Reading the four files. That includes matching names to the roll, whichever apostrophes they have,
-  reading `none`, noticing that there's no `abstain` line, and choosing the notice period and the
-  majority that apply.
+  reading `none`, noticing that there's no `abstain` line, matching IDs to items, and choosing the
+  meeting's notice period and the majority that applies.
 - The order of the findings, and how often one is listed.
 - The rest of the report: the order of the motions, the lists of names, the words and figures on its
   other lines and in each finding, and the last step, which joins the lines and replaces control
@@ -143,9 +190,9 @@ These are proved for every input, starting from the records as they were read.
 - That the command never crashes, since the proofs are about runs that finish. It checks as it runs
   that each member it looks up exists, and would stop if one didn't.
 
-The tests are examples, a meeting of 20,000 members, and generated meetings on which the whole
-report and the exit code have to match those of an independent model. The model has one fixed roll,
-and writes only files that can be read. Its meetings are also run with `none` for each 0, and with
-mixed apostrophes in the names. Other tests make one slip at a time, by misspelling a name, leaving
-a line unfilled, commenting one out or adding an invisible character, and check that it can't
-mislead.
+The tests are examples, a meeting of 20,000 members, an agenda of 50,000 items, and generated
+meetings, with and without an agenda, on which the whole report and the exit code have to match
+those of an independent model. The model has one fixed roll, and writes only files that can be read.
+Its meetings are also run with `none` for each 0, and with mixed apostrophes in the names. Other
+tests make one slip at a time, by misspelling a name, leaving a line unfilled, commenting one out or
+adding an invisible character, and check that it can't mislead.
