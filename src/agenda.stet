@@ -64,8 +64,9 @@ pub fn missing_items(announcement: Notice, entries: [Entry]) -> List<ItemIndex> 
   var named = Set<ItemIndex>(), missing = List<ItemIndex>()
   for at, entry in entries {
     invariant every item: ItemIndex {
-      named.has(item) == any earlier in 0..at { accounts_for(entries[earlier], item) }
-        or not has_majority(announcement, item)
+      if has_majority(announcement, item) {
+        named.has(item) == any earlier in 0..at { accounts_for(entries[earlier], item) }
+      }
     }
 
     match entry.happening {
