@@ -1,5 +1,12 @@
 # Notes
 
+## Open questions
+- What should happen when `proxies passed: Ada, to Cleo` would put Cleo over `proxies per holder`?
+  The ticket says that Cleo gets every proxy, and doesn't mention the limit, but rule 3 outranks it.
+  For now the line changes nothing, and is reported as an `excess proxy` if it has none of the
+  ticket's four findings. It puts no vote in doubt. Passing on just as many as fit would need a rule
+  for whose those are, and for what becomes of the rest.
+
 ## Rules that must always hold
 1. Nobody counts twice, and nobody counts who has no vote.
 2. Once I arrive in person my proxy is over, and it doesn't come back when I leave.
@@ -20,19 +27,27 @@
     wasn't, and no `item` vote is confirmed under another majority than was announced.
 13. No item with a majority has two `item` votes confirmed, or drops out of the minutes unreported.
 14. Records with no agenda lines, in any file, get no `Agenda` row and no finding about the agenda.
+15. Nobody votes for me unless I gave a proxy that hasn't ended, and they're the holder I named or,
+    where the bylaws allow passing, it was passed to them.
+16. Records with no `proxies passed` line get the same report as before proxies could be passed on,
+    whatever the bylaws say about passing.
 
 ## Other rules
 - A quorum is at least one member, and a motion needs at least one vote in favor, whatever the
   fractions come to.
-- A proxy counts only while its holder is in the room, and counts again when they return. It can't
-  be passed on to the holder's own proxy.
+- A proxy counts only while its holder is in the room, and counts again when they return. It doesn't
+  follow the holder's own proxy. Only a `proxies passed` line moves it.
+- If the only proxy that Ada holds is Cleo's, `proxies passed: Ada, to Cleo` changes nothing and has
+  no finding.
+- A `proxies passed` line moves only the proxies that are held at that line. They then count toward
+  the new holder's limit, and no longer toward the old one's.
 - A proxy from someone who is in the room is reported and ignored. A member who hands one over on
   the way out is recorded as leaving first.
 - A proxy counts toward its holder's limit from the line that records it, even if the holder is away.
-- When a member is given too many proxies, the earliest in the minutes count. One that was refused
-  stays refused, even if the holder has room later.
+- When `proxy` lines give a member too many, the earliest in the minutes count. One that was refused
+  stays refused, even if the holder has room later or passes their proxies on.
 - When a member gives a second proxy without withdrawing the first, the first stands, and the second
-  is reported.
+  is reported. The finding names the holder that they gave it to, even if it has been passed on.
 - Standing aside applies to one motion. Naming someone who is absent there is not a mistake, and a
   blank `aside:` means nobody.
 - A member who stands aside casts no proxies on that motion. The members whom they represent are
