@@ -1,4 +1,4 @@
-// Reads the cooperative's rules. None has a default, since a guess could pass a bad decision.
+// Reads the cooperative's rules. None has a default where a guess could pass a bad decision.
 import ./lines { Line, fold }
 import ./shares { Comparison, Share }
 import ./turnout { Quorum, QuorumSize, Requirement }
@@ -13,6 +13,7 @@ pub data Bylaws {
   notice_periods: Map<Text, NoticePeriod>,  // by kind of meeting
   quorum: Quorum,
   proxy_limit: Size,
+  allows_passing: Bool,                    // whether a holder may pass their proxies on
   majorities: Map<Text, Majority>,         // by name
   motion_notice: Map<Text, MotionNotice>,  // by the name of a majority
 }
@@ -22,7 +23,7 @@ const no_limit = Size.largest()
 pub fn read(text: Str) -> Bylaws {
   var notice_periods = Map<Text, NoticePeriod>(), majorities = Map<Text, Majority>()
   var size: QuorumSize? = none, proxy_limit: Size? = none
-  var counts_proxies: Bool? = none, counts_aside: Bool? = none
+  var counts_proxies: Bool? = none, counts_aside: Bool? = none, allows_passing: Bool? = none
   var motion_lines = Map<Text, Line>()  // Each may come before the majority that it names.
 
   for line in lines.read(text) {
@@ -39,6 +40,7 @@ pub fn read(text: Str) -> Bylaws {
       match line.label {
         "quorum" => line.set(edit size, read_quorum_size(line))
         "proxies per holder" => line.set(edit proxy_limit, read_proxy_limit(line))
+        "proxies may be passed on" => line.set(edit allows_passing, line.yes_or_no())
         "proxies count toward quorum" => line.set(edit counts_proxies, line.yes_or_no())
         "standing aside counts toward quorum" => line.set(edit counts_aside, line.yes_or_no())
         else => fail line.unknown()
@@ -62,6 +64,7 @@ pub fn read(text: Str) -> Bylaws {
     notice_periods,
     quorum,
     proxy_limit: proxy_limit else fail lines.missing("proxies per holder"),
+    allows_passing: allows_passing else false,
     majorities,
     motion_notice,
   }

@@ -16,6 +16,7 @@ test "the sample bylaws" {
       counts_aside: false,
     },
     proxy_limit: 1,
+    allows_passing: false,
     majorities: Map.of_pairs([
       ("ordinary", Majority { share: over_half, base: :for_and_against }),
       ("special", Majority { share: two_thirds, base: :with_abstentions }),
@@ -44,6 +45,19 @@ test parse_share {
 
 test "proxies may be unlimited" {
   expect read(sample.replace("holder: 1", "holder: Unlimited")).proxy_limit == no_limit
+}
+
+test "proxies may be passed on only if the bylaws say so" {
+  expect read("{sample}Proxies may be  passed on: YES").allows_passing
+  expect read("{sample}proxies may be passed on: no") == read(sample)
+}
+
+test "the rule on passing proxies is refused if it's repeated or unclear" {
+  label = "proxies may be passed on"
+  expect read("{sample}{label}: {each("", "sometimes", "none")}") fails Unreadable { line: 12, .. }
+
+  repeated = "{label}: {each("yes", "no")}\n{label}: {each("yes", "no")}"
+  expect read(sample + repeated) fails Unreadable { line: 13, .. }
 }
 
 test "a rule that's unknown, repeated or unclear is refused" {
