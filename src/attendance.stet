@@ -11,6 +11,7 @@ pub type Event =
   | leave(MemberId)
   | give_proxy(giver: MemberId, holder: MemberId)
   | withdraw_proxy(MemberId)
+  | pass_proxies(from: MemberId, to: MemberId)
 
 // Why an event can't have happened as it's recorded.
 pub type Refusal =
@@ -22,11 +23,16 @@ pub type Refusal =
   | second_proxy(giver: MemberId, first_holder: MemberId)
   | excess_proxy(giver: MemberId, holder: MemberId)
   | no_proxy(MemberId)
+  | passing_not_allowed
+  | passed_to_self(MemberId)
+  | none_to_pass(MemberId)
+  | excess_passed(from: MemberId, to: MemberId)
 
 pub type Attendance {
   pub readonly has_vote: List<Bool>,
   pub readonly places: List<Place>,
   pub readonly proxy_limit: Size,
+  pub readonly allows_passing: Bool,
 }
   claim @places.size == @has_vote.size
   // Nobody holds more proxies than the bylaws allow.
@@ -40,11 +46,21 @@ pub type Attendance {
     }
   }
 
-pub fn Attendance.new(has_vote: [Bool], proxy_limit: Size) -> Attendance {
+pub fn Attendance.new(
+  has_vote: [Bool],
+  proxy_limit: Size,
+  allows_passing: Bool = false,
+) -> Attendance {
   claim result.has_vote == has_vote and result.proxy_limit == proxy_limit
+  claim result.allows_passing == allows_passing
   claim every place in result.places { place is :away }
 
-  Attendance { has_vote, places: List.filled(has_vote.size, Place.away), proxy_limit }
+  Attendance {
+    has_vote,
+    places: List.filled(has_vote.size, Place.away),
+    proxy_limit,
+    allows_passing,
+  }
 }
 
 // Applies the event, or else changes nothing and says why.
@@ -64,9 +80,15 @@ pub fn Attendance.record(edit self, event: Event) -> Refusal? {
     @places[giver] == :proxy(holder)
   }
 
-  // Nobody is moved, or given a representative, by what someone else does.
+  // Passing proxies on moves all that the holder has, apart from the new holder's own. Otherwise
+  // nobody is moved, or given a representative, by what someone else does.
   claim every member, place in @places {
-    member == event.subject() or place == (old @places)[member]
+    before = (old @places)[member]
+    if result is none and event is :pass_proxies(from, to) {
+      place == if before == :proxy(from) and member != to { Place.proxy(to) } else { before }
+    } else {
+      member == event.subject() or place == before
+    }
   }
 
   if @refusal(event) is some(reason) { return reason }
@@ -75,6 +97,9 @@ pub fn Attendance.record(edit self, event: Event) -> Refusal? {
     :arrive(member) => @places[member] = :in_person
     :leave(member) | :withdraw_proxy(member) => @places[member] = :away
     :give_proxy(giver, holder) => @places[giver] = :proxy(holder)
+    :pass_proxies(from, to) => for giver, edit place in @places {
+      if place == :proxy(from) and giver != to { place = :proxy(to) }
+    }
   }
 
   none
@@ -85,10 +110,10 @@ pub fn Attendance.record(edit self, event: Event) -> Refusal? {
 pub fn Attendance.contradicts(self, event: Event) -> Bool {
   claim result == is_contradiction(self, event)
 
-  if event is :give_proxy(giver, holder) {
-    giver == holder or @places[giver] is :in_person
-  } else {
-    @refusal(event) is not none
+  match event {
+    :give_proxy(giver, holder) => giver == holder or @places[giver] is :in_person
+    :pass_proxies(_, _) => @refusal(event) is some(:passed_to_self(_) | :none_to_pass(_))
+    :arrive(_) | :leave(_) | :withdraw_proxy(_) => @refusal(event) is not none
   }
 }
 
@@ -98,6 +123,7 @@ fn Attendance.refusal(self, event: Event) -> Refusal? {
     :leave(member) => if @places[member] is :in_person { none } else { :not_present(member) }
     :withdraw_proxy(giver) => if @places[giver] is :proxy(_) { none } else { :no_proxy(giver) }
     :give_proxy(giver, holder) => @proxy_refusal(giver, holder)
+    :pass_proxies(from, to) => @passing_refusal(from, to)
   }
 }
 
@@ -109,11 +135,24 @@ fn Attendance.proxy_refusal(self, giver: MemberId, holder: MemberId) -> Refusal?
   match @places[giver] {
     :in_person => :giver_is_present(giver)
     :proxy(first_holder) => :second_proxy(giver, first_holder)
-    :away => {
-      held = @places.count(place => place == :proxy(holder))
-      if held >= @proxy_limit { :excess_proxy(giver, holder) } else { none }
-    }
+    :away => if @held_by(holder) >= @proxy_limit { :excess_proxy(giver, holder) } else { none }
   }
+}
+
+fn Attendance.passing_refusal(self, from: MemberId, to: MemberId) -> Refusal? {
+  if not @allows_passing { return :passing_not_allowed }
+  if from == to { return :passed_to_self(from) }
+
+  held = @held_by(from)
+  if held == 0 { return :none_to_pass(from) }
+  if not @has_vote[to] { return :has_no_vote(to) }
+
+  passed = if @places[to] == :proxy(from) { held - 1 } else { held }
+  if @held_by(to) + passed > @proxy_limit { :excess_passed(from, to) } else { none }
+}
+
+fn Attendance.held_by(self, holder: MemberId) -> Size {
+  @places.count(place => place == :proxy(holder))
 }
 
 // The rest of this file states the rules for the claims.
@@ -121,6 +160,7 @@ fn Attendance.proxy_refusal(self, giver: MemberId, holder: MemberId) -> Refusal?
 spec fn Event.subject(self) -> MemberId {
   match self {
     :arrive(member) | :leave(member) | :withdraw_proxy(member) | :give_proxy(member, _) => member
+    :pass_proxies(from, _) => from
   }
 }
 
@@ -135,36 +175,59 @@ pub spec fn is_possible(attendance: Attendance, event: Event) -> Bool {
       and attendance.has_vote.get(giver) == true
       and attendance.has_vote.get(holder) == true
       and attendance.places.count(each => each == :proxy(holder)) < attendance.proxy_limit
+    :pass_proxies(from, to) => has_proxies_to_pass(attendance, from, to)
+      and attendance.has_vote.get(to) == true
+      and not would_hold_too_many(attendance, from, to)
   }
+}
+
+spec fn has_proxies_to_pass(attendance: Attendance, from: MemberId, to: MemberId) -> Bool {
+  attendance.allows_passing and from != to and attendance.places.has(:proxy(from))
+}
+
+spec fn would_hold_too_many(attendance: Attendance, from: MemberId, to: MemberId) -> Bool {
+  passed_on(attendance.places, from, to).count(each => each == :proxy(to)) > attendance.proxy_limit
+}
+
+spec fn passed_on(places: [Place], from: MemberId, to: MemberId) -> [Place] {
+  range_list(0, places.size).map(giver => if places[giver] == :proxy(from) and giver != to {
+    Place.proxy(to)
+  } else {
+    places[giver]
+  })
 }
 
 pub spec fn is_contradiction(attendance: Attendance, event: Event) -> Bool {
   not is_possible(attendance, event) and match event {
     :give_proxy(giver, holder) =>
       giver == holder or attendance.places.get(giver) is some(:in_person)
+    :pass_proxies(from, to) =>
+      attendance.allows_passing and (from == to or not attendance.places.has(:proxy(from)))
     :arrive(_) | :leave(_) | :withdraw_proxy(_) => true
   }
 }
 
-pub spec fn empty_room(has_vote: [Bool], proxy_limit: Size) -> Attendance {
+pub spec fn empty_room(has_vote: [Bool], proxy_limit: Size, allows_passing: Bool) -> Attendance {
   require has_vote.size <= 1 << 48
 
-  Attendance { has_vote, places: has_vote.map(_ => Place.away), proxy_limit }
+  Attendance { has_vote, places: has_vote.map(_ => Place.away), proxy_limit, allows_passing }
 }
 
 pub spec fn Attendance.after(self, event: Event) -> Attendance {
   if not is_possible(self, event) { return self }
 
-  place: Place = match event {
-    :arrive(_) => :in_person
-    :leave(_) | :withdraw_proxy(_) => :away
-    :give_proxy(_, holder) => :proxy(holder)
+  places = match event {
+    :arrive(member) => @places.with_item_at(member, :in_person)
+    :leave(member) | :withdraw_proxy(member) => @places.with_item_at(member, :away)
+    :give_proxy(giver, holder) => @places.with_item_at(giver, :proxy(holder))
+    :pass_proxies(from, to) => passed_on(@places, from, to)
   }
 
-  Attendance { ..self, places: @places.with_item_at(event.subject(), place) }
+  Attendance { ..self, places }
 }
 
-// What the refusal says is so, and it's about this event.
+// What the refusal says is so, and it's about this event. Where proxies are passed on, it's the
+// first reason that applies.
 pub spec fn is_reason(reason: Refusal, attendance: Attendance, event: Event) -> Bool {
   place = attendance.places.get(event.subject())
   match reason {
@@ -172,14 +235,27 @@ pub spec fn is_reason(reason: Refusal, attendance: Attendance, event: Event) -> 
     :not_present(member) => event == :leave(member) and place is not some(:in_person)
     :no_proxy(giver) => event == :withdraw_proxy(giver) and place is not some(:proxy(_))
     :own_proxy(member) => event == :give_proxy(member, member)
-    :has_no_vote(member) => event is :give_proxy(giver, holder)
-      and (member == giver or member == holder)
-      and attendance.has_vote.get(member) == false
+    :has_no_vote(member) => attendance.has_vote.get(member) == false and match event {
+      :give_proxy(giver, holder) => member == giver or member == holder
+      :pass_proxies(from, to) => member == to and has_proxies_to_pass(attendance, from, to)
+      else => false
+    }
     :giver_is_present(member) =>
       event is :give_proxy(giver, _) and member == giver and place is some(:in_person)
     :second_proxy(member, first_holder) =>
       event is :give_proxy(giver, _) and member == giver and place == :proxy(first_holder)
     :excess_proxy(giver, holder) => event == :give_proxy(giver, holder)
       and attendance.places.count(each => each == :proxy(holder)) == attendance.proxy_limit
+    :passing_not_allowed => event is :pass_proxies(_, _) and not attendance.allows_passing
+    :passed_to_self(member) => event == :pass_proxies(member, member) and attendance.allows_passing
+    :none_to_pass(member) => event is :pass_proxies(from, to)
+      and member == from
+      and attendance.allows_passing
+      and from != to
+      and not attendance.places.has(:proxy(from))
+    :excess_passed(from, to) => event == :pass_proxies(from, to)
+      and has_proxies_to_pass(attendance, from, to)
+      and attendance.has_vote.get(to) == true
+      and would_hold_too_many(attendance, from, to)
   }
 }

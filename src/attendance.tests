@@ -2,9 +2,10 @@ const ada = 0
 const ben = 1
 const cleo = 2
 const trainee = 3
+const dev = 4
 
 fn after(events: [Event], proxy_limit: Size = 1) -> Attendance {
-  var attendance = Attendance([true, true, true, false], proxy_limit)
+  var attendance = Attendance([true, true, true, false, true], proxy_limit, allows_passing: true)
   for event in events { expect attendance.record(event) is none }
   attendance
 }
@@ -40,4 +41,49 @@ test "what can't have happened is refused" {
   expect refusal_after([], :give_proxy(ada, trainee)) == :has_no_vote(trainee)
   expect refusal_after([:arrive(ben)], :give_proxy(ben, ada)) == :giver_is_present(ben)
   expect refusal_after([:give_proxy(ben, ada)], :give_proxy(ben, cleo)) == :second_proxy(ben, ada)
+}
+
+test "every proxy is passed on, apart from the new holder's own" {
+  events = [
+    Event.give_proxy(ben, ada),
+    :give_proxy(cleo, ada),
+    :give_proxy(dev, ada),
+    :pass_proxies(ada, cleo),
+  ]
+  expect after(events, proxy_limit: 3).places
+    == [:away, :proxy(cleo), :proxy(ada), :away, :proxy(cleo)]
+}
+
+test "it's no mistake if the new holder's own proxy is the only one" {
+  expect after([:give_proxy(cleo, ada), :pass_proxies(ada, cleo)]).places[cleo] == :proxy(ada)
+}
+
+test "passing that can't stand changes nothing, and gets the first reason that applies" {
+  (allows_passing, from, to, reason) = each(
+    (false, ada, cleo, Refusal.passing_not_allowed),
+    (false, trainee, trainee, Refusal.passing_not_allowed),
+    (true, trainee, trainee, Refusal.passed_to_self(trainee)),
+    (true, ben, trainee, Refusal.none_to_pass(ben)),
+    (true, ada, trainee, Refusal.has_no_vote(trainee)),
+  )
+  var attendance = Attendance([true, true, true, false], 1, allows_passing)
+  expect attendance.record(:give_proxy(ben, ada)) is none
+  expect attendance.record(:pass_proxies(from, to)) == reason
+  expect attendance.places == [:away, :proxy(ada), :away, :away]
+}
+
+test "passing can fill a holder's limit, but not go over it" {
+  given = [Event.give_proxy(ben, ada), :give_proxy(dev, cleo), :give_proxy(cleo, ada)]
+  pass = Event.pass_proxies(ada, cleo)
+  expect refusal_after(given[..2], pass, proxy_limit: 1) == :excess_passed(ada, cleo)
+  expect refusal_after(given[..2], pass, proxy_limit: 2) is none
+
+  // Cleo's own proxy stays with Ada, so it takes up none of Cleo's room.
+  expect refusal_after(given, pass, proxy_limit: 2) is none
+}
+
+test "a proxy that was passed on counts toward the new holder's limit alone" {
+  events = [Event.give_proxy(ben, ada), :pass_proxies(ada, cleo)]
+  expect refusal_after(events, :give_proxy(dev, ada)) is none
+  expect refusal_after(events, :give_proxy(dev, cleo)) == :excess_proxy(dev, cleo)
 }

@@ -64,7 +64,7 @@ fn follow_meeting(records: Records) -> Audit {
   var has_vote = records.roll.members.map(member => member.has_vote_on(held))
   has_vote.grow_to(records.minutes.names.size, false)  // Strangers have none.
   prove has_vote.count(each => each) == records.roll.members.count(member => is_voter(member, held))
-  var room = Attendance(has_vote, records.rules.proxy_limit)
+  var room = Attendance(has_vote, records.rules.proxy_limit, records.rules.allows_passing)
   var doubt: Int? = none, decided: Decided = Map()
 
   for at, entry in records.minutes.entries {
@@ -125,13 +125,14 @@ fn motion_findings(index: Size, objections: [Objection], problems: [Problem]) ->
 // The rest of this file states the rules for the claims.
 
 // The room as the entries before `at` left it. It starts empty, with the roll's voters on the day
-// of the meeting, and the bylaws' limit on proxies.
+// of the meeting, and the bylaws' rules on proxies.
 pub spec fn room_at(records: Records, at: Int) -> Attendance {
   decreases at
 
   if at <= 0 {
     people = range_list(0, max(records.roll.members.size, records.minutes.names.size))
-    return empty_room(people.map(person => is_on_roll(records, person)), records.rules.proxy_limit)
+    has_vote = people.map(person => is_on_roll(records, person))
+    return empty_room(has_vote, records.rules.proxy_limit, records.rules.allows_passing)
   }
 
   room = room_at(records, at - 1)

@@ -215,6 +215,13 @@ fn describe_refusal(records: Records, refusal: Refusal) -> Text {
       "excess proxy: {names[holder]} may hold {limit}, so {names[giver]}'s isn't counted"
     }
     :no_proxy(giver) => "invalid proxy: {names[giver]} has none to withdraw"
+    :passing_not_allowed => "invalid proxy: the bylaws don't let proxies be passed on"
+    :passed_to_self(holder) => "invalid proxy: {names[holder]} can't pass proxies to themselves"
+    :none_to_pass(member) => "invalid proxy: {names[member]} holds none to pass on"
+    :excess_passed(from, to) => {
+      limit = records.rules.proxy_limit
+      "excess proxy: {names[to]} may hold {limit}, so none are passed on from {names[from]}"
+    }
   }
 }
 

@@ -35,7 +35,7 @@ test "a proxy lapses while its holder is out" {
   expect count(room_after(events), Set(), generous).has_quorum()
 }
 
-test "a proxy can't be passed on" {
+test "a proxy doesn't follow its holder's own proxy" {
   room = room_after([:arrive(0), :give_proxy(2, 1), :give_proxy(1, 0)])
   expect count(room, Set(), generous).standings[..3]
     == [:in_person, :by_proxy(0), :holder_absent(1)]
