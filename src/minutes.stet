@@ -90,6 +90,7 @@ fn Reader.read_attendance_line(edit self, line: Line) {
     "leaves" => @people(line).map(member => :leave(member))
     "proxy" => [@read_proxy(line)]
     "proxy withdrawn" => @people(line).map(member => :withdraw_proxy(member))
+    "proxies passed" => [@read_passing(line)]
     "item" | "amends" | "majority" | "aside" | "for" | "against" | "abstain" | "result" =>
       fail line.error("\"{line.label}\" belongs in a motion, which ends at its \"result\" line")
     else => fail line.unknown()
@@ -100,15 +101,23 @@ fn Reader.read_attendance_line(edit self, line: Line) {
 }
 
 fn Reader.read_proxy(edit self, line: Line) -> Event {
-  (giver, holder) = parse_proxy(line.value) else fail line.expected(`"NAME, held by NAME"`)
+  (giver, holder) =
+    parse_two_names(line.value, "held by") else fail line.expected(`"NAME, held by NAME"`)
   :give_proxy(@person(line, giver), @person(line, holder))
 }
 
-fn parse_proxy(text: Str) -> (Text, Text)? {
-  [giver, rest] = split_names(text) else return none
+fn Reader.read_passing(edit self, line: Line) -> Event {
+  (from, to) = parse_two_names(line.value, "to") else fail line.expected(`"NAME, to NAME"`)
+  :pass_proxies(@person(line, from), @person(line, to))
+}
+
+// Reads "NAME, PHRASE NAME".
+fn parse_two_names(text: Str, phrase: Str) -> (Text, Text)? {
+  [first, rest] = split_names(text) else return none
   words = unicode.words(rest).list()
-  if words.size < 3 or fold(words[..2].join(" ")) != "held by" { return none }
-  (giver, words[2..].join(" "))
+  name_start = phrase.words().count()
+  if words.size <= name_start or fold(words[..name_start].join(" ")) != phrase { return none }
+  (first, words[name_start..].join(" "))
 }
 
 fn Reader.read_motion_line(

@@ -96,6 +96,8 @@ test "anywhere else, none is a name that isn't on the roll" {
     "leaves: none",
     "proxy withdrawn: none",
     "proxy: Ada, held by none",
+    "proxies passed: none, to Ada",
+    "proxies passed: Ada, to none",
     motion.replace("for: 3", "for: Ada, none"),
     motion.replace("for: 3", "for: none,"),
     motion.replace("for: 3", "for: none of us"),
@@ -151,4 +153,35 @@ test "items that aren't put are listed between motions" {
     line: 2,
     ..,
   }
+}
+
+test "proxies are passed between names, which are read as on any other line" {
+  expect happenings("Proxies  Passed: ada ,  TO  CL\u{200b}EO") == [:event(:pass_proxies(0, 2))]
+  expect happenings("proxies passed: Jo, to Kim")
+    == [:stranger(9), :stranger(10), :event(:pass_proxies(9, 10))]
+
+  minutes = read_body("proxies passed: Ada, to To O’Neil", "{sample_roll}To O'Neil,yes,2020-01-01,")
+  expect minutes.entries == [Entry { line: 2, happening: :event(:pass_proxies(0, 9)) }]
+}
+
+test "proxies can be passed only from one name to another" {
+  value = each(
+    "",
+    "Ada",
+    "Ada, Cleo",
+    "Ada to Cleo",
+    "Ada, to",
+    "Ada, to \u{200b},",
+    ", to Cleo",
+    "Ada, toCleo",
+    "Ada, held by Cleo",
+    "Ada, Ben, to Cleo",
+    "Ada, to Ben, Cleo",
+  )
+  expect read_body("proxies passed: {value}") fails Unreadable { line: 2, .. }
+}
+
+test "proxies can't be passed inside a motion" {
+  body = motion.replace("for:", "proxies passed: Ada, to Cleo\nfor:")
+  expect read_body(body) fails Unreadable { line: 4, .. }
 }
