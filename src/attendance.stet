@@ -31,10 +31,12 @@ pub type Refusal =
 pub type Attendance {
   pub readonly has_vote: List<Bool>,
   pub readonly places: List<Place>,
+  // The holder that each member named in their latest proxy, who may have passed it on since.
+  pub readonly first_holders: List<MemberId?>,
   pub readonly proxy_limit: Size,
   pub readonly allows_passing: Bool,
 }
-  claim @places.size == @has_vote.size
+  claim @places.size == @has_vote.size and @first_holders.size == @has_vote.size
   // Nobody holds more proxies than the bylaws allow.
   claim every holder: MemberId {
     @places.count(place => place == :proxy(holder)) <= @proxy_limit
@@ -58,6 +60,7 @@ pub fn Attendance.new(
   Attendance {
     has_vote,
     places: List.filled(has_vote.size, Place.away),
+    first_holders: List.filled(has_vote.size, none),
     proxy_limit,
     allows_passing,
   }
@@ -96,7 +99,10 @@ pub fn Attendance.record(edit self, event: Event) -> Refusal? {
   match event {
     :arrive(member) => @places[member] = :in_person
     :leave(member) | :withdraw_proxy(member) => @places[member] = :away
-    :give_proxy(giver, holder) => @places[giver] = :proxy(holder)
+    :give_proxy(giver, holder) => {
+      @places[giver] = :proxy(holder)
+      @first_holders[giver] = holder
+    }
     :pass_proxies(from, to) => for giver, edit place in @places {
       if place == :proxy(from) and giver != to { place = :proxy(to) }
     }
@@ -134,7 +140,10 @@ fn Attendance.proxy_refusal(self, giver: MemberId, holder: MemberId) -> Refusal?
 
   match @places[giver] {
     :in_person => :giver_is_present(giver)
-    :proxy(first_holder) => :second_proxy(giver, first_holder)
+    :proxy(_) => {
+      first_holder = @first_holders[giver] else panic("it's noted whenever a proxy is given")
+      :second_proxy(giver, first_holder)
+    }
     :away => if @held_by(holder) >= @proxy_limit { :excess_proxy(giver, holder) } else { none }
   }
 }
@@ -210,7 +219,13 @@ pub spec fn is_contradiction(attendance: Attendance, event: Event) -> Bool {
 pub spec fn empty_room(has_vote: [Bool], proxy_limit: Size, allows_passing: Bool) -> Attendance {
   require has_vote.size <= 1 << 48
 
-  Attendance { has_vote, places: has_vote.map(_ => Place.away), proxy_limit, allows_passing }
+  Attendance {
+    has_vote,
+    places: has_vote.map(_ => Place.away),
+    first_holders: List.filled(has_vote.size, none),
+    proxy_limit,
+    allows_passing,
+  }
 }
 
 pub spec fn Attendance.after(self, event: Event) -> Attendance {
@@ -223,7 +238,13 @@ pub spec fn Attendance.after(self, event: Event) -> Attendance {
     :pass_proxies(from, to) => passed_on(@places, from, to)
   }
 
-  Attendance { ..self, places }
+  first_holders = if event is :give_proxy(giver, holder) {
+    @first_holders.with_item_at(giver, holder)
+  } else {
+    @first_holders
+  }
+
+  Attendance { ..self, places, first_holders }
 }
 
 // What the refusal says is so, and it's about this event. Where proxies are passed on, it's the
@@ -242,8 +263,10 @@ pub spec fn is_reason(reason: Refusal, attendance: Attendance, event: Event) -> 
     }
     :giver_is_present(member) =>
       event is :give_proxy(giver, _) and member == giver and place is some(:in_person)
-    :second_proxy(member, first_holder) =>
-      event is :give_proxy(giver, _) and member == giver and place == :proxy(first_holder)
+    :second_proxy(member, first_holder) => event is :give_proxy(giver, _)
+      and member == giver
+      and place is some(:proxy(_))
+      and attendance.first_holders[giver] == first_holder
     :excess_proxy(giver, holder) => event == :give_proxy(giver, holder)
       and attendance.places.count(each => each == :proxy(holder)) == attendance.proxy_limit
     :passing_not_allowed => event is :pass_proxies(_, _) and not attendance.allows_passing

@@ -87,3 +87,11 @@ test "a proxy that was passed on counts toward the new holder's limit alone" {
   expect refusal_after(events, :give_proxy(dev, ada)) is none
   expect refusal_after(events, :give_proxy(dev, cleo)) == :excess_proxy(dev, cleo)
 }
+
+test "a second proxy is refused in the name of the holder that the first was given to" {
+  passed: List<Event> = [:give_proxy(ben, ada), :pass_proxies(ada, cleo)]
+  expect refusal_after(passed, :give_proxy(ben, dev)) == :second_proxy(ben, ada)
+
+  renewed = passed + [Event.withdraw_proxy(ben), :give_proxy(ben, dev)]
+  expect refusal_after(renewed, :give_proxy(ben, ada)) == :second_proxy(ben, dev)
+}
