@@ -57,6 +57,7 @@ data Rules {
   proxies_count: Bool,
   aside_counts: Bool,
   proxy_limit: Few?,
+  may_pass_on: Bool?,  // none if the bylaws don't say
   majority: Fraction,
   whole: Whole,
 }
@@ -89,7 +90,13 @@ type Votes = number(Few) | names(Person, People)
 
 data Ballot { aside: People, in_favor: Votes, against: Votes, abstaining: Votes?, is_carried: Bool }
 
-type Step = arrive(Person) | leave(Person) | give(Person, Person) | withdraw(Person) | vote(Ballot)
+type Step =
+  | arrive(Person)
+  | leave(Person)
+  | give(Person, Person)
+  | withdraw(Person)
+  | pass_on(Person, Person)
+  | vote(Ballot)
 
 fn Part.words(self) -> Text {
   match self {
@@ -105,6 +112,8 @@ fn bylaws_text(rules: Rules) -> Text {
     :either(first, second) => "{first.words()} or {second.words()}"
   }
 
+  passing =
+    rules.may_pass_on.map(may => "proxies may be passed on: {if may { "yes" } else { "no" }}")
   """
     general notice: {rules.notice_days} {if rules.in_clear_days { "clear days" } else { "days" }}
     quorum: {quorum}
@@ -112,6 +121,7 @@ fn bylaws_text(rules: Rules) -> Text {
     standing aside counts toward quorum: {if rules.aside_counts { "yes" } else { "no" }}
     proxies per holder: {if rules.proxy_limit is some(limit) { "{limit}" } else { "unlimited" }}
     usual majority: {rules.majority.words} of {rules.whole.words}
+    {passing else ""}
     """
 }
 
@@ -173,6 +183,7 @@ fn step_lines(step: Step, proposal: Proposal) -> List<Text> {
     :leave(person) => ["leaves: {person.name}"]
     :give(giver, holder) => ["proxy: {giver.name}, held by {holder.name}"]
     :withdraw(giver) => ["proxy withdrawn: {giver.name}"]
+    :pass_on(from, to) => ["proxies passed: {from.name}, to {to.name}"]
     :vote(ballot) => [Text("motion: Tea")] + proposal.lines() + [
       "majority: {proposal.kind.name}",
       "aside: {listed(ballot.aside)}",
@@ -217,6 +228,7 @@ type Model {
   notice: Notice,
   room: List<Person> = [],
   proxies: List<(Person, Person)> = [],  // a giver and a holder
+  gifts: List<(Person, Person)> = [],    // every proxy that ever stood, as it was given
   minutes: List<Text> = ["date: 2027-03-01"],
   motions: List<Text> = [],  // each one's paragraph in the report
   problems: List<Text> = [],
@@ -283,6 +295,8 @@ fn Model.makes_sense(self, step: Step) -> Bool {
     :leave(person) => @room.has(person)
     :give(giver, holder) => giver != holder and not @room.has(giver)
     :withdraw(giver) => @holder_for(giver) is not none
+    :pass_on(from, to) =>
+      @rules.may_pass_on != true or (from != to and @proxies.any(proxy => proxy.1 == from))
     :vote(_) => true
   }
 }
@@ -310,11 +324,13 @@ fn Model.apply(edit self, step: Step, proposal: Proposal) -> List<Text> {
       }
 
       @proxies.push((giver, holder))
+      @gifts.push((giver, holder))
     }
     :withdraw(giver) => {
       if @holder_for(giver) is none { return ["invalid proxy: {giver.name} has none to withdraw"] }
       @proxies.retain(proxy => proxy.0 != giver)
     }
+    :pass_on(from, to) => return @pass_on(from, to)
     :vote(ballot) => return @vote(ballot, proposal)
   }
 
@@ -331,7 +347,37 @@ fn Model.proxy_fault(self, giver: Person, holder: Person) -> Text? {
     return "{giver.name} is in the room (if they left, record that first)"
   }
 
-  "{giver.name} already gave one to {(try @holder_for(giver)).name}, which stands"
+  _ = try @holder_for(giver)
+  gift = try @gifts.last_where(each => each.0 == giver)
+  "{giver.name} already gave one to {gift.1.name}, which stands"
+}
+
+fn Model.pass_on(edit self, from: Person, to: Person) -> List<Text> {
+  if @rules.may_pass_on != true {
+    return ["invalid proxy: the bylaws don't let proxies be passed on"]
+  }
+
+  if from == to {
+    return ["invalid proxy: {from.name} can't pass proxies to themselves"]
+  }
+
+  if @proxies.all(proxy => proxy.1 != from) {
+    return ["invalid proxy: {from.name} holds none to pass on"]
+  }
+
+  if not to.is_eligible {
+    return ["invalid proxy: {to.name} has no vote at this meeting"]
+  }
+
+  proposed = @proxies.map(
+    ((giver, holder)) => (giver, if holder == from and giver != to { to } else { holder })
+  )
+  if @rules.proxy_limit is some(limit) and proposed.count(proxy => proxy.1 == to) > limit {
+    return ["excess proxy: {to.name} may hold {limit}, so none are passed on from {from.name}"]
+  }
+
+  @proxies = proposed
+  []
 }
 
 fn Model.items(self) -> List<Item> {
@@ -603,6 +649,46 @@ test "it agrees on meetings that are in order until their last step" (
   model.compare_with_command()
   model.add(last)
   model.compare_with_command()
+}
+
+// Random steps seldom pass on a proxy that someone holds, let alone pass it on again.
+test "it agrees on meetings in which proxies keep changing hands" (rules: Rules, ballot: Ballot)
+    with scenarios {
+  var model =
+    Model(Rules { ..rules, may_pass_on: true }, Notice { sent: :feb_25, announced: :mar_1 })
+  eligible = Person.all.filter(each => each.is_eligible)
+  for _ in 0..10 {
+    model.add(:give(sim.one_of(eligible), sim.one_of(eligible)))
+    if not model.proxies.is_empty() {
+      model.add(:pass_on(sim.one_of(model.proxies).1, sim.one_of(eligible)))
+    }
+
+    person = sim.one_of(eligible)
+    moves = [Step.arrive(person), :leave(person), :withdraw(person)]
+    model.add(sim.one_of(moves.filter(step => model.makes_sense(step))))
+    model.add(:vote(ballot))
+  }
+
+  model.compare_with_command()
+}
+
+test "the bylaw on passing makes no difference unless proxies are passed" (
+  rules: Rules,
+  middle: List<Step>,
+  last: Ballot,
+) with scenarios {
+  var model = Model(rules, Notice { sent: :feb_25, announced: :mar_1 })
+  for step in opening + middle + [Step.vote(last)] {
+    if step is not :pass_on(_, _) { model.add(step) }
+  }
+
+  settings: List<Bool?> = [none, false, true]
+  model.with_files(() => {
+    for may_pass_on in settings {
+      write_file("bylaws", bylaws_text(Rules { ..rules, may_pass_on }))
+      expect run_command(arguments) == model.expected()
+    }
+  })
 }
 
 // Random tallies are seldom sound, so `pass` is a vote that has little but its quorum to go wrong.
