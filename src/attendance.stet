@@ -103,12 +103,18 @@ pub fn Attendance.record(edit self, event: Event) -> Refusal? {
       @places[giver] = :proxy(holder)
       @first_holders[giver] = holder
     }
-    :pass_proxies(from, to) => for giver, edit place in @places {
-      if place == :proxy(from) and giver != to { place = :proxy(to) }
-    }
+    :pass_proxies(from, to) => pass_on(edit @places, from, to)
   }
 
   none
+}
+
+fn pass_on(edit places: List<Place>, from: MemberId, to: MemberId) {
+  claim places == passed_on(old places, from, to)
+
+  for giver, edit place in places {
+    if place == :proxy(from) and giver != to { place = :proxy(to) }
+  }
 }
 
 // An event like this shows that a line is wrong or missing, so the room may not be as it's

@@ -1,7 +1,7 @@
 // What members can rely on at any point in any minutes. These are put in terms of the lines that
 // were written down, so that they don't share a mistake with the rules for following the room.
 import ./agenda { has_majority, is_vote_on }
-import ./attendance { Event, MemberId }
+import ./attendance { Event, MemberId, Refusal, is_reason }
 import ./audit { Audit, Finding, Records, is_audit, is_on_roll, motions_before, room_at }
 import ./bylaws { NoticePeriod }
 import ./minutes { Motion, Subject }
@@ -22,10 +22,26 @@ spec fn is_in_room(records: Records, now: Int, person: MemberId) -> Bool {
 
 spec fn has_given_proxy(records: Records, now: Int, giver: MemberId, holder: MemberId) -> Bool {
   any given in 0..now {
-    says(records, given, :give_proxy(giver, holder)) and every later in given..now {
-      not says(records, later, :arrive(giver)) and not says(records, later, :withdraw_proxy(giver))
-    }
+    says(records, given, :give_proxy(giver, holder))
+      and every later in given..now { not ends_proxy(records, later, giver) }
   }
+}
+
+spec fn ends_proxy(records: Records, at: Int, giver: MemberId) -> Bool {
+  says(records, at, :arrive(giver)) or says(records, at, :withdraw_proxy(giver))
+}
+
+// Reading back from `now`, a chain of `proxies passed` lines, which may be empty, leads from the
+// holder to the giver's own `proxy` line, and nothing on the way ends that proxy.
+spec fn traces_back(records: Records, now: Int, giver: MemberId, holder: MemberId) -> Bool {
+  decreases now
+
+  if now <= 0 or ends_proxy(records, now - 1, giver) { return false }
+  says(records, now - 1, :give_proxy(giver, holder))
+    or traces_back(records, now - 1, giver, holder)
+    or (records.minutes.entries.get(now - 1)?.happening is some(:event(:pass_proxies(from, to)))
+      and to == holder
+      and traces_back(records, now - 1, giver, from))
 }
 
 spec fn is_confirmed(audit: Audit, records: Records, now: Int) -> Bool {
@@ -48,17 +64,46 @@ pub proof fn counts_in_person(records: Records, now: Size, me: MemberId) {
   keeps_rules(records, now)
 }
 
-// Nobody votes for me unless I gave them my proxy, and haven't arrived or withdrawn it since. We
-// both have a vote, and they're in the room while I'm not.
+// Nobody votes for me unless I gave a proxy, and haven't arrived or withdrawn it since. They're the
+// holder I named or, where the bylaws allow passing, it was passed to them. We both have a vote,
+// and they're in the room while I'm not.
 pub proof fn counts_by_proxy(records: Records, now: Size, me: MemberId, holder: MemberId) {
   require holder != me and speaker(room_at(records, now), me) == holder
   claim has_given_proxy(records, now, me, holder)
+    or (records.rules.allows_passing and traces_back(records, now, me, holder))
   claim is_on_roll(records, me) and is_on_roll(records, holder)
   claim is_in_room(records, now, holder) and not is_in_room(records, now, me)
 
   keeps_rules(records, now)
   follows_proxies(records, now, me, holder)
   counts_in_person(records, now, me)
+}
+
+// If I'm told that I already gave my proxy to someone, then I did, and it hasn't ended.
+pub proof fn names_my_own_choice(
+  records: Records,
+  now: Size,
+  event: Event,
+  me: MemberId,
+  holder: MemberId,
+) {
+  require is_reason(:second_proxy(me, holder), room_at(records, now), event)
+  claim has_given_proxy(records, now, me, holder)
+
+  follows_first_holders(records, now, me, holder)
+}
+
+// Records that have no `proxies passed` line get no findings about one.
+pub proof fn needs_no_passing(audit: Audit, records: Records, line: Int, reason: Refusal) {
+  require is_audit(audit, records) and audit.findings.has(:refused(line, reason))
+  require every entry in records.minutes.entries {
+    entry.happening is not :event(:pass_proxies(_, _))
+  }
+
+  claim reason is not :passing_not_allowed
+    | :passed_to_self(_)
+    | :none_to_pass(_)
+    | :excess_passed(_, _)
 }
 
 // Nobody votes for more other members than the bylaws allow.
@@ -205,6 +250,7 @@ pub proof fn needs_no_agenda(audit: Audit, records: Records, finding: Finding) {
 proof fn keeps_rules(records: Records, now: Size) {
   spec room = room_at(records, now)
   claim room.proxy_limit == records.rules.proxy_limit
+  claim room.allows_passing == records.rules.allows_passing
   claim every person: MemberId {
     (room.has_vote.get(person) == true) == is_on_roll(records, person)
   }
@@ -214,10 +260,26 @@ proof fn keeps_rules(records: Records, now: Size) {
 
 proof fn follows_proxies(records: Records, now: Size, giver: MemberId, holder: MemberId) {
   claim if room_at(records, now).places.get(giver) == :proxy(holder) {
+    traces_back(records, now, giver, holder)
+      and (records.rules.allows_passing or has_given_proxy(records, now, giver, holder))
+  }
+
+  if now > 0 {
+    keeps_rules(records, now - 1)
+    follows_proxies(records, now - 1, giver, holder)
+    if records.minutes.entries.get(now - 1)?.happening is some(:event(:pass_proxies(from, _))) {
+      follows_proxies(records, now - 1, giver, from)
+    }
+  }
+}
+
+proof fn follows_first_holders(records: Records, now: Size, giver: MemberId, holder: MemberId) {
+  spec room = room_at(records, now)
+  claim if room.places.get(giver) is some(:proxy(_)) and room.first_holders[giver] == holder {
     has_given_proxy(records, now, giver, holder)
   }
 
-  if now > 0 { follows_proxies(records, now - 1, giver, holder) }
+  if now > 0 { follows_first_holders(records, now - 1, giver, holder) }
 }
 
 proof fn numbers_every_motion(records: Records, now: Size, index: Size) {
