@@ -114,9 +114,6 @@ pub proof fn keeps_to_proxy_limit(records: Records, now: Size, holder: MemberId)
     <= records.rules.proxy_limit
 
   keeps_rules(records, now)
-  prove range_list(0, room.places.size)
-      .count(member => member != holder and speaker(room, member) == holder)
-    <= room.places.count(place => place == :proxy(holder))
 }
 
 // A vote is confirmed only if it was sound, and no earlier line has a name that may have been meant
