@@ -38,8 +38,8 @@ report uses the roll's spelling. Other look-alikes aren't matched. Names that di
 apostrophe, a dash for a hyphen or a Cyrillic letter for a Latin one are different names, and count
 as two members if both are on the roll.
 
-**The bylaws** have no defaults, apart from `notice for`. Write a notice line for each kind of
-meeting and a majority line for each kind of motion, under names of your own.
+**The bylaws** have no defaults, apart from the two optional lines. Write a notice line for each kind
+of meeting and a majority line for each kind of motion, under names of your own.
 
 | Label | Value |
 |-|-|
@@ -48,6 +48,7 @@ meeting and a majority line for each kind of motion, under names of your own.
 | `proxies count toward quorum` | `yes` or `no` |
 | `standing aside counts toward quorum` | `yes` or `no` |
 | `proxies per holder` | a number, which may be 0, or `unlimited` |
+| `proxies may be passed on` | optional: `yes`, or by default `no` (see [Passing proxies on](#passing-proxies-on)) |
 | `NAME majority` | `SHARE`, and then one of the endings below |
 | `notice for NAME motions` | optional: a period, or `none` (see [The agenda](#the-agenda)) |
 
@@ -93,6 +94,28 @@ abstained, and that's no mistake. Without one, a tally is *incomplete* if it rea
 votes and abstentions`, but wouldn't if everyone else who could vote had abstained. That's reported,
 and the result isn't judged.
 
+## Passing proxies on
+If the bylaws have `proxies may be passed on: yes`, a holder may hand theirs over between motions:
+
+    proxies passed: Ada, to Cleo
+
+From that line on, Cleo holds every proxy that Ada held, apart from Cleo's own, which stays with Ada.
+Neither of them need be in the room. Ada's own vote still takes a `proxy` line. The proxies don't go
+back when Ada returns, but may be passed again, and each still ends when its member arrives or
+withdraws it.
+
+A line that can't stand changes nothing, and gets the first of these findings that applies:
+
+| Finding | Later votes in doubt |
+|-|-|
+| `invalid proxy: the bylaws don't let proxies be passed on` | no |
+| `invalid proxy: Ada can't pass proxies to themselves` | yes |
+| `invalid proxy: Ada holds none to pass on` | yes |
+| `invalid proxy: Cleo has no vote at this meeting` | no |
+| `excess proxy: Cleo may hold 3, so none are passed on from Ada` | no |
+
+The last is for a line that would put Cleo over `proxies per holder`, even if some would fit.
+
 ## The agenda
 The agenda is checked once the notice has an item, or the bylaws have a `notice for` line.
 
@@ -135,11 +158,15 @@ These are proved for every input, starting from the records as they were read.
 **Who counts**
 - The roll gives a vote to just the voting members whose days of membership include the meeting's.
 - Each vote is judged in the room as the lines before it left it, with those voters, and with the
-  bylaws' quorum and limit on proxies.
+  bylaws' quorum and rules on proxies.
 - A voting member is there in person just if they arrived and haven't left since. Nobody votes for
-  them without a proxy that they gave, and haven't since withdrawn or ended by arriving.
-- Nobody holds more proxies than the bylaws allow, and a proxy is always between two different
-  voting members.
+  them without a proxy that they gave, and haven't since withdrawn or ended by arriving. Its
+  holder is the one they named or, where the bylaws allow passing, someone it was passed on to.
+- A `proxies passed` line that stands moves all the holder's proxies but the new holder's own, and
+  nothing else. It stands just if none of its five findings applies. Otherwise it changes nothing,
+  gets the first that does, and puts later votes in doubt as the table above says.
+- Nobody holds more proxies than the bylaws allow, whether given or passed on, and a proxy is always
+  between two different voting members.
 - At a vote, each voting member counts at most once, and nobody else counts. A member can vote just
   if they or their proxy's holder are in the room, and neither has to stand aside.
 
@@ -184,15 +211,17 @@ These are proved for every input, starting from the records as they were read.
   reading `none`, noticing that there's no `abstain` line, matching IDs to items, and choosing the
   meeting's notice period and the majority that applies.
 - The order of the findings, and how often one is listed.
+- That the bylaw on passing makes no difference to the report if there's no `proxies passed` line.
 - The rest of the report: the order of the motions, the lists of names, the words and figures on its
   other lines and in each finding, and the last step, which joins the lines and replaces control
   characters.
 - That the command never crashes, since the proofs are about runs that finish. It checks as it runs
   that each member it looks up exists, and would stop if one didn't.
 
-The tests are examples, a meeting of 20,000 members, an agenda of 50,000 items, and generated
-meetings, with and without an agenda, on which the whole report and the exit code have to match
-those of an independent model. The model has one fixed roll, and writes only files that can be read.
-Its meetings are also run with `none` for each 0, and with mixed apostrophes in the names. Other
-tests make one slip at a time, by misspelling a name, leaving a line unfilled, commenting one out or
-adding an invisible character, and check that it can't mislead.
+The tests are examples, a meeting of 20,000 members, a chain of 10,000 holders who pass proxies on,
+an agenda of 50,000 items, and generated meetings, with and without an agenda or passed proxies, on
+which the whole report and the exit code have to match those of an independent model. The model has
+one fixed roll, and writes only files that can be read. Its meetings are also run with `none` for
+each 0, and with mixed apostrophes in the names. Other tests make one slip at a time, by misspelling
+a name, leaving a line unfilled, commenting one out or adding an invisible character, and check that
+it can't mislead.
