@@ -153,22 +153,23 @@ cooperative" passes as `item: 4a`. Its `Agenda` row gives the notice's title, fo
 [NOTES.md](NOTES.md) has the finer rules, and the choices to compare with your own bylaws.
 
 ## What's proved, and what's tested
-These are proved for every input, starting from the records as they were read.
+These are proved for every input, starting from the records as they were read. Reading the files is
+only tested, and so is most of the report's wording: see "Where the proofs stop" below.
 
 **Who counts**
 - The roll gives a vote to just the voting members whose days of membership include the meeting's.
-- Each vote is judged in the room as the lines before it left it, with those voters, and with the
-  bylaws' quorum and rules on proxies.
-- A voting member is there in person just if they arrived and haven't left since. Nobody votes for
-  them without a proxy that they gave, and haven't since withdrawn or ended by arriving. Its
+- Each vote is judged by who was present or represented at that point in the minutes, under the
+  bylaws' rules on quorum and proxies.
+- A voting member is there in person exactly when they arrived and haven't left since. Nobody votes
+  for them without a proxy that they gave, and haven't since withdrawn or ended by arriving. Its
   holder is the one they named or, where the bylaws allow passing, someone it was passed on to.
-- A `proxies passed` line that stands moves all the holder's proxies but the new holder's own, and
-  nothing else. It stands just if none of its five findings applies. Otherwise it changes nothing,
-  gets the first that does, and puts later votes in doubt as the table above says.
+- `proxies passed: Ada, to Cleo` moves all the proxies that Ada holds, except Cleo's own, and nothing
+  else. But if any of [its five findings](#passing-proxies-on) applies, the line moves nothing, gets
+  the first that applies, and puts later votes in doubt where that table says so.
 - Nobody holds more proxies than the bylaws allow, whether given or passed on, and a proxy is always
   between two different voting members.
-- At a vote, each voting member counts at most once, and nobody else counts. A member can vote just
-  if they or their proxy's holder are in the room, and neither has to stand aside.
+- At a vote, each voting member counts at most once, and nobody else counts. A member can vote
+  exactly when they or their proxy's holder are in the room, and neither is listed under `aside`.
 
 **What's found**
 - Apart from the agenda, a vote has no problems exactly when there's a quorum, the tally is neither
@@ -179,20 +180,22 @@ These are proved for every input, starting from the records as they were read.
 - Nothing passes as carried that nobody voted for, or on a tie where the bylaws ask for more than
   half. No finding says that a motion carried if it had no quorum.
 - The findings include short notice, a wrong date, each name that was read as unknown, each
-  attendance or proxy line that can't have happened, and each problem of each vote. Every finding
-  is true, with the reason that it gives.
-- The figures are right: the days of notice, the members, those counted toward the quorum, those
-  who could vote, and what a majority is a share of. The number needed for a quorum or a majority
-  is the fewest that would do.
+  attendance or proxy line that's impossible or not allowed, and each problem of each vote.
+- Every finding is true of the records as they were read. So a misspelled name can lead to `no
+  quorum` at a vote that really had one.
+- These figures are worked out correctly: the days of notice, the voting members, those counted
+  toward the quorum, those who could vote, and what a majority is a share of. The number needed for
+  a quorum or a majority is the fewest that would do.
 
 **The agenda**
-- Each of the five findings is made exactly when the table above says, and records with no items and
-  no `notice for` line get none of them. An item is decided by its first `item` vote with a quorum.
+- Each of [the agenda's five findings](#the-agenda) is made exactly when its table says, and records
+  with no items and no `notice for` line get none of them.
 - Where the agenda is checked, a motion is confirmed only if it's on an item that has a majority, or
   its own majority needs no notice.
 - A confirmed motion on an item that has a majority had all the notice that the item needs. Unless
   it's an amendment, it was put under that majority.
-- Once the vote on such an item is confirmed, no later vote or amendment on it is.
+- Such an item is decided by its first `item` vote with a quorum. No later vote or amendment on it
+  is confirmed.
 - Each such item has a vote or a `not put` line, or else is reported as missing.
 
 **What the command does**
@@ -200,21 +203,25 @@ These are proved for every input, starting from the records as they were read.
 - Once the files are read and the report is written, it exits with 0 if the records have none of
   those mistakes, and otherwise with 1. It exits with 2 and no report if reading them fails, and
   with 3 if writing the report does.
-- The report has each motion under its own heading, and ends with a line for each finding. A
-  motion's `Result` line says "confirmed" just if the vote has no problems, has no finding about the
-  agenda, and comes after no unknown name and no line that contradicts the attendance so far. Its
-  `Quorum` and `Majority` lines have the figures above. The findings are headed "No problems found"
-  just if there are none.
+- The report has each motion under its own heading, and ends with a line for each finding, or with
+  "No problems found" exactly when there are none.
+- A motion's `Result` line says "confirmed" exactly when the motion has no finding of its own, and
+  comes after no unknown name and no line that contradicts the attendance so far. The meeting's
+  short notice or wrong date doesn't by itself stop that.
+- The `Quorum` and `Majority` lines show the head counts that were worked out.
 
 **Where the proofs stop.** These are only tested:
-- Reading the four files. That includes matching names to the roll, whichever apostrophes they have,
-  reading `none`, noticing that there's no `abstain` line, matching IDs to items, and choosing the
-  meeting's notice period and the majority that applies.
+- Reading the roll, so that each member is on it once and nobody is left out.
+  [REVIEWS.md](REVIEWS.md) has cases where that goes wrong.
+- Reading the other three files. That includes matching names to the roll, whichever case and
+  apostrophes they have, reading `none`, noticing that there's no `abstain` line, matching IDs to
+  items, and choosing the meeting's notice period and the majority that applies.
 - The order of the findings, and how often one is listed.
 - That the bylaw on passing makes no difference to the report if there's no `proxies passed` line.
-- The rest of the report: the order of the motions, the lists of names, the words and figures on its
-  other lines and in each finding, and the last step, which joins the lines and replaces control
-  characters.
+- Everything else that the report prints: the order of the motions, the lists of names, "recorded as
+  carried" or "failed", the rule quoted on a `Majority` line, all other lines such as `Notice` and
+  `Votes`, and each finding's words, figures and line number.
+- The report's last step, which joins its lines and replaces control characters.
 - That the command never crashes, since the proofs are about runs that finish. It checks as it runs
   that each member it looks up exists, and would stop if one didn't.
 
@@ -222,6 +229,8 @@ The tests are examples, a meeting of 20,000 members, a chain of 10,000 holders w
 an agenda of 50,000 items, and generated meetings, with and without an agenda or passed proxies, on
 which the whole report and the exit code have to match those of an independent model. The model has
 one fixed roll, and writes only files that can be read. Its meetings are also run with `none` for
-each 0, and with mixed apostrophes in the names. Other tests make one slip at a time, by misspelling
-a name, leaving a line unfilled, commenting one out or adding an invisible character, and check that
-it can't mislead.
+each 0, and with mixed apostrophes in the names. Other tests make one slip at a time. They check that
+a misspelled name gets no vote wrongly confirmed, that an invisible character changes nothing or is
+refused, that a line that's commented out never counts, and that an unfilled line is refused, unless
+it's `motion:` or `aside:`. A forgotten `leaves` line, or an unfilled `aside:`, can still pass a bad
+vote.
