@@ -611,3 +611,30 @@ test "a motion's first row gives its item's title from the notice" with scenario
     ]
   })
 }
+
+// Its `for` line is the third.
+fn tea_motion(in_favor: Str, against: Str = "0") -> Text {
+  "motion: Buy tea\nmajority: ordinary\nfor: {in_favor}\nagainst: {against}\nresult: carried"
+}
+
+// The notes are for the last five members, from line 4 on.
+fn roll_with_notes(notes: [Str; 5]) -> Text {
+  """
+    name,voting,first day,last day,notes
+    Ada,yes,2019-04-01,,
+    Ben,yes,2019-04-01,,
+    Cleo,yes,2020-09-14,,{notes[0]}
+    Dev,yes,2021-01-11,,{notes[1]}
+    Esi,yes,2022-06-01,,{notes[2]}
+    Farid,yes,2023-02-20,,{notes[3]}
+    Gwen,yes,2025-10-06,,{notes[4]}
+    """
+}
+
+test "ditto marks can't drop members from the roll" with scenarios {
+  with_samples(() => {
+    write_file("roll.csv", roll_with_notes(["Leeds", `"`, `"`, `"`, `"`]))
+    expect check_body("present: Ada, Ben, Cleo\n{tea_motion("3")}")
+      == refused(`roll.csv:5: a stray quote (") may be hiding rows inside this one`)
+  })
+}
