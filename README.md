@@ -33,6 +33,10 @@ matter, and nor do invisible characters in a name.
 current member), and may have others. A voting member has a vote from their first day through their
 last. Names must all differ, and can't be numbers or `None`, have commas or start with `#`.
 
+A quoted cell may span lines, as an address does. But two stray quotes, such as ditto marks, make one
+cell of the rows between them. So a cell that spans lines is refused if, split at its commas and line
+ends, it has both a `yes` or `no` and a date.
+
 In members' names, ' (U+0027), ‘ (U+2018), ’ (U+2019) and ʼ (U+02BC) are the same character, and the
 report uses the roll's spelling. Other look-alikes aren't matched. Names that differ by ´ for an
 apostrophe, a dash for a hyphen or a Cyrillic letter for a Latin one are different names, and count

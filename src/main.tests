@@ -638,3 +638,17 @@ test "ditto marks can't drop members from the roll" with scenarios {
       == refused(`roll.csv:5: a stray quote (") may be hiding rows inside this one`)
   })
 }
+
+test "notes on the roll may span lines" with scenarios {
+  notes = [
+    "\"1 Mill Lane,\nLeeds\"",
+    "\"Shares paid\n2021-02-01\"",
+    "\"Keyholder, yes, 2022-07-01\"",
+    "\"Newsletter\nno\"",
+    "",
+  ]
+  with_samples(() => {
+    write_file("roll.csv", "{roll_with_notes(notes)}\nInes,no,2026-12-01,,")
+    expect run_command(arguments) == CommandResult { exit_code: 1, stdout: sample_report }
+  })
+}

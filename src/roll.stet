@@ -36,10 +36,11 @@ pub fn read(text: Str) -> Roll {
 
 fn read_rows(text: Str) -> Roll {
   var rows = csv.named_reader(text, ',')
+  check_quotes(rows, rows.names)
   rows.rename_columns(name => fold(name))
 
   var roll = Roll { members: [], ids: Map() }
-  while rows.next() {
+  while next_row(edit rows) {
     if rows.row.all(each => each.is_blank()) { continue }
     member = read_member(rows)
     key = name_key(member.name)
@@ -53,6 +54,33 @@ fn read_rows(text: Str) -> Roll {
   }
 
   roll
+}
+
+fn next_row(edit rows: csv.Reader) -> Bool {
+  has_row = rows.next() catch problem {
+    // This is what comes of stray quotes in different columns.
+    if problem.kind is :wrong_cell_count { check_quotes(rows, rows.row) }
+    fail problem
+  }
+
+  if has_row { check_quotes(rows, rows.row) }
+  has_row
+}
+
+// Two stray quotes, such as ditto marks, are valid CSV, and make one cell of all that's between.
+fn check_quotes(row: csv.Reader, cells: [Text]) {
+  if cells.any(each => may_hold_row(each)) {
+    fail row_error(row, `a stray quote (") may be hiding rows inside this one`)
+  }
+}
+
+const cell_ends = ascii_set(",\r\n")
+
+fn may_hold_row(text: Str) -> Bool {
+  if not text.has('\n') and not text.has('\r') { return false }
+  pieces = text.split_in(cell_ends)
+  pieces.any(piece => lines.parse_yes_or_no(piece) is not none)
+    and pieces.any(piece => Date.parse(lines.trim(piece)) is not none)
 }
 
 fn read_member(row: csv.Reader) -> Member {

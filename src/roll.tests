@@ -134,3 +134,46 @@ test "stray quotes can't make one member out of a correct row and a mistyped one
   rows = each("{correct}\n{mistyped}", "{mistyped}\n{correct}")
   expect read("{header}\n{rows}") fails Unreadable { line: 2, .. }
 }
+
+// Ben's row begins on line 4, and `note` on line 5.
+fn with_note(note: Str) -> Roll {
+  read("""
+    name,voting,first day,last day,address,notes
+    Ada,yes,2019-04-01,,"1 Mill Lane,\nLeeds",
+    Ben,yes,2019-04-01,,"York, since\n2020-01-01","{note}"
+    """)
+}
+
+test "a cell that spans lines is refused if it has both a voting and a first day" {
+  voting = each("yes", " No\u{200b}")
+  first_day = each("2021-02-01", "\u{a0}2021-02-01 ")
+  end = each("\n", "\r\n", "\r")
+  note =
+    each("{voting}{end}{first_day}", "{first_day},x,{voting}{end}", "{end}{voting},{first_day}")
+  expect with_note(note) fails Unreadable { line: 4, .. }
+}
+
+test "any other quoted cell is accepted" {
+  note = each(
+    "Shares paid\n2021-02-01",
+    "Newsletter\nno",
+    "Keyholder, yes, 2022-07-01",
+    "yes\n2021-02-29",
+    "yes please\n2021-02-01",
+    "yes\nsince 2021-02-01",
+    `""`,
+  )
+  expect with_note(note).members.map(member => member.name) == ["Ada", "Ben"]
+}
+
+test "stray quotes are pointed out in the header, and in different columns" {
+  text = each(
+    "\nname,voting,first day,last day,\"\nAda,yes,2019-04-01,,\"\nBen,yes,2019-04-01,,",
+    "name,voting,first day,last day,\nAda,yes,2019-04-01,,\"\nBen,yes,2019-04-01,\",",
+    "name,voting,first day,last day,\nAda,yes,2019-04-01,\",\nBen,yes,2019-04-01,,27\"",
+  )
+  expect read(text) fails Unreadable {
+    line: 2,
+    message: `a stray quote (") may be hiding rows inside this one`,
+  }
+}
