@@ -6,6 +6,11 @@
   For now the line changes nothing, and is reported as an `excess proxy` if it has none of the
   ticket's four findings. It puts no vote in doubt. Passing on just as many as fit would need a rule
   for whose those are, and for what becomes of the rest.
+- Should only the roll's last column be allowed to span lines? Rule 17 has a gap otherwise. If no one
+  cell swallows both a `voting` and a `first day`, a hidden row is noticed only where it and the row
+  that it's joined to each have just as many commas as the header. So with notes in the second column,
+  the cut-off row `Dev,"` still hides `Esi,",yes,2022-06-01,` below it. That's accepted for now,
+  since it has the very form of one row with an address on two lines.
 
 ## Rules that must always hold
 1. Nobody counts twice, and nobody counts who has no vote.
@@ -31,6 +36,7 @@
     where the bylaws allow passing, it was passed to them.
 16. Records with no `proxies passed` line get the same report as before proxies could be passed on,
     whatever the bylaws say about passing.
+17. Stray quotes never make a correctly filled row vanish from a roll that's accepted.
 
 ## Other rules
 - A quorum is at least one member, and a motion needs at least one vote in favor, whatever the
@@ -86,3 +92,6 @@
   once.
 - Only `none` excuses a motion from being announced. `0 days` doesn't.
 - IDs are compared as text, so `4`, `04` and `4.` are three items. `none` is an ID like any other.
+- A row of the roll, or its header, is also refused for a stray quote if, without its quotes, it would
+  be two or more rows of the full width, one of them correctly filled in for another member or with
+  other details. In looking for stray quotes, a lone CR counts as a line end too.

@@ -34,17 +34,26 @@ pub fn read(text: Str) -> Roll {
   }
 }
 
+type Row { line: Int, columns: [Text], cells: [Text] }
+
+fn current_row(rows: csv.Reader) -> Row {
+  Row { line: rows.line, columns: rows.names, cells: rows.row }
+}
+
 fn read_rows(text: Str) -> Roll {
   var rows = csv.named_reader(text, ',')
-  check_quotes(rows, rows.names)
+  header = copy rows.names
   rows.rename_columns(name => fold(name))
+  check_quotes(Row { ..current_row(rows), cells: header })
 
   var roll = Roll { members: [], ids: Map() }
-  while next_row(edit rows) {
-    if rows.row.all(each => each.is_blank()) { continue }
-    member = read_member(rows)
+  while advance(edit rows) {
+    row = current_row(rows)
+    if row.cells.all(each => each.is_blank()) { continue }
+    check_quotes(row)
+    member = read_member(row)
     key = name_key(member.name)
-    if roll.ids.has(key) { fail row_error(rows, "{member.name} is on the roll twice") }
+    if roll.ids.has(key) { fail row_error(row, "{member.name} is on the roll twice") }
     roll.ids[key] = roll.members.size
     roll.members.push(member)
   }
@@ -56,34 +65,51 @@ fn read_rows(text: Str) -> Roll {
   roll
 }
 
-fn next_row(edit rows: csv.Reader) -> Bool {
-  has_row = rows.next() catch problem {
+fn advance(edit rows: csv.Reader) -> Bool {
+  rows.next() catch problem {
     // This is what comes of stray quotes in different columns.
-    if problem.kind is :wrong_cell_count { check_quotes(rows, rows.row) }
+    if problem.kind is :wrong_cell_count { check_quotes(current_row(rows)) }
     fail problem
   }
-
-  if has_row { check_quotes(rows, rows.row) }
-  has_row
 }
 
 // Two stray quotes, such as ditto marks, are valid CSV, and make one cell of all that's between.
-fn check_quotes(row: csv.Reader, cells: [Text]) {
-  if cells.any(each => may_hold_row(each)) {
+fn check_quotes(row: Row) {
+  spanning = row.cells.filter(each => each.has('\n') or each.has('\r'))
+  if spanning.is_empty() { return }
+  if spanning.any(each => may_hold_row(each)) or may_join_rows(row) {
     fail row_error(row, `a stray quote (") may be hiding rows inside this one`)
   }
 }
 
+const line_ends = ascii_set("\r\n")
 const cell_ends = ascii_set(",\r\n")
 
 fn may_hold_row(text: Str) -> Bool {
-  if not text.has('\n') and not text.has('\r') { return false }
   pieces = text.split_in(cell_ends)
   pieces.any(piece => lines.parse_yes_or_no(piece) is not none)
     and pieces.any(piece => Date.parse(lines.trim(piece)) is not none)
 }
 
-fn read_member(row: csv.Reader) -> Member {
+// A hidden row needn't lie within one cell. So this reads the row again with no quotes, to see if
+// it becomes several rows of the full width, one of which is some other member.
+fn may_join_rows(row: Row) -> Bool {
+  unquoted = row.cells.join(",")
+  full_rows = unquoted.split_in(line_ends)
+    .map(line => line.split(',').map(piece => Text(piece)))
+    .filter(cells => cells.size == row.columns.size)
+  shown = parse_member(row)
+  full_rows.size >= 2
+    and full_rows.any(
+      cells => parse_member(Row { ..row, cells }) is some(member) and shown != member
+    )
+}
+
+fn parse_member(row: Row) -> Member? {
+  read_member(row) catch _ { return none }
+}
+
+fn read_member(row: Row) -> Member {
   name = cell(row, "name")
   if name.starts_with("#") { fail row_error(row, "the roll can't have # comments") }
 
@@ -107,13 +133,14 @@ fn read_member(row: csv.Reader) -> Member {
   Member { name, is_voting, first_day, last_day }
 }
 
-fn cell(row: csv.Reader, column: Str) -> Text {
-  lines.trim(row.get(column)
-    else fail Unreadable { line: none, message: "there's no \"{column}\" column" })
+fn cell(row: Row, column: Str) -> Text {
+  at = row.columns.find_where(each => each == column)
+    else fail Unreadable { line: none, message: "there's no \"{column}\" column" }
+  lines.trim(row.cells.get(at) else fail row_error(row, "there's no \"{column}\" cell"))
 }
 
 // Returns none for a blank cell.
-fn date_cell(row: csv.Reader, column: Str) -> Date? {
+fn date_cell(row: Row, column: Str) -> Date? {
   text = cell(row, column)
   if text.is_empty() { return none }
   date = Date.parse(text)
@@ -121,7 +148,7 @@ fn date_cell(row: csv.Reader, column: Str) -> Date? {
   date
 }
 
-fn row_error(row: csv.Reader, message: Str) -> Unreadable { Unreadable { line: row.line, message } }
+fn row_error(row: Row, message: Str) -> Unreadable { Unreadable { line: row.line, message } }
 
 // The rest of this file states the rule for the claims.
 

@@ -177,3 +177,17 @@ test "stray quotes are pointed out in the header, and in different columns" {
     message: `a stray quote (") may be hiding rows inside this one`,
   }
 }
+
+test "an address may span lines in any column, beside other answers and dates" {
+  address = each(
+    "1 Mill Lane\nLeeds",
+    "1 Mill Lane,\r\nHeadingley, Leeds",
+    "Flat 1,\nThe Mill,\n1 Mill Lane,\nHeadingley,\nLeeds",
+    "Flat 1, Floor 2, The Mill, 1 Mill Lane, Headingley, Leeds,\nEngland",
+  )
+  places = (each(0..=3), each(0..=4))
+  header =
+    laid_out(["name", "voting", "first day", "last day"], ["address", "keys", "born"], places)
+  row = laid_out(["Ada", "yes", "2019-04-01", ""], ["\"{address}\"", "no", "1990-01-01"], places)
+  expect read("{header}\n{row}").members == read(sample).members[..1]
+}
