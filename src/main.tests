@@ -652,3 +652,24 @@ test "notes on the roll may span lines" with scenarios {
     expect run_command(arguments) == CommandResult { exit_code: 1, stdout: sample_report }
   })
 }
+
+test "a notice rule for motions isn't taken for a kind of meeting" with scenarios {
+  with_samples(() => {
+    write_file("bylaws.txt", "{sample_bylaws}special motions notice: 60 days\n")
+    write_file(
+      "notice.txt",
+      "{sample_notice.replace("02-17", "02-01")}item 1: Buy tea\nmajority: special",
+    )
+    write_file(
+      "minutes.txt",
+      """
+        date: 2027-03-01
+        present: Ada, Ben, Cleo, Dev, Esi, Farid, Gwen
+        {tea_motion("7").replace("ordinary", "special\nitem: 1")}
+        """,
+    )
+    expect run_command(arguments) == refused(
+      `bylaws.txt:12: "special motions" can't be a kind of meeting: write "notice for NAME motions"`
+    )
+  })
+}
