@@ -111,3 +111,24 @@ test "notice for motions is refused if it's repeated or unclear" {
   )
   expect read("{sample}notice for special motions: none\n{extra}") fails Unreadable { line: 13, .. }
 }
+
+test "however a period for motions is worded, it's either applied to them or refused" {
+  subject = each("motion", "Motions", "RESOLUTION", "resolutions", "major\u{ad}ity")
+  before =
+    each("", "notice ", "notice for ", "for ") + each("", "special ", "special-", "special (")
+  after = each("", "'", "\u{2019}s", ")", " meeting") + each("", " notice", " notice period")
+  rules = read("{sample}{before}{subject}{after}: 60 days") catch e {
+    expect e.line == 12
+    if after == " notice" { expect e.message.contains(`"notice for NAME motions"`) }
+    return
+  }
+
+  expect rules.motion_notice.get("special")
+    == MotionNotice.period(NoticePeriod { days: 60, in_clear_days: false })
+}
+
+test "any other words are a kind of meeting" {
+  kind =
+    each("annual general", "promotions", "d\u{e9}motion", "motionless", "majorities", "motion2")
+  expect read("{sample}{kind} notice: 60 days").notice_periods.get(kind)?.days == 60
+}
