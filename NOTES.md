@@ -95,3 +95,5 @@
 - A row of the roll, or its header, is also refused for a stray quote if, without its quotes, it would
   be two or more rows of the full width, one of them correctly filled in for another member or with
   other details. In looking for stray quotes, a lone CR counts as a line end too.
+- In a `KIND notice` line, a word ends at anything but a letter or a digit, so `special-motions` and
+  `special motions'` are refused too.

@@ -56,6 +56,10 @@ of meeting and a majority line for each kind of motion, under names of your own.
 | `NAME majority` | `SHARE`, and then one of the endings below |
 | `notice for NAME motions` | optional: a period, or `none` (see [The agenda](#the-agenda)) |
 
+A `KIND` is refused if it has any of the words motion, motions, resolution, resolutions or majority,
+since such a line was probably meant as `notice for NAME motions`. Any other `KIND` is a kind of
+meeting, so `special notice` sets the period for special meetings, and never for special motions.
+
 A share is `at least` or `more than`, and then a fraction such as `2/3` or a whole percentage such
 as `75%`. A majority's ending says what an abstention does:
 

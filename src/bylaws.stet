@@ -1,4 +1,5 @@
 // Reads the cooperative's rules. None has a default where a guess could pass a bad decision.
+import unicode
 import ./lines { Line, fold }
 import ./shares { Comparison, Share }
 import ./turnout { Quorum, QuorumSize, Requirement }
@@ -28,6 +29,10 @@ pub fn read(text: Str) -> Bylaws {
 
   for line in lines.read(text) {
     if line.label.strip_suffix(" notice") is some(kind) {
+      if is_about_motions(kind) {
+        fail line.error("\"{kind}\" can't be a kind of meeting: write \"notice for NAME motions\"")
+      }
+
       if notice_periods.has(kind) { fail line.repeated() }
       notice_periods[kind] = read_notice_period(line)
     } else if line.label.strip_suffix(" majority") is some(name) {
@@ -68,6 +73,13 @@ pub fn read(text: Str) -> Bylaws {
     majorities,
     motion_notice,
   }
+}
+
+// A period that was meant for motions would never be applied if it passed for a kind of meeting's.
+fn is_about_motions(kind: Str) -> Bool {
+  words =
+    unicode.split_where(kind, char => not unicode.is_letter(char) and not unicode.is_digit(char))
+  words.any(word => word is "motion" | "motions" | "resolution" | "resolutions" | "majority")
 }
 
 // Reads a line of another file, whose value is the name of a majority.
