@@ -673,3 +673,30 @@ test "a notice rule for motions isn't taken for a kind of meeting" with scenario
     )
   })
 }
+
+test "a count in words isn't a vote by a stranger" with scenarios {
+  value = each("all", "5 (2 by proxy)", "2 # show of hands", "none.", "Bne")
+  needs = "needs a number or names from the roll, not \"{value}\""
+  present = "present: Ada, Ben, Cleo, Dev, Esi, Farid, Gwen"
+  with_samples(() => {
+    expect check_body("{present}\n{tea_motion(value)}") == refused("minutes.txt:5: \"for\" {needs}")
+    expect check_body("{present}\n{tea_motion("5", against: value)}")
+      == refused("minutes.txt:6: \"against\" {needs}")
+  })
+}
+
+test "a misspelled name beside a member's is still reported" with scenarios {
+  with_samples(() => {
+    outcome = check_body("present: Ada, Ben, Cleo, Dev\n{tea_motion("Ada, Bne")}")
+    expect outcome.exit_code == 1
+    expect outcome.stdout.lines().last_items(7) == [
+      "  Votes:          2 for, 0 against, 0 abstaining, of 4 who could vote",
+      "  In doubt:       who could vote, until line 5 is put right",
+      "  Result:         recorded as carried, NOT confirmed",
+      "",
+      "2 problems:",
+      "minutes.txt:5: unknown name: Bne isn't on the roll",
+      "minutes.txt:3: motion 1: impossible tally: Bne couldn't vote (not a voting member)",
+    ]
+  })
+}
