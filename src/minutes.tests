@@ -185,3 +185,27 @@ test "proxies can't be passed inside a motion" {
   body = motion.replace("for:", "proxies passed: Ada, to Cleo\nfor:")
   expect read_body(body) fails Unreadable { line: 4, .. }
 }
+
+test "a list of votes is counted just if it names someone on the roll" {
+  on_roll: List<Text> = ["ADA", "Hugo", "Ines"]  // The last two have no vote.
+  choices = on_roll + ["Jo", "all", "none", "3", "Ada and Ben"]
+  names = [each(choices), each(choices)]
+  label = each("for", "against", "abstain")
+  others = ["for", "against", "abstain"].filter(other => other != label).map(other => "{other}: 0")
+
+  // Jo is still a stranger after being mentioned.
+  minutes = read_body("""
+    present: Jo
+    motion: Tea
+    {label}: {names.join(", ")}
+    {others.join("\n")}
+    majority: ordinary
+    result: failed
+    """) catch e {
+    expect e.line == 4 and not names.any(name => on_roll.has(name))
+    return
+  }
+
+  expect names.any(name => on_roll.has(name))
+  expect minutes.entries.last()?.happening is some(:motion(found)) and found.vote.tally.total() == 2
+}

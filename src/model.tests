@@ -611,7 +611,22 @@ fn Model.with_files(self, scene: fn()) {
   )
 }
 
+// Finds the first line of votes that has neither a number nor anyone on the roll.
+fn refusal(minutes: [Text]) -> CommandResult? {
+  for at, line in minutes {
+    (label, some(value)) = line.cut_text(": ") else continue
+    if label is not "for" | "against" | "abstain" or value.to_int() is not none { continue }
+    if value.split_text(", ").all(name => Person.from_name(name) is none | some(:stranger)) {
+      message = "\"{label}\" needs a number or names from the roll, not \"{value}\""
+      return CommandResult { exit_code: 2, stderr: "check-minutes: minutes:{at + 1}: {message}\n" }
+    }
+  }
+
+  none
+}
+
 fn Model.expected(self) -> CommandResult {
+  if refusal(@minutes) is some(refused) { return refused }
   CommandResult { exit_code: if @all_problems().is_empty() { 0 } else { 1 }, stdout: @report() }
 }
 
@@ -804,6 +819,11 @@ test "a vote that's confirmed despite a misspelled name is just as it really was
       write_file("minutes", minutes.join("\n"))
 
       outcome = run_command(arguments)
+      if refusal(minutes) is some(refused) {
+        expect outcome == refused
+        continue
+      }
+
       expect outcome.exit_code == 1
       for paragraph in outcome.stdout.split_text("\n\n") {
         expect not paragraph.ends_with(", confirmed") or model.motions.has(paragraph)
@@ -876,10 +896,8 @@ test "whichever apostrophes each line has, the report is the same, with the roll
   minutes = model.minutes.map(
     line => with_apostrophes(line, sim.one_of(Apostrophe.all), sim.one_of(Apostrophe.all))
   )
-  expected = CommandResult {
-    ..model.expected(),
-    stdout: with_apostrophes(model.report(), first, second),
-  }
+  var expected = model.expected()
+  expected.stdout = with_apostrophes(expected.stdout, first, second)
 
   model.with_files(() => {
     write_file("roll", with_apostrophes(roll_text, first, second))
