@@ -37,6 +37,7 @@
 16. Records with no `proxies passed` line get the same report as before proxies could be passed on,
     whatever the bylaws say about passing.
 17. Stray quotes never make a correctly filled row vanish from a roll that's accepted.
+18. No vote is ever counted from a value that isn't a number and names nobody on the roll.
 
 ## Other rules
 - A quorum is at least one member, and a motion needs at least one vote in favor, whatever the
@@ -62,7 +63,8 @@
   of every voting member on the roll.
 - Anyone on the roll may attend. Those with no vote that day aren't counted or listed.
 - A `present`, `arrives`, `leaves` or `proxy withdrawn` line that names nobody is refused.
-- A name that isn't on the roll is reported once, and then treated as someone with no vote.
+- A name that isn't on the roll is reported once, and then treated as someone with no vote. In a
+  list of votes, that takes someone from the roll beside it, with or without a vote.
 - An attendance or proxy line that's reported as impossible changes nothing.
 - Every later vote is in doubt after an unknown name, an arrival of someone who is in the room, a
   departure of someone who isn't, a withdrawal of no proxy, or a proxy to oneself or from someone in

@@ -94,6 +94,9 @@ as `75%`. A majority's ending says what an abstention does:
 goes under the name of the member whose vote it is. A motion ends with its `result`, which is
 `carried` or `failed`. Record anyone who came or went during the debate above the `motion` line.
 
+A `for`, `against` or `abstain` value is refused unless it's a whole number, `none`, or a list that
+names someone on the roll. So `all`, `5 (2 by proxy)` and a lone misspelled name are all refused.
+
 `none`, as the whole value, is the same as 0 after `for`, `against` or `abstain`, and the same as a
 blank after `aside`. Anywhere else that names go, it's a name that isn't on the roll.
 

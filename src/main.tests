@@ -675,7 +675,7 @@ test "a notice rule for motions isn't taken for a kind of meeting" with scenario
 }
 
 test "a count in words isn't a vote by a stranger" with scenarios {
-  value = each("all", "5 (2 by proxy)", "2 # show of hands", "none.", "Bne")
+  value = each("all", "5 (2 by proxy)", "2 # show of hands", "none.", "none,", "none of us", "Bne")
   needs = "needs a number or names from the roll, not \"{value}\""
   present = "present: Ada, Ben, Cleo, Dev, Esi, Farid, Gwen"
   with_samples(() => {

@@ -29,7 +29,12 @@ pub data Minutes {
   names: List<Text>,
 }
 
-type Reader { names: List<Text>, ids: Map<Text, MemberId>, entries: List<Entry> = [] }
+type Reader {
+  names: List<Text>,
+  ids: Map<Text, MemberId>,
+  first_stranger: MemberId,
+  entries: List<Entry> = [],
+}
 
 // A motion whose result hasn't been read yet.
 type Draft {
@@ -44,7 +49,12 @@ type Draft {
 }
 
 pub fn read(text: Str, members: Roll, rules: Bylaws, announcement: Notice) -> Minutes {
-  var reader = Reader { names: members.members.map(member => member.name), ids: members.ids }
+  var reader = Reader {
+    names: members.members.map(member => member.name),
+    ids: members.ids,
+    first_stranger: members.members.size,
+  }
+
   var date: Date? = none, open: Draft? = none
 
   for line in lines.read(text) {
@@ -152,10 +162,14 @@ fn Reader.read_motion_line(
 fn Reader.read_votes(edit self, line: Line, edit named: List<MemberId>) -> Count {
   if lines.says_none(line.value) { return 0 }
   if lines.looks_like_number(line.value) {
-    return parse_count(line.value) else fail line.expected("a whole number or a list of names")
+    return parse_count(line.value) else fail line.expected("a whole number or names from the roll")
   }
 
   voters = @people(line)
+  if voters.all(voter => voter >= @first_stranger) {
+    fail line.expected("a number or names from the roll")
+  }
+
   named.extend(voters)
   voters.size
 }

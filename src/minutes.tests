@@ -99,8 +99,6 @@ test "anywhere else, none is a name that isn't on the roll" {
     "proxies passed: none, to Ada",
     "proxies passed: Ada, to none",
     motion.replace("for: 3", "for: Ada, none"),
-    motion.replace("for: 3", "for: none,"),
-    motion.replace("for: 3", "for: none of us"),
     motion.replace("for: 3", "aside: none, Ada\nfor: 3"),
   )
   expect happenings(body)[0] == :stranger(9)
