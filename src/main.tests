@@ -700,3 +700,42 @@ test "a misspelled name beside a member's is still reported" with scenarios {
     ]
   })
 }
+
+const turkish_roll: Text = sample_roll.replace("Ben", "Işık").replace("Cleo", "İpek")
+
+test "a Turkish name matches in any case, and is shown as on the roll" with scenarios {
+  with_samples(() => {
+    write_file("roll.csv", turkish_roll)
+    outcome = check_body("""
+      present: Ada, IŞIK, ipek, Dev
+      proxy: Gwen, held by işik
+      {tea_motion("Ada, IPEK, Dev, Gwen", against: "IŞIK")}
+      """)
+    expect outcome == CommandResult {
+      stdout: """
+        Meeting of 2027-03-01 (general), with 7 voting members on the roll
+        Notice: 14 days given, 14 needed
+
+        Motion 1: Buy tea
+          In person:      Ada, Işık, İpek, Dev
+          By proxy:       Gwen (held by Işık)
+          Absent:         Esi, Farid
+          Quorum:         5 counted, 4 needed
+          Votes:          4 for, 1 against, 0 abstaining, of 5 who could vote
+          Majority:       3 of 5 needed (more than 1/2 of votes for and against)
+          Result:         recorded as carried, confirmed
+
+        No problems found.
+
+        """,
+    }
+  })
+}
+
+test "another case can't put a Turkish name on the roll twice" with scenarios {
+  name = each("IŞIK", "ipek")
+  with_samples(() => {
+    write_file("roll.csv", "{turkish_roll}{name},yes,2021-01-11,\n")
+    expect run_command(arguments) == refused("roll.csv:11: {name} is on the roll twice")
+  })
+}
