@@ -865,43 +865,43 @@ test "none, in any case, gives the same report as 0 or a blank aside" (
   })
 }
 
-table Apostrophe | mark: Str {
-  straight       | "'"
-  left           | "\u{2018}"
-  right          | "\u{2019}"
-  modifier       | "\u{2bc}"
-}
-
-// Renames everyone on the roll, so that ada becomes 'a'da.
-fn with_apostrophes(text: Str, first: Apostrophe, second: Apostrophe) -> Text {
+// Renames everyone on the roll, so that with two apostrophes, ada becomes 'a'da.
+fn respelled(text: Str, first: Str, second: Str) -> Text {
   var renamed = Text(text)
   for person in Person.all.filter(each => each is not :stranger) {
     name = person.name
-    renamed = renamed.replace(name, "{first.mark}{name[..1]}{second.mark}{name[1..]}")
+    renamed = renamed.replace(name, "{first}{name[..1]}{second}{name[1..]}")
   }
 
   renamed
+}
+
+// The roll, and each line of the minutes, gets its own choice of characters that are `alike`.
+fn compare_respelled(rules: Rules, steps: List<Step>, alike: [Text]) {
+  var model = Model(rules, Notice { sent: :feb_25, announced: :mar_1 })
+  for step in opening + steps { model.add(step) }
+
+  (first, second) = (sim.one_of(alike), sim.one_of(alike))
+  minutes = model.minutes.map(line => respelled(line, sim.one_of(alike), sim.one_of(alike)))
+  var expected = model.expected()
+  expected.stdout = respelled(expected.stdout, first, second)
+
+  model.with_files(() => {
+    write_file("roll", respelled(roll_text, first, second))
+    write_file("minutes", minutes.join("\n"))
+    expect run_command(arguments) == expected
+  })
 }
 
 test "whichever apostrophes each line has, the report is the same, with the roll's spelling" (
   rules: Rules,
   middle: List<Step>,
   last: Ballot,
-  first: Apostrophe,
-  second: Apostrophe,
 ) with scenarios {
-  var model = Model(rules, Notice { sent: :feb_25, announced: :mar_1 })
-  for step in opening + middle + [Step.vote(last)] { model.add(step) }
+  compare_respelled(rules, middle + [Step.vote(last)], ["'", "\u{2018}", "\u{2019}", "\u{2bc}"])
+}
 
-  minutes = model.minutes.map(
-    line => with_apostrophes(line, sim.one_of(Apostrophe.all), sim.one_of(Apostrophe.all))
-  )
-  var expected = model.expected()
-  expected.stdout = with_apostrophes(expected.stdout, first, second)
-
-  model.with_files(() => {
-    write_file("roll", with_apostrophes(roll_text, first, second))
-    write_file("minutes", minutes.join("\n"))
-    expect run_command(arguments) == expected
-  })
+test "so it is with any of the four letters i" (rules: Rules, middle: List<Step>, last: Ballot)
+    with scenarios {
+  compare_respelled(rules, middle + [Step.vote(last)], ["I", "i", "\u{130}", "\u{131}"])
 }

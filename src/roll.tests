@@ -191,3 +191,48 @@ test "an address may span lines in any column, beside other answers and dates" {
   row = laid_out(["Ada", "yes", "2019-04-01", ""], ["\"{address}\"", "no", "1990-01-01"], places)
   expect read("{header}\n{row}").members == read(sample).members[..1]
 }
+
+test "no change of case, or of how an accent is typed, makes another name of any letter" {
+  for code in 0..=0x10ffff {
+    char = Char.of(u32(code)) else continue
+    if unicode.upper("{char}") == unicode.lower("{char}") { continue }
+    name = "Jo{char}"
+    for other in [unicode.upper(name), unicode.lower(name), unicode.nfd(name), fold(name)] {
+      expect name_key(other) == name_key(name)
+    }
+  }
+}
+
+// Normalizing puts some of these before a dot above, and some after it.
+table Accent | mark: Str {
+  dot_above  | "\u{307}"
+  acute      | "\u{301}"
+  dot_below  | "\u{323}"
+  ogonek     | "\u{328}"
+  stroke     | "\u{335}"
+  tie        | "\u{361}"
+}
+
+test "the four letters i are one, whatever accents they have, and other accents still count" (
+  accents: List<Accent>,
+) {
+  marks = accents.map(accent => accent.mark).join("")
+  key = name_key("Li{marks}n")
+  for letter in ["I", "i", "\u{130}", "\u{131}"] {
+    name = "L{letter}{marks}n"
+    for typed in [name, unicode.nfc(name), unicode.nfd(name)] { expect name_key(typed) == key }
+  }
+
+  expect (key == name_key("Lin")) == accents.all(accent => accent is :dot_above)
+}
+
+test "names that differ by another accent or dot are different members" {
+  (one, other) = each(
+    ("Γιώργος", "ΓΙΩΡΓΟΣ"),
+    ("Işık", "Isik"),
+    ("Iża", "Iza"),
+    ("Líl", "Lìl"),
+    ("Lí\u{307}", "Lí"),
+  )
+  expect with_two_more(one, other).members.size == 11
+}
