@@ -26,8 +26,8 @@
 9. No vote is confirmed, and no result is called wrong, where a forgotten `abstain` line could change
    whether it reached its majority.
 10. A motion with `none` for a count gets the very same report as with 0.
-11. Which of the four apostrophes I type never changes who counts, and never lets a member count
-    twice.
+11. Which of the four apostrophes I type in a name, or which of I, i, İ and ı, never changes who
+    counts, and never lets a member count twice.
 12. Where the agenda is checked, no motion is confirmed that's late, or that needed announcing and
     wasn't, and no `item` vote is confirmed under another majority than was announced.
 13. No item with a majority has two `item` votes confirmed, or drops out of the minutes unreported.
@@ -99,3 +99,4 @@
   other details. In looking for stray quotes, a lone CR counts as a line end too.
 - In a `KIND notice` line, a word ends at anything but a letter or a digit, so `special-motions` and
   `special motions'` are refused too.
+- In a member's name, a combining dot (U+0307) on an i is ignored, since that's a way to type İ.

@@ -37,10 +37,11 @@ A quoted cell may span lines, as an address does. But two stray quotes, such as 
 cell of the rows between them. So a cell that spans lines is refused if, split at its commas and line
 ends, it has both a `yes` or `no` and a date.
 
-In members' names, ' (U+0027), ‘ (U+2018), ’ (U+2019) and ʼ (U+02BC) are the same character, and the
-report uses the roll's spelling. Other look-alikes aren't matched. Names that differ by ´ for an
-apostrophe, a dash for a hyphen or a Cyrillic letter for a Latin one are different names, and count
-as two members if both are on the roll.
+In members' names, ' (U+0027), ‘ (U+2018), ’ (U+2019) and ʼ (U+02BC) are the same character, and I,
+i, İ (U+0130) and ı (U+0131) are the same letter. The report uses the roll's spelling. Other accents
+still count, so Γιώργος and ΓΙΩΡΓΟΣ are two names. Nor are other look-alikes matched, such as ´ for an
+apostrophe, a dash for a hyphen or a Cyrillic letter for a Latin one. Names that differ in those ways
+count as two members if both are on the roll.
 
 **The bylaws** have no defaults, apart from the two optional lines. Write a notice line for each kind
 of meeting and a majority line for each kind of motion, under names of your own.

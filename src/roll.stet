@@ -1,6 +1,7 @@
 // Reads the membership roll, which is a CSV file.
 import csv
 import time { Date }
+import unicode
 import ./attendance { MemberId }
 import ./lines { Unreadable, fold }
 
@@ -14,9 +15,28 @@ pub data Roll {
 // Returns the form in which members' names are compared. Word processors change apostrophes.
 pub fn name_key(name: Str) -> Text {
   folded = fold(name)
-  if folded.is_ascii() { return folded }  // This spares most names three copies.
-  folded.replace("\u{2018}", "'").replace("\u{2019}", "'").replace("\u{2bc}", "'")
+  if folded.is_ascii() { return folded }  // This spares most names several copies.
+  with_plain_i(folded).replace("\u{2018}", "'").replace("\u{2019}", "'").replace("\u{2bc}", "'")
 }
+
+const dot_above: Char = '\u{307}'
+
+// Turkish pairs I with ı, and İ with i. Folding leaves ı alone, and makes İ an i and a dot above.
+fn with_plain_i(take folded: Text) -> Text {
+  if not folded.chars.any(char => char == 'ı' or char == dot_above) { return folded }
+
+  var plain = "", is_on_i = false
+  for char in unicode.nfd(folded.replace("ı", "i")).chars {
+    if is_on_i and char == dot_above { continue }
+    plain.push_char(char)
+    is_on_i = char == 'i' or (is_on_i and goes_before_dot(char))
+  }
+
+  unicode.nfc(plain)
+}
+
+// Normalizing moves some accents, such as those below a letter, in between İ's i and its dot.
+fn goes_before_dot(char: Char) -> Bool { unicode.nfd("{dot_above}{char}") == "{char}{dot_above}" }
 
 pub fn Member.has_vote_on(self, day: Date) -> Bool {
   claim if not @is_voting or day < @first_day { not result }
