@@ -739,3 +739,26 @@ test "another case can't put a Turkish name on the roll twice" with scenarios {
     expect run_command(arguments) == refused("roll.csv:11: {name} is on the roll twice")
   })
 }
+
+test "a control character in a name makes no difference to the report" with scenarios {
+  pasted = """
+    present: Ada, IŞIK, ipek, Dev\u{7f}
+    proxy: Gw\u{9d}en, held by işik
+    {tea_motion("Ada, IPEK, De\u{1f}v, Gwen", against: "IŞIK")}
+    """
+  typed = pasted.replace("\u{7f}", "").replace("\u{9d}", "").replace("\u{1f}", "")
+  with_samples(() => {
+    write_file("roll.csv", turkish_roll)
+    expect check_body(pasted) == CommandResult { stdout: check_body(typed).stdout }
+  })
+}
+
+test "a control character can't put a member on the roll twice" with scenarios {
+  with_samples(() => {
+    write_file("roll.csv", "{sample_roll}Dev\u{7f},yes,2021-01-11,\n")
+    outcome = run_command(arguments)
+    expect is_refusal(outcome)
+    expect outcome.stderr.starts_with("check-minutes: roll.csv:11: Dev")
+    expect outcome.stderr.ends_with(" is on the roll twice\n")
+  })
+}
