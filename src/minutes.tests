@@ -207,3 +207,56 @@ test "a list of votes is counted just if it names someone on the roll" {
   expect names.any(name => on_roll.has(name))
   expect minutes.entries.last()?.happening is some(:motion(found)) and found.vote.tally.total() == 2
 }
+
+fn ignored_controls() -> List<Char> {
+  List
+    .filled_by(0x100, code => Char(u8(code)))
+    .filter(char => Int(char) is 0..=8 | 0xe..=0x1f | 0x7f..=0x84 | 0x86..=0x9f)
+}
+
+// Returns none if the roll or the minutes are refused.
+fn entries_of(body: Str, roll_text: Str = sample_roll) -> List<Entry>? {
+  minutes = read_body(body, roll_text) catch _ { return none }
+  minutes.entries
+}
+
+test "wherever the minutes have a name or a blank for one, a control character changes nothing" {
+  body = each(
+    "present: NAME",
+    "leaves: Ada, NAME, Ben",
+    "proxy: NAME, held by Ada",
+    "proxy: Ada, held by NAME",
+    "proxy withdrawn: NAME",
+    "proxies passed: NAME, to Ada",
+    "proxies passed: Ada, to NAME",
+    motion.replace("for: 3", "for: NAME"),
+    motion.replace("for: 3", "for: Ada, NAME"),
+    motion.replace("for: 3", "aside: NAME\nfor: 3"),
+  )
+  (before, after) = each(("", "Dev"), ("D", "ev"), ("Dev", ""), ("Dev ", ""), ("J", "o"), ("", ""))
+  expected = entries_of(body.replace("NAME", "{before}{after}"))
+  for char in ignored_controls() {
+    expect entries_of(body.replace("NAME", "{before}{char}{after}")) == expected
+  }
+}
+
+test "nor does one on the roll, even in a name that's taken or that isn't allowed" {
+  name = each("Jo Ray", "Dev", "None", "42", " # Jo", "")
+  at = each(0..=name.size)
+  expected = entries_of("present: Jo Ray", "{sample_roll}{name},yes,2020-01-01,")
+  expect (expected is not none) == (name == "Jo Ray")
+  for char in ignored_controls() {
+    row = "{name[..at]}{char}{name[at..]},yes,2020-01-01,"
+    expect entries_of("present: Jo Ray", sample_roll + row) == expected
+  }
+}
+
+test "a control character isn't ignored in a label, a count or an ID" {
+  body = each(
+    "present\u{7f}: Ada",
+    motion.replace("for: 3", "for: 3\u{7f}"),
+    "not put: 1\u{7f}",
+    "not put: 1, \u{7f}",
+  )
+  expect entries_of(body) is none
+}

@@ -236,3 +236,12 @@ test "names that differ by another accent or dot are different members" {
   )
   expect with_two_more(one, other).members.size == 11
 }
+
+test "a control character that's a space or a line break still parts the words of a name" {
+  space = each("\t", "\n", "\u{b}", "\u{c}", "\r", "\u{85}")
+  expect with_two_more("Jo Ray", "\"Jo{space}Ray\"") fails Unreadable { line: 12, .. }
+  expect with_two_more("JoRay", "\"Jo{space}Ray\"").members.size == 11
+}
+
+// One that's ignored doesn't part a letter from its accent.
+expect name_key("Zoe\u{7f}\u{308} I\u{1f}\u{307}z") == name_key("Zo\u{eb} Iz")
