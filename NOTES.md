@@ -38,6 +38,7 @@
     whatever the bylaws say about passing.
 17. Stray quotes never make a correctly filled row vanish from a roll that's accepted.
 18. No vote is ever counted from a value that isn't a number and names nobody on the roll.
+19. An ignored control character in a name never changes who counts, or lets a member count twice.
 
 ## Other rules
 - A quorum is at least one member, and a motion needs at least one vote in favor, whatever the
@@ -100,3 +101,5 @@
 - In a `KIND notice` line, a word ends at anything but a letter or a digit, so `special-motions` and
   `special motions'` are refused too.
 - In a member's name, a combining dot (U+0307) on an i is ignored, since that's a way to type İ.
+- Control characters are ignored only in members' names, and not in labels, counts, `none` or IDs. A
+  name of nothing else is blank. If the roll's spelling has one, the report shows it as U+FFFD.

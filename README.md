@@ -27,7 +27,8 @@ who could vote. Each vote from there on has an `In doubt` line, and isn't confir
 ## The four files
 [example/](example) has one of each to copy. The roll is CSV, and has no comments. The others have
 a `label: value` on each line, or a comment that starts with `#`. Case and extra spaces don't
-matter, and nor do invisible characters in a name.
+matter, and nor do invisible characters in a member's name. Those include the control characters
+U+0000 to U+001F and U+007F to U+009F, apart from tabs and line breaks.
 
 **The roll** has the columns `name`, `voting` (yes or no), `first day` and `last day` (blank for a
 current member), and may have others. A voting member has a vote from their first day through their

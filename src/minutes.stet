@@ -89,7 +89,7 @@ fn Reader.add(edit self, line: Line, take happening: Happening) {
 }
 
 fn read_items(line: Line, announcement: Notice) -> Set<ItemIndex> {
-  ids = split_names(line.value)
+  ids = split_list(line.value)
   if ids.is_empty() { fail line.expected("a list of items' IDs") }
   Set.of(ids.map(id => announcement.find_item(line, id)))
 }
@@ -127,7 +127,9 @@ fn parse_two_names(text: Str, phrase: Str) -> (Text, Text)? {
   words = unicode.words(rest).list()
   name_start = phrase.words().count()
   if words.size <= name_start or fold(words[..name_start].join(" ")) != phrase { return none }
-  (first, words[name_start..].join(" "))
+  second = words[name_start..].join(" ")
+  if roll.is_blank_name(second) { return none }
+  (first, second)
 }
 
 fn Reader.read_motion_line(
@@ -199,8 +201,14 @@ fn Draft.missing(self, label: Str) -> lines.Unreadable {
   @opening.error("this motion has no \"{label}\" line")
 }
 
+fn split_list(text: Str) -> List<Text> {
+  text.split(',').map(part => Text(lines.trim(part))).filter(part => not part.is_empty())
+}
+
 fn split_names(text: Str) -> List<Text> {
-  text.split(',').map(name => Text(lines.trim(name))).filter(name => not name.is_empty())
+  var names = split_list(text)
+  names.retain(name => not roll.is_blank_name(name))
+  names
 }
 
 fn Reader.people(edit self, line: Line) -> List<MemberId> {

@@ -14,10 +14,24 @@ pub data Roll {
 
 // Returns the form in which members' names are compared. Word processors change apostrophes.
 pub fn name_key(name: Str) -> Text {
-  folded = fold(name)
+  folded = fold(without_controls(name))
   if folded.is_ascii() { return folded }  // This spares most names several copies.
   with_plain_i(folded).replace("\u{2018}", "'").replace("\u{2019}", "'").replace("\u{2bc}", "'")
 }
+
+// Keeps the control characters that count as a space or a line break.
+fn without_controls(name: Str) -> Text {
+  var kept = ""
+  for char in name.chars {
+    if char is not '\u{0}'..='\u{1f}' | '\u{7f}'..='\u{9f}' or char.is_space() {
+      kept.push_char(char)
+    }
+  }
+
+  kept
+}
+
+pub fn is_blank_name(name: Str) -> Bool { lines.trim(without_controls(name)).is_empty() }
 
 const dot_above: Char = '\u{307}'
 
@@ -131,14 +145,15 @@ fn parse_member(row: Row) -> Member? {
 
 fn read_member(row: Row) -> Member {
   name = cell(row, "name")
-  if name.starts_with("#") { fail row_error(row, "the roll can't have # comments") }
+  visible = lines.trim(without_controls(name))
+  if visible.starts_with("#") { fail row_error(row, "the roll can't have # comments") }
 
   // The minutes separate names with commas, and give a count of votes as a number.
-  if name.has(',') or lines.looks_like_number(name) {
+  if name.has(',') or lines.looks_like_number(visible) {
     fail row_error(row, "a name can't be blank, be a number or have a comma")
   }
 
-  if lines.says_none(name) {
+  if lines.says_none(visible) {
     fail row_error(row, `a name can't be "None", which means nobody in the minutes`)
   }
 
