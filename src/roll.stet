@@ -50,7 +50,9 @@ fn with_plain_i(take folded: Text) -> Text {
 }
 
 // Normalizing moves some accents, such as those below a letter, in between İ's i and its dot.
-fn goes_before_dot(char: Char) -> Bool { unicode.nfd("{dot_above}{char}") == "{char}{dot_above}" }
+fn goes_before_dot(char: Char) -> Bool {
+  not unicode.is_letter(char) and unicode.nfd("{dot_above}{char}") == "{char}{dot_above}"
+}
 
 pub fn Member.has_vote_on(self, day: Date) -> Bool {
   claim if not @is_voting or day < @first_day { not result }
@@ -132,11 +134,10 @@ fn may_join_rows(row: Row) -> Bool {
   full_rows = unquoted.split_in(line_ends)
     .map(line => line.split(',').map(piece => Text(piece)))
     .filter(cells => cells.size == row.columns.size)
+  if full_rows.size < 2 { return false }
+
   shown = parse_member(row)
-  full_rows.size >= 2
-    and full_rows.any(
-      cells => parse_member(Row { ..row, cells }) is some(member) and shown != member
-    )
+  full_rows.any(cells => parse_member(Row { ..row, cells }) is some(member) and shown != member)
 }
 
 fn parse_member(row: Row) -> Member? {
