@@ -1,11 +1,6 @@
 # Notes
 
 ## Open questions
-- What should happen when `proxies passed: Ada, to Cleo` would put Cleo over `proxies per holder`?
-  The ticket says that Cleo gets every proxy, and doesn't mention the limit, but rule 3 outranks it.
-  For now the line changes nothing, and is reported as an `excess proxy` if it has none of the
-  ticket's four findings. It puts no vote in doubt. Passing on just as many as fit would need a rule
-  for whose those are, and for what becomes of the rest.
 - Should only the roll's last column be allowed to span lines? Rule 17 has a gap otherwise. If no one
   cell swallows both a `voting` and a `first day`, a hidden row is noticed only where it and the row
   that it's joined to each have just as many commas as the header. So with notes in the second column,
@@ -49,6 +44,9 @@
   no finding.
 - A `proxies passed` line moves only the proxies that are held at that line. They then count toward
   the new holder's limit, and no longer toward the old one's.
+- A `proxies passed` line that would put the new holder over `proxies per holder` moves nothing, even
+  if some would fit, since only the meeting can say whose proxies moved. It's reported as an `excess
+  proxy` unless it's already an `invalid proxy`, and that finding puts no vote in doubt.
 - A proxy from someone who is in the room is reported and ignored. A member who hands one over on
   the way out is recorded as leaving first.
 - A proxy counts toward its holder's limit from the line that records it, even if the holder is away.
