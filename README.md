@@ -225,10 +225,11 @@ only tested, and so is most of the report's wording: see "Where the proofs stop"
 
 **Where the proofs stop.** These are only tested:
 - Reading the roll, so that each member is on it once and nobody is left out.
-  [REVIEWS.md](REVIEWS.md) has cases where that goes wrong.
-- Reading the other three files. That includes matching names to the roll, whichever case and
-  apostrophes they have, reading `none`, noticing that there's no `abstain` line, matching IDs to
-  items, and choosing the meeting's notice period and the majority that applies.
+  [NOTES.md](NOTES.md#open-questions) has a case where stray quotes can still hide a row.
+- Reading the other three files. That includes matching names to the roll, whichever case,
+  apostrophes and invisible characters they have, reading `none`, refusing votes that name nobody on
+  the roll, noticing that there's no `abstain` line, matching IDs to items, refusing a `KIND` that's
+  about motions, and choosing the meeting's notice period and the majority that applies.
 - The order of the findings, and how often one is listed.
 - That the bylaw on passing makes no difference to the report if there's no `proxies passed` line.
 - Everything else that the report prints: the order of the motions, the lists of names, "recorded as
@@ -241,9 +242,11 @@ only tested, and so is most of the report's wording: see "Where the proofs stop"
 The tests are examples, a meeting of 20,000 members, a chain of 10,000 holders who pass proxies on,
 an agenda of 50,000 items, and generated meetings, with and without an agenda or passed proxies, on
 which the whole report and the exit code have to match those of an independent model. The model has
-one fixed roll, and writes only files that can be read. Its meetings are also run with `none` for
-each 0, and with mixed apostrophes in the names. Other tests make one slip at a time. They check that
-a misspelled name gets no vote wrongly confirmed, that an invisible character changes nothing or is
-refused, that a line that's commented out never counts, and that an unfilled line is refused, unless
-it's `motion:` or `aside:`. A forgotten `leaves` line, or an unfilled `aside:`, can still pass a bad
-vote.
+one fixed roll, and the only refusal that it knows is of votes that name nobody on the roll. Its
+meetings are also run with `none` for each 0, and with mixed apostrophes or letters i in the names.
+Other tests try ditto marks all over two rows of a roll, many wordings of a notice rule, every letter
+in both cases, and every ignored control character on each kind of line that has names. Others make
+one slip at a time. They check that a misspelled name gets no vote wrongly confirmed, that an
+invisible character changes nothing or is refused, that a line that's commented out never counts, and
+that an unfilled line is refused, unless it's `motion:` or `aside:`. A forgotten `leaves` line, or an
+unfilled `aside:`, can still pass a bad vote.

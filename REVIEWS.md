@@ -1,4 +1,5 @@
 # Reviews
+Bugs 1 to 3 and gap 8 have since been fixed, within the limits that README.md and NOTES.md give.
 
 ## 2027-01-08, of 24a5308
 Two bugs, both in reading the roll and its names. I found none in following proxies or judging votes.
