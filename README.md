@@ -36,7 +36,9 @@ last. Names must all differ, and can't be numbers or `None`, have commas or star
 
 A quoted cell may span lines, as an address does. But two stray quotes, such as ditto marks, make one
 cell of the rows between them. So a cell that spans lines is refused if, split at its commas and line
-ends, it has both a `yes` or `no` and a date.
+ends, it has both a `yes` or `no` and a date. So is a row that, without its quotes, would be several
+full rows, one of them another member's. A row with the wrong number of commas can still hide
+another, and a real address is occasionally refused.
 
 In members' names, ' (U+0027), ‘ (U+2018), ’ (U+2019) and ʼ (U+02BC) are the same character, and I,
 i, İ (U+0130) and ı (U+0131) are the same letter. The report uses the roll's spelling. Other accents
@@ -127,7 +129,8 @@ A line that can't stand changes nothing, and gets the first of these findings th
 | `invalid proxy: Cleo has no vote at this meeting` | no |
 | `excess proxy: Cleo may hold 3, so none are passed on from Ada` | no |
 
-The last is for a line that would put Cleo over `proxies per holder`, even if some would fit.
+The last is for a line that would put Cleo over `proxies per holder`, even if some would fit, since
+only the meeting can say whose proxies moved.
 
 ## The agenda
 The agenda is checked once the notice has an item, or the bylaws have a `notice for` line.
@@ -225,7 +228,6 @@ only tested, and so is most of the report's wording: see "Where the proofs stop"
 
 **Where the proofs stop.** These are only tested:
 - Reading the roll, so that each member is on it once and nobody is left out.
-  [NOTES.md](NOTES.md#open-questions) has a case where stray quotes can still hide a row.
 - Reading the other three files. That includes matching names to the roll, whichever case,
   apostrophes and invisible characters they have, reading `none`, refusing votes that name nobody on
   the roll, noticing that there's no `abstain` line, matching IDs to items, refusing a `KIND` that's
