@@ -1,100 +1,56 @@
-// These tests run the real main on a simulated machine.
+// These tests run the real main on meetings that have an agenda.
 import server/scenarios { CommandResult, run_command, write_file }
-import ./main
+import ./command {
+  Files, arguments, early_notice, is_refusal, refused, run_on, sample_bylaws, with_files,
+}
 
-const sample_roll = """
-  name,voting,first day,last day
-  Ada,yes,2020-01-01,
-  Ben,yes,2020-01-01,
-  Cleo,yes,2020-01-01,
-  Dev,yes,2020-01-01,
-  Esi,yes,2020-01-01,
-  Farid,yes,2020-01-01,
-  Gwen,yes,2020-01-01,
-  """
-
-const plain_bylaws = """
-  general notice: 14 days
-  quorum: more than 1/2 of members
-  proxies count toward quorum: yes
-  standing aside counts toward quorum: no
-  proxies per holder: 1
-  ordinary majority: more than 1/2 of votes for and against
-  special majority: at least 2/3 of votes and abstentions
-  procedural majority: more than 1/2 of votes for and against
-  """
+// These have a third majority, and no `notice for` line.
+const procedural_bylaws =
+  "{sample_bylaws}procedural majority: more than 1/2 of votes for and against"
 
 const agenda_bylaws = """
-  {plain_bylaws}
+  {procedural_bylaws}
   notice for special motions: 21 clear days
   notice for procedural motions: none
   """
 
-const bare_notice = "meeting: general\nsent: 2027-02-01\ndate: 2027-03-01"
-const opening = "date: 2027-03-01\npresent: Ada, Ben, Cleo, Dev, Esi"
-const arguments = "--bylaws bylaws.txt --roll roll.csv --notice notice.txt minutes.txt"
-
-fn with_records(bylaws_text: Str, notice_text: Str, minutes_text: Str, scene: fn()) {
-  scenarios.run(
-    main.main,
-    autostart: false,
-    files: [
-      ("bylaws.txt", bylaws_text),
-      ("roll.csv", sample_roll),
-      ("notice.txt", notice_text),
-      ("minutes.txt", minutes_text),
-    ],
-    scene,
-  )
-}
-
-fn expect_outcome(bylaws_text: Str, notice_text: Str, minutes_text: Str, outcome: CommandResult) {
-  with_records(bylaws_text, notice_text, minutes_text, () => {
-    expect run_command(arguments) == outcome
-  })
-}
-
 // `items` starts on line 4 of the notice, and `body` on line 3 of the minutes.
-fn expect_findings(bylaws_text: Str, items: Str, body: Str, findings: List<Text>) {
-  with_records(bylaws_text, "{bare_notice}\n{items}", "{opening}\n{body}", () => {
-    outcome = run_command(arguments)
-    expect outcome.exit_code == if findings.is_empty() { 0 } else { 1 }
-    expect outcome.stdout.lines().filter(line => line.contains(".txt:")).join("\n")
-      == findings.join("\n")
-  })
+fn meeting(bylaws: Str, items: Str, body: Str) -> Files {
+  Files {
+    bylaws,
+    notice: "{early_notice}{items}",
+    minutes: "date: 2027-03-01\npresent: Ada, Ben, Cleo, Dev, Esi\n{body}",
+  }
 }
 
-// Six lines, which record a motion that everyone at the opening voted for.
+fn expect_findings(bylaws: Str, items: Str, body: Str, findings: List<Text>) {
+  outcome = run_on(meeting(bylaws, items, body))
+  expect outcome.exit_code == if findings.is_empty() { 0 } else { 1 }
+  expect outcome.stdout.lines().filter(line => line.contains(".txt:")).join("\n")
+    == findings.join("\n")
+}
+
+// Six lines, which record a motion that all five in the room voted for.
 fn unanimous(subject: Str, majority: Str) -> Text {
   "motion: Tea\n{subject}\nmajority: {majority}\nfor: 5\nagainst: 0\nresult: carried\n"
 }
 
-fn refused(message: Str) -> CommandResult {
-  CommandResult { exit_code: 2, stderr: "check-minutes: {message}\n" }
-}
-
 test "an item that the notice lacks is refused" with scenarios {
-  expect_outcome(
-    agenda_bylaws,
-    "{bare_notice}\nitem 1: Buy a server\n  majority: ordinary",
-    "{opening}\n{unanimous("item: 7", "ordinary")}",
-    refused(`minutes.txt:4: the notice has no item "7"`),
-  )
+  item = "item 1: Buy a server\n  majority: ordinary"
+  expect run_on(meeting(agenda_bylaws, item, unanimous("item: 7", "ordinary")))
+    == refused(`minutes.txt:4: the notice has no item "7"`)
 }
 
 test "notice for a majority that the bylaws lack is refused" with scenarios {
-  expect_outcome(
-    "{plain_bylaws}\nnotice for specail motions: 21 days",
-    bare_notice,
-    "{opening}\n{unanimous("", "special")}",
-    refused(`bylaws.txt:9: the bylaws have no "specail majority" line`),
-  )
+  misspelled = "{procedural_bylaws}\nnotice for specail motions: 21 days"
+  expect run_on(meeting(misspelled, "", unanimous("", "special")))
+    == refused(`bylaws.txt:13: the bylaws have no "specail majority" line`)
 }
 
 test "any item has the agenda checked, and otherwise nothing needs announcing" with scenarios {
   body = unanimous("", "procedural")
-  expect_findings(plain_bylaws, "", body, [])
-  expect_findings(plain_bylaws, "item 2: Sales report", body, [
+  expect_findings(procedural_bylaws, "", body, [])
+  expect_findings(procedural_bylaws, "item 2: Sales report", body, [
     "minutes.txt:3: motion 1: not announced: it has no item on the agenda",
   ])
 }
@@ -151,10 +107,8 @@ test "notice for motions has the agenda checked, even if it has no items" with s
     minutes.txt:3: motion 1: not announced: it has no item on the agenda
 
     """
-  expect_outcome(agenda_bylaws, notice_text, minutes_text, CommandResult {
-    exit_code: 1,
-    stdout: report,
-  })
+  expect run_on(Files { bylaws: agenda_bylaws, notice: notice_text, minutes: minutes_text })
+    == CommandResult { exit_code: 1, stdout: report }
 }
 
 test "a motion has to be announced, and put under the majority that was announced" with scenarios {
@@ -242,10 +196,8 @@ test "a motion has to be announced, and put under the majority that was announce
     minutes.txt:20: motion 4: wrong majority: item 4 was announced as special, but put as procedural
 
     """
-  expect_outcome(agenda_bylaws, notice_text, minutes_text, CommandResult {
-    exit_code: 1,
-    stdout: report,
-  })
+  expect run_on(Files { bylaws: agenda_bylaws, notice: notice_text, minutes: minutes_text })
+    == CommandResult { exit_code: 1, stdout: report }
 }
 
 test "an item's own majority sets its period, which runs from when it was announced"
@@ -375,15 +327,13 @@ test "an item's own majority sets its period, which runs from when it was announ
     minutes.txt:27: motion 5: late item: item 3: sent after the meeting
 
     """
-  expect_outcome(agenda_bylaws, notice_text, minutes_text, CommandResult {
-    exit_code: 1,
-    stdout: report,
-  })
+  expect run_on(Files { bylaws: agenda_bylaws, notice: notice_text, minutes: minutes_text })
+    == CommandResult { exit_code: 1, stdout: report }
 }
 
 test "majorities are compared by name, and an amendment may use any" with scenarios {
   body = unanimous("amends: 1", "special") + unanimous("item: 1", "Procedural")
-  expect_findings(plain_bylaws, "item 1: Tea\nmajority: Ordinary", body, [
+  expect_findings(procedural_bylaws, "item 1: Tea\nmajority: Ordinary", body, [
     "minutes.txt:9: motion 2: wrong majority: item 1 was announced as ordinary, but put as procedural",
   ])
 }
@@ -496,7 +446,8 @@ test "an agenda that's followed, with an amendment and items that aren't put" wi
     No problems found.
 
     """
-  expect_outcome(agenda_bylaws, notice_text, minutes_text, CommandResult { stdout: report })
+  expect run_on(Files { bylaws: agenda_bylaws, notice: notice_text, minutes: minutes_text })
+    == CommandResult { stdout: report }
 }
 
 test "an item is decided by its first vote that had a quorum" with scenarios {
@@ -595,10 +546,8 @@ test "an item is decided by its first vote that had a quorum" with scenarios {
     minutes.txt:33: already decided: item 1, by motion 2
 
     """
-  expect_outcome(agenda_bylaws, notice_text, minutes_text, CommandResult {
-    exit_code: 1,
-    stdout: report,
-  })
+  expect run_on(Files { bylaws: agenda_bylaws, notice: notice_text, minutes: minutes_text })
+    == CommandResult { exit_code: 1, stdout: report }
 }
 
 test "a vote decides its item whatever else was wrong with it" with scenarios {
@@ -613,7 +562,7 @@ test "a vote decides its item whatever else was wrong with it" with scenarios {
   )
   vote = unanimous("item: 1", "ordinary")
   expect_findings(
-    plain_bylaws,
+    procedural_bylaws,
     "item 1: Tea\nmajority: ordinary",
     "{vote.replace(right, wrong)}{vote}not put: 1, 1",
     [
@@ -675,10 +624,8 @@ test "missing items come last, in the agenda's order, even if they were amended"
     notice.txt:7: missing item: item 3.1 has no vote, and isn't recorded as not put
 
     """
-  expect_outcome(plain_bylaws, notice_text, minutes_text, CommandResult {
-    exit_code: 1,
-    stdout: report,
-  })
+  expect run_on(Files { bylaws: procedural_bylaws, notice: notice_text, minutes: minutes_text })
+    == CommandResult { exit_code: 1, stdout: report }
 }
 
 test "an item isn't missing if it's not put, or if its vote had no quorum" with scenarios {
@@ -699,32 +646,31 @@ test "a missing item is enough to fail the check, even if it needs no notice" wi
 }
 
 // A meeting that has each kind of line about the agenda, and whose item is late.
-const full_bylaws = "{plain_bylaws}\nnotice for special motions: 21 clear days"
-const full_notice = "{bare_notice}\nitem 4a: Tea\nmajority: special\nannounced: 2027-02-10"
-
-const full_minutes =
-  "{opening}\nnot put: 4a\n{unanimous("amends: 4a", "ordinary")}{unanimous("item: 4a", "special")}"
+const late_item: Files = meeting(
+  "{procedural_bylaws}\nnotice for special motions: 21 clear days",
+  "item 4a: Tea\nmajority: special\nannounced: 2027-02-10",
+  "not put: 4a\n{unanimous("amends: 4a", "ordinary")}{unanimous("item: 4a", "special")}",
+)
 
 const agenda_lines: List<(Text, Text, Text)> = [
-  ("bylaws.txt", full_bylaws, "notice for special motions: 21 clear days"),
-  ("notice.txt", full_notice, "item 4a: Tea"),
-  ("notice.txt", full_notice, "majority: special"),
-  ("notice.txt", full_notice, "announced: 2027-02-10"),
-  ("minutes.txt", full_minutes, "not put: 4a"),
-  ("minutes.txt", full_minutes, "amends: 4a"),
-  ("minutes.txt", full_minutes, "item: 4a"),
+  ("bylaws.txt", late_item.bylaws, "notice for special motions: 21 clear days"),
+  ("notice.txt", late_item.notice, "item 4a: Tea"),
+  ("notice.txt", late_item.notice, "majority: special"),
+  ("notice.txt", late_item.notice, "announced: 2027-02-10"),
+  ("minutes.txt", late_item.minutes, "not put: 4a"),
+  ("minutes.txt", late_item.minutes, "amends: 4a"),
+  ("minutes.txt", late_item.minutes, "item: 4a"),
 ]
 
 test "an invisible character in a line about the agenda never gives another report" with scenarios {
   (name, text, line) = agenda_lines[each(0..agenda_lines.size)]
-  with_records(full_bylaws, full_notice, full_minutes, () => {
+  with_files(late_item, () => {
     report = run_command(arguments).stdout
     expect report.count("late item") == 2
     for at in 0..=line.size {
       write_file(name, text.replace(line, "{line[..at]}\u{200b}{line[at..]}"))
       outcome = run_command(arguments)
-      is_refused = outcome.exit_code == 2 and outcome.stdout.is_empty()
-      expect is_refused or outcome.stdout.replace("\u{200b}", "") == report
+      expect is_refusal(outcome) or outcome.stdout.replace("\u{200b}", "") == report
     }
   })
 }
@@ -733,7 +679,7 @@ test "a line about the agenda is refused where it's blank or repeated, but for a
     with scenarios {
   (name, text, line) = agenda_lines[each(0..agenda_lines.size)]
   number = (text.lines().find(line) else panic("the file has the line")) + 1
-  with_records(full_bylaws, full_notice, full_minutes, () => {
+  with_files(late_item, () => {
     write_file(name, text.replace(line, "{line.cut(':').0}: "))
     blank = run_command(arguments)
     expect blank.exit_code == 2 and blank.stderr.contains("{name}:{number}: ")

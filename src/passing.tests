@@ -1,37 +1,12 @@
 // These tests run the real main on minutes in which proxies are passed on.
-import server/scenarios { CommandResult, run_command }
-import ./main
+import server/scenarios { CommandResult }
+import ./command { Files, early_notice, refused, run_on, sample_bylaws }
 
-const sample_roll: Str = embed "../example/roll.csv"
+const silent_bylaws: Text = sample_bylaws.replace("per holder: 1", "per holder: 3")
+const passing_bylaws = "{silent_bylaws}proxies may be passed on: yes"
 
-const plain_bylaws = """
-  general notice: 14 days
-  quorum: more than 1/2 of members
-  proxies count toward quorum: yes
-  standing aside counts toward quorum: no
-  proxies per holder: 3
-  ordinary majority: more than 1/2 of votes for and against
-  """
-
-const passing_bylaws = "{plain_bylaws}\nproxies may be passed on: yes"
-const arguments = "--bylaws bylaws.txt --roll roll.csv --notice notice.txt minutes.txt"
-
-fn with_records(bylaws_text: Str, minutes_text: Str, scene: fn()) {
-  scenarios.run(
-    main.main,
-    autostart: false,
-    files: [
-      ("bylaws.txt", bylaws_text),
-      ("roll.csv", sample_roll),
-      ("notice.txt", "meeting: general\nsent: 2027-02-01\ndate: 2027-03-01"),
-      ("minutes.txt", minutes_text),
-    ],
-    scene,
-  )
-}
-
-fn expect_outcome(bylaws_text: Str, minutes_text: Str, outcome: CommandResult) {
-  with_records(bylaws_text, minutes_text, () => { expect run_command(arguments) == outcome })
+fn meeting(minutes: Str, bylaws: Str = passing_bylaws) -> Files {
+  Files { bylaws, notice: early_notice, minutes }
 }
 
 test "a holder passes their proxies on, and leaves" with scenarios {
@@ -78,7 +53,7 @@ test "a holder passes their proxies on, and leaves" with scenarios {
     No problems found.
 
     """
-  expect_outcome(passing_bylaws, minutes, CommandResult { stdout: report })
+  expect run_on(meeting(minutes)) == CommandResult { stdout: report }
 }
 
 test "passed proxies don't go back, may be passed again, and end as any other does" with scenarios {
@@ -145,7 +120,7 @@ test "passed proxies don't go back, may be passed again, and end as any other do
     No problems found.
 
     """
-  expect_outcome(passing_bylaws, minutes, CommandResult { stdout: report })
+  expect run_on(meeting(minutes)) == CommandResult { stdout: report }
 }
 
 test "the new holder may be away, and their own proxy stays where it is" with scenarios {
@@ -192,7 +167,7 @@ test "the new holder may be away, and their own proxy stays where it is" with sc
     No problems found.
 
     """
-  expect_outcome(passing_bylaws, minutes, CommandResult { stdout: report })
+  expect run_on(meeting(minutes)) == CommandResult { stdout: report }
 }
 
 test "proxies stay with their holder if the bylaws don't mention passing" with scenarios {
@@ -239,7 +214,7 @@ test "proxies stay with their holder if the bylaws don't mention passing" with s
     minutes.txt:11: motion 2: impossible tally: 4 recorded, but 3 could vote
 
     """
-  expect_outcome(plain_bylaws, minutes, CommandResult { exit_code: 1, stdout: report })
+  expect run_on(meeting(minutes, silent_bylaws)) == CommandResult { exit_code: 1, stdout: report }
 }
 
 test "passing to someone with no vote leaves no doubt, but passing none does" with scenarios {
@@ -288,7 +263,7 @@ test "passing to someone with no vote leaves no doubt, but passing none does" wi
     minutes.txt:10: invalid proxy: Ben holds none to pass on
 
     """
-  expect_outcome(passing_bylaws, minutes, CommandResult { exit_code: 1, stdout: report })
+  expect run_on(meeting(minutes)) == CommandResult { exit_code: 1, stdout: report }
 }
 
 test "proxies can't be passed to oneself, or to an unknown name" with scenarios {
@@ -324,29 +299,19 @@ test "proxies can't be passed to oneself, or to an unknown name" with scenarios 
     minutes.txt:5: invalid proxy: Clio has no vote at this meeting
 
     """
-  expect_outcome(passing_bylaws, minutes, CommandResult { exit_code: 1, stdout: report })
+  expect run_on(meeting(minutes)) == CommandResult { exit_code: 1, stdout: report }
 }
 
 const opening = "date: 2027-03-01\npresent: Ada, Ben, Cleo"
 
-fn refused(message: Str) -> CommandResult {
-  CommandResult { exit_code: 2, stderr: "check-minutes: {message}\n" }
-}
-
 test "a line about passing that can't be understood is refused" with scenarios {
-  expect_outcome(
-    passing_bylaws,
-    "{opening}\nproxy: Dev, held by Ada\nproxies passed: Ada, Cleo",
-    refused(`minutes.txt:4: "proxies passed" needs "NAME, to NAME", not "Ada, Cleo"`),
-  )
+  expect run_on(meeting("{opening}\nproxy: Dev, held by Ada\nproxies passed: Ada, Cleo"))
+    == refused(`minutes.txt:4: "proxies passed" needs "NAME, to NAME", not "Ada, Cleo"`)
 }
 
 test "a bylaw on passing that's neither yes nor no is refused" with scenarios {
-  expect_outcome(
-    "{plain_bylaws}\nproxies may be passed on: sometimes",
-    opening,
-    refused(`bylaws.txt:7: "proxies may be passed on" needs yes or no, not "sometimes"`),
-  )
+  expect run_on(meeting(opening, "{silent_bylaws}proxies may be passed on: sometimes"))
+    == refused(`bylaws.txt:12: "proxies may be passed on" needs yes or no, not "sometimes"`)
 }
 
 test "passing that would go over the limit changes nothing, and leaves no doubt" with scenarios {
@@ -381,5 +346,5 @@ test "passing that would go over the limit changes nothing, and leaves no doubt"
     minutes.txt:7: excess proxy: Cleo may hold 3, so none are passed on from Ada
 
     """
-  expect_outcome(passing_bylaws, minutes, CommandResult { exit_code: 1, stdout: report })
+  expect run_on(meeting(minutes)) == CommandResult { exit_code: 1, stdout: report }
 }
