@@ -15,7 +15,7 @@ const agenda_bylaws = """
   """
 
 // `items` starts on line 4 of the notice, and `body` on line 3 of the minutes.
-fn meeting(bylaws: Str, items: Str, body: Str) -> Files {
+fn agenda_meeting(bylaws: Str, items: Str, body: Str) -> Files {
   Files {
     bylaws,
     notice: "{early_notice}{items}",
@@ -24,7 +24,7 @@ fn meeting(bylaws: Str, items: Str, body: Str) -> Files {
 }
 
 fn expect_findings(bylaws: Str, items: Str, body: Str, findings: List<Text>) {
-  outcome = run_on(meeting(bylaws, items, body))
+  outcome = run_on(agenda_meeting(bylaws, items, body))
   expect outcome.exit_code == if findings.is_empty() { 0 } else { 1 }
   expect outcome.stdout.lines().filter(line => line.contains(".txt:")).join("\n")
     == findings.join("\n")
@@ -37,13 +37,13 @@ fn unanimous(subject: Str, majority: Str) -> Text {
 
 test "an item that the notice lacks is refused" with scenarios {
   item = "item 1: Buy a server\n  majority: ordinary"
-  expect run_on(meeting(agenda_bylaws, item, unanimous("item: 7", "ordinary")))
+  expect run_on(agenda_meeting(agenda_bylaws, item, unanimous("item: 7", "ordinary")))
     == refused(`minutes.txt:4: the notice has no item "7"`)
 }
 
 test "notice for a majority that the bylaws lack is refused" with scenarios {
   misspelled = "{procedural_bylaws}\nnotice for specail motions: 21 days"
-  expect run_on(meeting(misspelled, "", unanimous("", "special")))
+  expect run_on(agenda_meeting(misspelled, "", unanimous("", "special")))
     == refused(`bylaws.txt:13: the bylaws have no "specail majority" line`)
 }
 
@@ -646,7 +646,7 @@ test "a missing item is enough to fail the check, even if it needs no notice" wi
 }
 
 // A meeting that has each kind of line about the agenda, and whose item is late.
-const late_item: Files = meeting(
+const late_item: Files = agenda_meeting(
   "{procedural_bylaws}\nnotice for special motions: 21 clear days",
   "item 4a: Tea\nmajority: special\nannounced: 2027-02-10",
   "not put: 4a\n{unanimous("amends: 4a", "ordinary")}{unanimous("item: 4a", "special")}",

@@ -28,6 +28,15 @@ pub fn Files.by_name(self) -> [(Str, Str); 4] {
   ]
 }
 
+// A meeting that had just enough notice. `body` starts on line 2 of its minutes.
+pub fn meeting(body: Str, roll: Str = sample_roll) -> Files {
+  Files {
+    roll,
+    notice: sample_notice.replace("02-17", "02-15"),
+    minutes: "date: 2027-03-01\n{body}",
+  }
+}
+
 pub const arguments = "--bylaws bylaws.txt --roll roll.csv --notice notice.txt minutes.txt"
 
 // For a scene that runs the command many times, or with other arguments.

@@ -1,126 +1,95 @@
 // These tests run the real main on a simulated machine.
 import server/scenarios { CommandResult, run_command, write_file }
-
-const sample_bylaws: Str = embed "../example/bylaws.txt"
-const sample_roll: Str = embed "../example/roll.csv"
-const sample_notice: Str = embed "../example/notice.txt"
-const sample_minutes: Str = embed "../example/minutes.txt"
-const sample_report: Str = embed "../example/report.txt"
-
-const samples: List<(Text, Text)> = [
-  ("bylaws.txt", sample_bylaws),
-  ("roll.csv", sample_roll),
-  ("notice.txt", sample_notice),
-  ("minutes.txt", sample_minutes),
-]
-
-const arguments = "--bylaws bylaws.txt --roll roll.csv --notice notice.txt minutes.txt"
-
-fn with_samples(scene: fn()) {
-  files = samples.map(sample => (sample.0[..], sample.1.bytes))
-  scenarios.run(main, autostart: false, files: files, scene)
-}
-
-// Checks a meeting that had enough notice. `body` starts on line 2 of its minutes.
-fn check_body(body: Str) -> CommandResult {
-  write_file("notice.txt", sample_notice.replace("02-17", "02-15"))
-  write_file("minutes.txt", "date: 2027-03-01\n{body}")
-  run_command(arguments)
+import ./command {
+  Files, arguments, is_refusal, meeting, refused, run_on, sample_bylaws, sample_minutes,
+  sample_notice, sample_report, sample_roll, with_files,
 }
 
 test "the sample meeting" with scenarios {
-  with_samples(() => {
-    expect run_command(arguments) == CommandResult { exit_code: 1, stdout: sample_report }
-  })
+  expect run_on(Files {}) == CommandResult { exit_code: 1, stdout: sample_report }
 }
 
 test "minutes that are in order" with scenarios {
-  with_samples(() => {
-    outcome = check_body("""
-      present: Ada, Ben, Cleo, Dev, Esi
-      proxy: Farid, held by Ada
-      motion: Raise Ada's pay\u{1b}[2J
-      majority: ordinary
-      aside: Ada
-      for: 2
-      against: 2
-      result: failed
-      """)
-    expect outcome == CommandResult {
-      stdout: """
-        Meeting of 2027-03-01 (general), with 7 voting members on the roll
-        Notice: 14 days given, 14 needed
+  outcome = run_on(meeting("""
+    present: Ada, Ben, Cleo, Dev, Esi
+    proxy: Farid, held by Ada
+    motion: Raise Ada's pay\u{1b}[2J
+    majority: ordinary
+    aside: Ada
+    for: 2
+    against: 2
+    result: failed
+    """))
+  expect outcome == CommandResult {
+    stdout: """
+      Meeting of 2027-03-01 (general), with 7 voting members on the roll
+      Notice: 14 days given, 14 needed
 
-        Motion 1: Raise Ada's pay\u{fffd}[2J
-          In person:      Ben, Cleo, Dev, Esi
-          Standing aside: Ada, Farid (held by Ada)
-          Absent:         Gwen
-          Quorum:         4 counted, 4 needed
-          Votes:          2 for, 2 against, 0 abstaining, of 4 who could vote
-          Majority:       3 of 4 needed (more than 1/2 of votes for and against)
-          Result:         recorded as failed, confirmed
+      Motion 1: Raise Ada's pay\u{fffd}[2J
+        In person:      Ben, Cleo, Dev, Esi
+        Standing aside: Ada, Farid (held by Ada)
+        Absent:         Gwen
+        Quorum:         4 counted, 4 needed
+        Votes:          2 for, 2 against, 0 abstaining, of 4 who could vote
+        Majority:       3 of 4 needed (more than 1/2 of votes for and against)
+        Result:         recorded as failed, confirmed
 
-        No problems found.
+      No problems found.
 
-        """,
-    }
-  })
+      """,
+  }
 }
 
 test "each mistake in the attendance is pointed out" with scenarios {
-  with_samples(() => {
-    outcome = check_body("""
-      present: Ada, Ben, Ada, Cloe
-      leaves: Dev
-      proxy: Hugo, held by Ada
-      proxy: Dev, held by Dev
-      proxy: Ben, held by Ada
-      proxy: Dev, held by Ada
-      proxy: Dev, held by Ben
-      proxy withdrawn: Esi
-      """)
-    expect outcome.exit_code == 1
-    expect outcome.stdout.lines()[3..] == [
-      "8 problems:",
-      "minutes.txt:2: unknown name: Cloe isn't on the roll",
-      "minutes.txt:2: attendance: Ada is already in the room",
-      "minutes.txt:3: attendance: Dev leaves, but isn't in the room",
-      "minutes.txt:4: invalid proxy: Hugo has no vote at this meeting",
-      "minutes.txt:5: invalid proxy: Dev can't hold their own",
-      "minutes.txt:6: invalid proxy: Ben is in the room (if they left, record that first)",
-      "minutes.txt:8: invalid proxy: Dev already gave one to Ada, which stands",
-      "minutes.txt:9: invalid proxy: Esi has none to withdraw",
-    ]
-  })
+  outcome = run_on(meeting("""
+    present: Ada, Ben, Ada, Cloe
+    leaves: Dev
+    proxy: Hugo, held by Ada
+    proxy: Dev, held by Dev
+    proxy: Ben, held by Ada
+    proxy: Dev, held by Ada
+    proxy: Dev, held by Ben
+    proxy withdrawn: Esi
+    """))
+  expect outcome.exit_code == 1
+  expect outcome.stdout.lines()[3..] == [
+    "8 problems:",
+    "minutes.txt:2: unknown name: Cloe isn't on the roll",
+    "minutes.txt:2: attendance: Ada is already in the room",
+    "minutes.txt:3: attendance: Dev leaves, but isn't in the room",
+    "minutes.txt:4: invalid proxy: Hugo has no vote at this meeting",
+    "minutes.txt:5: invalid proxy: Dev can't hold their own",
+    "minutes.txt:6: invalid proxy: Ben is in the room (if they left, record that first)",
+    "minutes.txt:8: invalid proxy: Dev already gave one to Ada, which stands",
+    "minutes.txt:9: invalid proxy: Esi has none to withdraw",
+  ]
 }
 
 test "each named vote that can't have been cast is pointed out" with scenarios {
-  with_samples(() => {
-    outcome = check_body("""
-      present: Ada, Ben, Cleo, Ines
-      proxy: Dev, held by Ada
-      proxy: Esi, held by Gwen
-      motion: Tea
-      majority: ordinary
-      aside: Ada
-      for: Ada, Ben, Dev, Esi
-      against: Ines, Farid, ben
-      result: carried
-      """)
-    tally = "minutes.txt:5: motion 1: impossible tally"
-    expect outcome.exit_code == 1
-    expect outcome.stdout.lines().last_items(9) == [
-      "8 problems:",
-      "minutes.txt:5: motion 1: no quorum: 2 counted, 4 needed",
-      "{tally}: 7 recorded, but 2 could vote",
-      "{tally}: Ada couldn't vote (standing aside)",
-      "{tally}: Dev couldn't vote (they or their proxy's holder stood aside)",
-      "{tally}: Esi couldn't vote (their proxy's holder was away)",
-      "{tally}: Ines couldn't vote (not a voting member)",
-      "{tally}: Farid couldn't vote (absent)",
-      "{tally}: Ben is counted more than once",
-    ]
-  })
+  outcome = run_on(meeting("""
+    present: Ada, Ben, Cleo, Ines
+    proxy: Dev, held by Ada
+    proxy: Esi, held by Gwen
+    motion: Tea
+    majority: ordinary
+    aside: Ada
+    for: Ada, Ben, Dev, Esi
+    against: Ines, Farid, ben
+    result: carried
+    """))
+  tally = "minutes.txt:5: motion 1: impossible tally"
+  expect outcome.exit_code == 1
+  expect outcome.stdout.lines().last_items(9) == [
+    "8 problems:",
+    "minutes.txt:5: motion 1: no quorum: 2 counted, 4 needed",
+    "{tally}: 7 recorded, but 2 could vote",
+    "{tally}: Ada couldn't vote (standing aside)",
+    "{tally}: Dev couldn't vote (they or their proxy's holder stood aside)",
+    "{tally}: Esi couldn't vote (their proxy's holder was away)",
+    "{tally}: Ines couldn't vote (not a voting member)",
+    "{tally}: Farid couldn't vote (absent)",
+    "{tally}: Ben is counted more than once",
+  ]
 }
 
 test "one mistake in the notice or the attendance is enough to fail the check" with scenarios {
@@ -132,13 +101,10 @@ test "one mistake in the notice or the attendance is enough to fail the check" w
     ("02-15", "03-01", "proxy: Hugo, held by Ada", "invalid proxy"),
     ("02-15", "03-01", "proxy: Ben, held by Ada\nproxy: Dev, held by Ada", "excess proxy"),
   )
-  with_samples(() => {
-    write_file("notice.txt", "meeting: general\nsent: 2027-{sent}\ndate: 2027-{announced}")
-    write_file("minutes.txt", "date: 2027-03-01\n{body}")
-    outcome = run_command(arguments)
-    expect outcome.exit_code == 1
-    expect outcome.stdout.lines()[3..] is ["1 problem:", problem] and problem.contains(": {kind}: ")
-  })
+  notice_text = "meeting: general\nsent: 2027-{sent}\ndate: 2027-{announced}"
+  outcome = run_on(Files { ..meeting(body), notice: notice_text })
+  expect outcome.exit_code == 1
+  expect outcome.stdout.lines()[3..] is ["1 problem:", problem] and problem.contains(": {kind}: ")
 }
 
 test "one problem is enough to keep a vote from being confirmed" with scenarios {
@@ -150,24 +116,22 @@ test "one problem is enough to keep a vote from being confirmed" with scenarios 
     ("", "Ada, Ada", "impossible tally: Ada is counted more than once"),
     ("", "0", "wrong result: recorded as carried, but it failed with 0 for and 1 needed"),
   )
-  with_samples(() => {
-    outcome = check_body("""
-      present: Ada, Ben, Cleo, Dev, Esi
-      motion: Tea
-      majority: ordinary
-      aside: {aside}
-      for: {in_favor}
-      against: 0
-      result: carried
-      """)
-    expect outcome.exit_code == 1
-    expect outcome.stdout.lines().last_items(4) == [
-      "  Result:         recorded as carried, NOT confirmed",
-      "",
-      "1 problem:",
-      "minutes.txt:3: motion 1: {problem}",
-    ]
-  })
+  outcome = run_on(meeting("""
+    present: Ada, Ben, Cleo, Dev, Esi
+    motion: Tea
+    majority: ordinary
+    aside: {aside}
+    for: {in_favor}
+    against: 0
+    result: carried
+    """))
+  expect outcome.exit_code == 1
+  expect outcome.stdout.lines().last_items(4) == [
+    "  Result:         recorded as carried, NOT confirmed",
+    "",
+    "1 problem:",
+    "minutes.txt:3: motion 1: {problem}",
+  ]
 }
 
 test "a vote isn't confirmed after a line that leaves it unclear who could vote" with scenarios {
@@ -178,351 +142,329 @@ test "a vote isn't confirmed after a line that leaves it unclear who could vote"
     ("leaves: Dev", "", 4),               // So Dev came, which ended his proxy.
     ("proxy: Cleo, held by Ben", "", 4),  // So Cleo may have left.
   )
-  with_samples(() => {
-    outcome = check_body("""
-      present: Ada, Ben, Cleo
-      proxy: Dev, held by Ada
-      {slip}
-      motion: Tea
-      majority: ordinary
-      aside: {aside}
-      for: 4
-      against: 0
-      result: carried
-      """)
-    expect outcome.exit_code == 1
-    expect outcome.stdout.lines()[10..12] == [
-      "  In doubt:       who could vote, until line {line} is put right",
-      "  Result:         recorded as carried, NOT confirmed",
-    ]
-  })
+  outcome = run_on(meeting("""
+    present: Ada, Ben, Cleo
+    proxy: Dev, held by Ada
+    {slip}
+    motion: Tea
+    majority: ordinary
+    aside: {aside}
+    for: 4
+    against: 0
+    result: carried
+    """))
+  expect outcome.exit_code == 1
+  expect outcome.stdout.lines()[10..12] == [
+    "  In doubt:       who could vote, until line {line} is put right",
+    "  Result:         recorded as carried, NOT confirmed",
+  ]
 }
 
 test "a result that depends on a forgotten abstain line isn't judged" with scenarios {
-  with_samples(() => {
-    outcome = check_body("""
-      present: Ada, Ben, Cleo, Dev, Esi, Farid, Gwen
-      motion: Shorten probation
-      majority: special
-      for: 2
-      against: 1
-      result: carried
-      motion: Change the name
-      majority: special
-      for: 2
-      against: 1
-      result: failed
-      motion: Buy a server
-      majority: special
-      for: 2
-      against: 1
-      abstain: 0
-      result: carried
-      """)
-    expect outcome == CommandResult {
-      exit_code: 1,
-      stdout: """
-        Meeting of 2027-03-01 (general), with 7 voting members on the roll
-        Notice: 14 days given, 14 needed
+  outcome = run_on(meeting("""
+    present: Ada, Ben, Cleo, Dev, Esi, Farid, Gwen
+    motion: Shorten probation
+    majority: special
+    for: 2
+    against: 1
+    result: carried
+    motion: Change the name
+    majority: special
+    for: 2
+    against: 1
+    result: failed
+    motion: Buy a server
+    majority: special
+    for: 2
+    against: 1
+    abstain: 0
+    result: carried
+    """))
+  expect outcome == CommandResult {
+    exit_code: 1,
+    stdout: """
+      Meeting of 2027-03-01 (general), with 7 voting members on the roll
+      Notice: 14 days given, 14 needed
 
-        Motion 1: Shorten probation
-          In person:      Ada, Ben, Cleo, Dev, Esi, Farid, Gwen
-          Quorum:         7 counted, 4 needed
-          Votes:          2 for, 1 against, 0 abstaining, of 7 who could vote
-          Result:         recorded as carried, NOT confirmed
+      Motion 1: Shorten probation
+        In person:      Ada, Ben, Cleo, Dev, Esi, Farid, Gwen
+        Quorum:         7 counted, 4 needed
+        Votes:          2 for, 1 against, 0 abstaining, of 7 who could vote
+        Result:         recorded as carried, NOT confirmed
 
-        Motion 2: Change the name
-          In person:      Ada, Ben, Cleo, Dev, Esi, Farid, Gwen
-          Quorum:         7 counted, 4 needed
-          Votes:          2 for, 1 against, 0 abstaining, of 7 who could vote
-          Result:         recorded as failed, NOT confirmed
+      Motion 2: Change the name
+        In person:      Ada, Ben, Cleo, Dev, Esi, Farid, Gwen
+        Quorum:         7 counted, 4 needed
+        Votes:          2 for, 1 against, 0 abstaining, of 7 who could vote
+        Result:         recorded as failed, NOT confirmed
 
-        Motion 3: Buy a server
-          In person:      Ada, Ben, Cleo, Dev, Esi, Farid, Gwen
-          Quorum:         7 counted, 4 needed
-          Votes:          2 for, 1 against, 0 abstaining, of 7 who could vote
-          Majority:       2 of 3 needed (at least 2/3 of votes and abstentions)
-          Result:         recorded as carried, confirmed
+      Motion 3: Buy a server
+        In person:      Ada, Ben, Cleo, Dev, Esi, Farid, Gwen
+        Quorum:         7 counted, 4 needed
+        Votes:          2 for, 1 against, 0 abstaining, of 7 who could vote
+        Majority:       2 of 3 needed (at least 2/3 of votes and abstentions)
+        Result:         recorded as carried, confirmed
 
-        2 problems:
-        minutes.txt:3: motion 1: incomplete tally: 3 recorded of 7 who could vote, and the result depends on how many abstained
-        minutes.txt:8: motion 2: incomplete tally: 3 recorded of 7 who could vote, and the result depends on how many abstained
+      2 problems:
+      minutes.txt:3: motion 1: incomplete tally: 3 recorded of 7 who could vote, and the result depends on how many abstained
+      minutes.txt:8: motion 2: incomplete tally: 3 recorded of 7 who could vote, and the result depends on how many abstained
 
-        """,
-    }
-  })
+      """,
+  }
 }
 
 test "the abstain line may be left out where it couldn't change the result" with scenarios {
-  with_samples(() => {
-    outcome = check_body("""
-      present: Ada, Ben, Cleo, Dev, Esi, Farid, Gwen
-      motion: Shorten probation
-      majority: special
-      for: 5
-      against: 0
-      result: carried
-      motion: Change the name
-      majority: special
-      for: 1
-      against: 2
-      result: failed
-      motion: Buy a server
-      majority: ordinary
-      for: 2
-      against: 1
-      result: carried
-      """)
-    expect outcome == CommandResult {
-      stdout: """
-        Meeting of 2027-03-01 (general), with 7 voting members on the roll
-        Notice: 14 days given, 14 needed
+  outcome = run_on(meeting("""
+    present: Ada, Ben, Cleo, Dev, Esi, Farid, Gwen
+    motion: Shorten probation
+    majority: special
+    for: 5
+    against: 0
+    result: carried
+    motion: Change the name
+    majority: special
+    for: 1
+    against: 2
+    result: failed
+    motion: Buy a server
+    majority: ordinary
+    for: 2
+    against: 1
+    result: carried
+    """))
+  expect outcome == CommandResult {
+    stdout: """
+      Meeting of 2027-03-01 (general), with 7 voting members on the roll
+      Notice: 14 days given, 14 needed
 
-        Motion 1: Shorten probation
-          In person:      Ada, Ben, Cleo, Dev, Esi, Farid, Gwen
-          Quorum:         7 counted, 4 needed
-          Votes:          5 for, 0 against, 0 abstaining, of 7 who could vote
-          Majority:       4 of 5 needed (at least 2/3 of votes and abstentions)
-          Result:         recorded as carried, confirmed
+      Motion 1: Shorten probation
+        In person:      Ada, Ben, Cleo, Dev, Esi, Farid, Gwen
+        Quorum:         7 counted, 4 needed
+        Votes:          5 for, 0 against, 0 abstaining, of 7 who could vote
+        Majority:       4 of 5 needed (at least 2/3 of votes and abstentions)
+        Result:         recorded as carried, confirmed
 
-        Motion 2: Change the name
-          In person:      Ada, Ben, Cleo, Dev, Esi, Farid, Gwen
-          Quorum:         7 counted, 4 needed
-          Votes:          1 for, 2 against, 0 abstaining, of 7 who could vote
-          Majority:       2 of 3 needed (at least 2/3 of votes and abstentions)
-          Result:         recorded as failed, confirmed
+      Motion 2: Change the name
+        In person:      Ada, Ben, Cleo, Dev, Esi, Farid, Gwen
+        Quorum:         7 counted, 4 needed
+        Votes:          1 for, 2 against, 0 abstaining, of 7 who could vote
+        Majority:       2 of 3 needed (at least 2/3 of votes and abstentions)
+        Result:         recorded as failed, confirmed
 
-        Motion 3: Buy a server
-          In person:      Ada, Ben, Cleo, Dev, Esi, Farid, Gwen
-          Quorum:         7 counted, 4 needed
-          Votes:          2 for, 1 against, 0 abstaining, of 7 who could vote
-          Majority:       2 of 3 needed (more than 1/2 of votes for and against)
-          Result:         recorded as carried, confirmed
+      Motion 3: Buy a server
+        In person:      Ada, Ben, Cleo, Dev, Esi, Farid, Gwen
+        Quorum:         7 counted, 4 needed
+        Votes:          2 for, 1 against, 0 abstaining, of 7 who could vote
+        Majority:       2 of 3 needed (more than 1/2 of votes for and against)
+        Result:         recorded as carried, confirmed
 
-        No problems found.
+      No problems found.
 
-        """,
-    }
-  })
+      """,
+  }
 }
 
 test "only those who could vote, in person or by proxy, might have abstained" with scenarios {
-  with_samples(() => {
-    outcome = check_body("""
-      present: Ada, Ben, Cleo, Dev, Esi, Farid
-      proxy: Gwen, held by Ada
-      motion: Shorten probation
-      majority: special
-      for: 4
-      against: 2
-      result: carried
-      motion: Rent the office
-      majority: special
-      aside: Cleo
-      for: 4
-      against: 1
-      result: carried
-      leaves: Ada, Ben, Cleo
-      motion: Buy a server
-      majority: special
-      for: 1
-      against: 0
-      result: carried
-      motion: Change the name
-      majority: special
-      for: Ben
-      against: 0
-      result: carried
-      """)
-    expect outcome == CommandResult {
-      exit_code: 1,
-      stdout: """
-        Meeting of 2027-03-01 (general), with 7 voting members on the roll
-        Notice: 14 days given, 14 needed
+  outcome = run_on(meeting("""
+    present: Ada, Ben, Cleo, Dev, Esi, Farid
+    proxy: Gwen, held by Ada
+    motion: Shorten probation
+    majority: special
+    for: 4
+    against: 2
+    result: carried
+    motion: Rent the office
+    majority: special
+    aside: Cleo
+    for: 4
+    against: 1
+    result: carried
+    leaves: Ada, Ben, Cleo
+    motion: Buy a server
+    majority: special
+    for: 1
+    against: 0
+    result: carried
+    motion: Change the name
+    majority: special
+    for: Ben
+    against: 0
+    result: carried
+    """))
+  expect outcome == CommandResult {
+    exit_code: 1,
+    stdout: """
+      Meeting of 2027-03-01 (general), with 7 voting members on the roll
+      Notice: 14 days given, 14 needed
 
-        Motion 1: Shorten probation
-          In person:      Ada, Ben, Cleo, Dev, Esi, Farid
-          By proxy:       Gwen (held by Ada)
-          Quorum:         7 counted, 4 needed
-          Votes:          4 for, 2 against, 0 abstaining, of 7 who could vote
-          Result:         recorded as carried, NOT confirmed
+      Motion 1: Shorten probation
+        In person:      Ada, Ben, Cleo, Dev, Esi, Farid
+        By proxy:       Gwen (held by Ada)
+        Quorum:         7 counted, 4 needed
+        Votes:          4 for, 2 against, 0 abstaining, of 7 who could vote
+        Result:         recorded as carried, NOT confirmed
 
-        Motion 2: Rent the office
-          In person:      Ada, Ben, Dev, Esi, Farid
-          By proxy:       Gwen (held by Ada)
-          Standing aside: Cleo
-          Quorum:         6 counted, 4 needed
-          Votes:          4 for, 1 against, 0 abstaining, of 6 who could vote
-          Majority:       4 of 5 needed (at least 2/3 of votes and abstentions)
-          Result:         recorded as carried, confirmed
+      Motion 2: Rent the office
+        In person:      Ada, Ben, Dev, Esi, Farid
+        By proxy:       Gwen (held by Ada)
+        Standing aside: Cleo
+        Quorum:         6 counted, 4 needed
+        Votes:          4 for, 1 against, 0 abstaining, of 6 who could vote
+        Majority:       4 of 5 needed (at least 2/3 of votes and abstentions)
+        Result:         recorded as carried, confirmed
 
-        Motion 3: Buy a server
-          In person:      Dev, Esi, Farid
-          Absent:         Ada, Ben, Cleo, Gwen (holder Ada is away)
-          Quorum:         3 counted, 4 needed
-          Votes:          1 for, 0 against, 0 abstaining, of 3 who could vote
-          Result:         recorded as carried, NOT confirmed
+      Motion 3: Buy a server
+        In person:      Dev, Esi, Farid
+        Absent:         Ada, Ben, Cleo, Gwen (holder Ada is away)
+        Quorum:         3 counted, 4 needed
+        Votes:          1 for, 0 against, 0 abstaining, of 3 who could vote
+        Result:         recorded as carried, NOT confirmed
 
-        Motion 4: Change the name
-          In person:      Dev, Esi, Farid
-          Absent:         Ada, Ben, Cleo, Gwen (holder Ada is away)
-          Quorum:         3 counted, 4 needed
-          Votes:          1 for, 0 against, 0 abstaining, of 3 who could vote
-          Result:         recorded as carried, NOT confirmed
+      Motion 4: Change the name
+        In person:      Dev, Esi, Farid
+        Absent:         Ada, Ben, Cleo, Gwen (holder Ada is away)
+        Quorum:         3 counted, 4 needed
+        Votes:          1 for, 0 against, 0 abstaining, of 3 who could vote
+        Result:         recorded as carried, NOT confirmed
 
-        5 problems:
-        minutes.txt:4: motion 1: incomplete tally: 6 recorded of 7 who could vote, and the result depends on how many abstained
-        minutes.txt:16: motion 3: no quorum: 3 counted, 4 needed
-        minutes.txt:16: motion 3: incomplete tally: 1 recorded of 3 who could vote, and the result depends on how many abstained
-        minutes.txt:21: motion 4: no quorum: 3 counted, 4 needed
-        minutes.txt:21: motion 4: impossible tally: Ben couldn't vote (absent)
+      5 problems:
+      minutes.txt:4: motion 1: incomplete tally: 6 recorded of 7 who could vote, and the result depends on how many abstained
+      minutes.txt:16: motion 3: no quorum: 3 counted, 4 needed
+      minutes.txt:16: motion 3: incomplete tally: 1 recorded of 3 who could vote, and the result depends on how many abstained
+      minutes.txt:21: motion 4: no quorum: 3 counted, 4 needed
+      minutes.txt:21: motion 4: impossible tally: Ben couldn't vote (absent)
 
-        """,
-    }
-  })
+      """,
+  }
 }
 
 test "none may be written for a count, or for who stood aside" with scenarios {
-  with_samples(() => {
-    outcome = check_body("""
-      present: Ada, Ben, Cleo, Dev, Esi, Farid, Gwen
-      motion: Approve the accounts
-      majority: ordinary
-      aside: none
-      for: 7
-      against: none
-      result: carried
-      motion: Change the name
-      majority: ordinary
-      for: None
-      against: 7
-      result: failed
-      motion: Shorten probation
-      majority: special
-      for: 2
-      against: 1
-      abstain: NONE
-      result: carried
-      """)
-    expect outcome == CommandResult {
-      stdout: """
-        Meeting of 2027-03-01 (general), with 7 voting members on the roll
-        Notice: 14 days given, 14 needed
+  outcome = run_on(meeting("""
+    present: Ada, Ben, Cleo, Dev, Esi, Farid, Gwen
+    motion: Approve the accounts
+    majority: ordinary
+    aside: none
+    for: 7
+    against: none
+    result: carried
+    motion: Change the name
+    majority: ordinary
+    for: None
+    against: 7
+    result: failed
+    motion: Shorten probation
+    majority: special
+    for: 2
+    against: 1
+    abstain: NONE
+    result: carried
+    """))
+  expect outcome == CommandResult {
+    stdout: """
+      Meeting of 2027-03-01 (general), with 7 voting members on the roll
+      Notice: 14 days given, 14 needed
 
-        Motion 1: Approve the accounts
-          In person:      Ada, Ben, Cleo, Dev, Esi, Farid, Gwen
-          Quorum:         7 counted, 4 needed
-          Votes:          7 for, 0 against, 0 abstaining, of 7 who could vote
-          Majority:       4 of 7 needed (more than 1/2 of votes for and against)
-          Result:         recorded as carried, confirmed
+      Motion 1: Approve the accounts
+        In person:      Ada, Ben, Cleo, Dev, Esi, Farid, Gwen
+        Quorum:         7 counted, 4 needed
+        Votes:          7 for, 0 against, 0 abstaining, of 7 who could vote
+        Majority:       4 of 7 needed (more than 1/2 of votes for and against)
+        Result:         recorded as carried, confirmed
 
-        Motion 2: Change the name
-          In person:      Ada, Ben, Cleo, Dev, Esi, Farid, Gwen
-          Quorum:         7 counted, 4 needed
-          Votes:          0 for, 7 against, 0 abstaining, of 7 who could vote
-          Majority:       4 of 7 needed (more than 1/2 of votes for and against)
-          Result:         recorded as failed, confirmed
+      Motion 2: Change the name
+        In person:      Ada, Ben, Cleo, Dev, Esi, Farid, Gwen
+        Quorum:         7 counted, 4 needed
+        Votes:          0 for, 7 against, 0 abstaining, of 7 who could vote
+        Majority:       4 of 7 needed (more than 1/2 of votes for and against)
+        Result:         recorded as failed, confirmed
 
-        Motion 3: Shorten probation
-          In person:      Ada, Ben, Cleo, Dev, Esi, Farid, Gwen
-          Quorum:         7 counted, 4 needed
-          Votes:          2 for, 1 against, 0 abstaining, of 7 who could vote
-          Majority:       2 of 3 needed (at least 2/3 of votes and abstentions)
-          Result:         recorded as carried, confirmed
+      Motion 3: Shorten probation
+        In person:      Ada, Ben, Cleo, Dev, Esi, Farid, Gwen
+        Quorum:         7 counted, 4 needed
+        Votes:          2 for, 1 against, 0 abstaining, of 7 who could vote
+        Majority:       2 of 3 needed (at least 2/3 of votes and abstentions)
+        Result:         recorded as carried, confirmed
 
-        No problems found.
+      No problems found.
 
-        """,
-    }
-  })
+      """,
+  }
 }
 
 test "a name matches with any apostrophe, and is shown as on the roll" with scenarios {
-  with_samples(() => {
-    write_file("roll.csv", "{sample_roll}Lou O'Neil,yes,2020-01-01,\n")
-    outcome = check_body("""
-      present: Ada, Ben, Cleo, Lou O’Neil
-      proxy: Dev, held by Lou O‘Neil
-      motion: Approve the accounts
-      majority: ordinary
-      for: 4
-      against: lou oʼneil
-      result: carried
-      """)
-    expect outcome == CommandResult {
-      stdout: """
-        Meeting of 2027-03-01 (general), with 8 voting members on the roll
-        Notice: 14 days given, 14 needed
+  body = """
+    present: Ada, Ben, Cleo, Lou O’Neil
+    proxy: Dev, held by Lou O‘Neil
+    motion: Approve the accounts
+    majority: ordinary
+    for: 4
+    against: lou oʼneil
+    result: carried
+    """
+  expect run_on(meeting(body, "{sample_roll}Lou O'Neil,yes,2020-01-01,\n")) == CommandResult {
+    stdout: """
+      Meeting of 2027-03-01 (general), with 8 voting members on the roll
+      Notice: 14 days given, 14 needed
 
-        Motion 1: Approve the accounts
-          In person:      Ada, Ben, Cleo, Lou O'Neil
-          By proxy:       Dev (held by Lou O'Neil)
-          Absent:         Esi, Farid, Gwen
-          Quorum:         5 counted, 5 needed
-          Votes:          4 for, 1 against, 0 abstaining, of 5 who could vote
-          Majority:       3 of 5 needed (more than 1/2 of votes for and against)
-          Result:         recorded as carried, confirmed
+      Motion 1: Approve the accounts
+        In person:      Ada, Ben, Cleo, Lou O'Neil
+        By proxy:       Dev (held by Lou O'Neil)
+        Absent:         Esi, Farid, Gwen
+        Quorum:         5 counted, 5 needed
+        Votes:          4 for, 1 against, 0 abstaining, of 5 who could vote
+        Majority:       3 of 5 needed (more than 1/2 of votes for and against)
+        Result:         recorded as carried, confirmed
 
-        No problems found.
+      No problems found.
 
-        """,
-    }
-  })
+      """,
+  }
 }
 
 test "unlimited proxies, and several that are withdrawn on one line" with scenarios {
   givers = List.filled_by(100, number => "m{number}")
-  with_samples(() => {
-    write_file("bylaws.txt", sample_bylaws.replace("per holder: 1", "per holder: unlimited"))
-    write_file("roll.csv", sample_roll + givers.map(name => "{name},yes,2020-01-01,\n").join(""))
-    outcome = check_body("""
-      present: Ada
-      {givers.map(name => "proxy: {name}, held by Ada").join("\n")}
-      proxy withdrawn: m0, m1, m2
-      motion: Tea
-      majority: ordinary
-      for: 98
-      against: 0
-      result: carried
-      """)
-    expect outcome.exit_code == 0
-    expect outcome.stdout.contains("98 counted, 54 needed")
-  })
+  unlimited = sample_bylaws.replace("per holder: 1", "per holder: unlimited")
+  long_roll = sample_roll + givers.map(name => "{name},yes,2020-01-01,\n").join("")
+  body = """
+    present: Ada
+    {givers.map(name => "proxy: {name}, held by Ada").join("\n")}
+    proxy withdrawn: m0, m1, m2
+    motion: Tea
+    majority: ordinary
+    for: 98
+    against: 0
+    result: carried
+    """
+  outcome = run_on(Files { ..meeting(body, long_roll), bylaws: unlimited })
+  expect outcome.exit_code == 0
+  expect outcome.stdout.contains("98 counted, 54 needed")
 }
 
 test "notice in clear days" with scenarios {
-  with_samples(() => {
-    write_file("notice.txt", "meeting: special\nsent: 2027-02-22\ndate: 2027-03-01")
-    write_file("minutes.txt", "date: 2027-03-01")
-    outcome = run_command(arguments)
-    expect outcome.exit_code == 1
-    expect outcome.stdout.lines()[3..]
-      == ["1 problem:", "notice.txt:2: short notice: 6 clear days given, 7 needed"]
+  outcome = run_on(Files {
+    notice: "meeting: special\nsent: 2027-02-22\ndate: 2027-03-01",
+    minutes: "date: 2027-03-01",
   })
+
+  expect outcome.exit_code == 1
+  expect outcome.stdout.lines()[3..]
+    == ["1 problem:", "notice.txt:2: short notice: 6 clear days given, 7 needed"]
 }
 
 test "a meeting that was held before its notice went out" with scenarios {
-  with_samples(() => {
-    write_file("minutes.txt", "date: 2027-02-16")
-    outcome = run_command(arguments)
-    expect outcome.exit_code == 1
-    expect outcome.stdout.lines()[3..] == [
-      "2 problems:",
-      "notice.txt:2: short notice: sent after the meeting",
-      "notice.txt:3: wrong date: announced for 2027-03-01, but held on 2027-02-16",
-    ]
-  })
-}
-
-fn refused(message: Str) -> CommandResult {
-  CommandResult { exit_code: 2, stderr: "check-minutes: {message}\n" }
+  outcome = run_on(Files { minutes: "date: 2027-02-16" })
+  expect outcome.exit_code == 1
+  expect outcome.stdout.lines()[3..] == [
+    "2 problems:",
+    "notice.txt:2: short notice: sent after the meeting",
+    "notice.txt:3: wrong date: announced for 2027-03-01, but held on 2027-02-16",
+  ]
 }
 
 test "files that can't be read give no report" with scenarios {
-  with_samples(() => {
-    expect check_body("left: Ada") == refused(`minutes.txt:2: "left" isn't a label in this file`)
-    write_file("minutes.txt", "")
-    expect run_command(arguments) == refused(`minutes.txt: there's no "date" line`)
+  expect run_on(meeting("left: Ada")) == refused(`minutes.txt:2: "left" isn't a label in this file`)
+  expect run_on(Files { minutes: "" }) == refused(`minutes.txt: there's no "date" line`)
+  with_files(Files {}, () => {
     expect run_command(arguments.replace("roll.csv", "lost.csv"))
       == refused("lost.csv: no such file or folder")
     expect run_command("minutes.txt").exit_code == 2
@@ -531,19 +473,15 @@ test "files that can't be read give no report" with scenarios {
 
 test "a roll can't have a member named None" with scenarios {
   name = each("None", "none", "NO\u{200b}NE")
-  with_samples(() => {
-    write_file("roll.csv", "{sample_roll}{name},yes,2020-01-01,\n")
-    expect check_body("present: Ada, Ben, Cleo, Dev, Esi, Farid, Gwen")
-      == refused(`roll.csv:11: a name can't be "None", which means nobody in the minutes`)
-  })
+  roll_text = "{sample_roll}{name},yes,2020-01-01,\n"
+  expect run_on(meeting("present: Ada, Ben, Cleo, Dev, Esi, Farid, Gwen", roll_text))
+    == refused(`roll.csv:11: a name can't be "None", which means nobody in the minutes`)
 }
 
 test "another apostrophe can't put a member on the roll twice" with scenarios {
-  with_samples(() => {
-    write_file("roll.csv", "{sample_roll}Lou O'Neil,yes,2020-01-01,\nLou O’Neil,yes,2020-01-01,\n")
-    expect check_body("present: Ada, Ben, Cleo, Dev, Esi, Farid, Gwen")
-      == refused("roll.csv:12: Lou O’Neil is on the roll twice")
-  })
+  roll_text = "{sample_roll}Lou O'Neil,yes,2020-01-01,\nLou O’Neil,yes,2020-01-01,\n"
+  expect run_on(meeting("present: Ada, Ben, Cleo, Dev, Esi, Farid, Gwen", roll_text))
+    == refused("roll.csv:12: Lou O’Neil is on the roll twice")
 }
 
 fn with_line(text: Str, at: Int, line: Str) -> Text {
@@ -552,13 +490,9 @@ fn with_line(text: Str, at: Int, line: Str) -> Text {
   edited.join("\n")
 }
 
-fn is_refusal(outcome: CommandResult) -> Bool {
-  outcome.exit_code == 2 and outcome.stdout.is_empty()
-}
-
 test "an invisible character, anywhere in any file, never gives another report" with scenarios {
-  (name, text) = samples[each(0..samples.size)]
-  with_samples(() => {
+  (name, text) = Files {}.by_name()[each(0..4)]
+  with_files(Files {}, () => {
     for at in 0..=text.size {
       write_file(name, "{text[..at]}\u{200b}{text[at..]}")
       outcome = run_command(arguments)
@@ -575,7 +509,7 @@ test "no line can be left unfilled, apart from a motion's title and who stood as
     ("minutes.txt", "{sample_minutes}proxy withdrawn: Farid\n"),
   )
   blank = each("", " ,", ",\t,\u{a0}")
-  with_samples(() => {
+  with_files(Files {}, () => {
     for at, line in text.lines() {
       (label, some(_)) = line.trim().cut(':') else continue
       if label.starts_with("#") { continue }
@@ -586,9 +520,9 @@ test "no line can be left unfilled, apart from a motion's title and who stood as
 }
 
 test "commenting out a line of any file is like erasing it, or else is refused" with scenarios {
-  (name, text) = samples[each(0..samples.size)]
+  (name, text) = Files {}.by_name()[each(0..4)]
   mark = each("#", " # ")
-  with_samples(() => {
+  with_files(Files {}, () => {
     for at, line in text.lines() {
       write_file(name, with_line(text, at, ""))
       erased = run_command(arguments)
@@ -601,15 +535,16 @@ test "commenting out a line of any file is like erasing it, or else is refused" 
 
 test "a motion's first row gives its item's title from the notice" with scenarios {
   (line, row) = each(("item: 4A", "item 4a"), ("amends: 4a", "amends item 4a"))
-  with_samples(() => {
-    write_file("notice.txt", "{sample_notice}item 4A: Tea\u{1b}[2J\nmajority: ordinary")
-    write_file("minutes.txt", sample_minutes.replace("accounts", "accounts\n{line}"))
-    expect run_command(arguments).stdout.lines()[3..6] == [
-      "Motion 1: Approve the 2026 accounts",
-      "  Agenda:         {row}, Tea\u{fffd}[2J",
-      "  In person:      Ada, Ben, Cleo",
-    ]
+  outcome = run_on(Files {
+    notice: "{sample_notice}item 4A: Tea\u{1b}[2J\nmajority: ordinary",
+    minutes: sample_minutes.replace("accounts", "accounts\n{line}"),
   })
+
+  expect outcome.stdout.lines()[3..6] == [
+    "Motion 1: Approve the 2026 accounts",
+    "  Agenda:         {row}, Tea\u{fffd}[2J",
+    "  In person:      Ada, Ben, Cleo",
+  ]
 }
 
 // Its `for` line is the third.
@@ -632,11 +567,9 @@ fn roll_with_notes(notes: [Str; 5]) -> Text {
 }
 
 test "ditto marks can't drop members from the roll" with scenarios {
-  with_samples(() => {
-    write_file("roll.csv", roll_with_notes(["Leeds", `"`, `"`, `"`, `"`]))
-    expect check_body("present: Ada, Ben, Cleo\n{tea_motion("3")}")
-      == refused(`roll.csv:5: a stray quote (") may be hiding rows inside this one`)
-  })
+  roll_text = roll_with_notes(["Leeds", `"`, `"`, `"`, `"`])
+  expect run_on(meeting("present: Ada, Ben, Cleo\n{tea_motion("3")}", roll_text))
+    == refused(`roll.csv:5: a stray quote (") may be hiding rows inside this one`)
 }
 
 test "notes on the roll may span lines" with scenarios {
@@ -647,97 +580,82 @@ test "notes on the roll may span lines" with scenarios {
     "\"Newsletter\nno\"",
     "",
   ]
-  with_samples(() => {
-    write_file("roll.csv", "{roll_with_notes(notes)}\nInes,no,2026-12-01,,")
-    expect run_command(arguments) == CommandResult { exit_code: 1, stdout: sample_report }
-  })
+  expect run_on(Files { roll: "{roll_with_notes(notes)}\nInes,no,2026-12-01,," })
+    == CommandResult { exit_code: 1, stdout: sample_report }
 }
 
 test "a notice rule for motions isn't taken for a kind of meeting" with scenarios {
-  with_samples(() => {
-    write_file("bylaws.txt", "{sample_bylaws}special motions notice: 60 days\n")
-    write_file(
-      "notice.txt",
-      "{sample_notice.replace("02-17", "02-01")}item 1: Buy tea\nmajority: special",
-    )
-    write_file(
-      "minutes.txt",
-      """
-        date: 2027-03-01
-        present: Ada, Ben, Cleo, Dev, Esi, Farid, Gwen
-        {tea_motion("7").replace("ordinary", "special\nitem: 1")}
-        """,
-    )
-    expect run_command(arguments) == refused(
-      `bylaws.txt:12: "special motions" can't be a kind of meeting: write "notice for NAME motions"`
-    )
-  })
+  files = Files {
+    bylaws: "{sample_bylaws}special motions notice: 60 days\n",
+    notice: "{sample_notice.replace("02-17", "02-01")}item 1: Buy tea\nmajority: special",
+    minutes: """
+      date: 2027-03-01
+      present: Ada, Ben, Cleo, Dev, Esi, Farid, Gwen
+      {tea_motion("7").replace("ordinary", "special\nitem: 1")}
+      """,
+  }
+
+  expect run_on(files) == refused(
+    `bylaws.txt:12: "special motions" can't be a kind of meeting: write "notice for NAME motions"`
+  )
 }
 
 test "a count in words isn't a vote by a stranger" with scenarios {
   value = each("all", "5 (2 by proxy)", "2 # show of hands", "none.", "none,", "none of us", "Bne")
   needs = "needs a number or names from the roll, not \"{value}\""
   present = "present: Ada, Ben, Cleo, Dev, Esi, Farid, Gwen"
-  with_samples(() => {
-    expect check_body("{present}\n{tea_motion(value)}") == refused("minutes.txt:5: \"for\" {needs}")
-    expect check_body("{present}\n{tea_motion("5", against: value)}")
-      == refused("minutes.txt:6: \"against\" {needs}")
-  })
+  expect run_on(meeting("{present}\n{tea_motion(value)}"))
+    == refused("minutes.txt:5: \"for\" {needs}")
+  expect run_on(meeting("{present}\n{tea_motion("5", against: value)}"))
+    == refused("minutes.txt:6: \"against\" {needs}")
 }
 
 test "a misspelled name beside a member's is still reported" with scenarios {
-  with_samples(() => {
-    outcome = check_body("present: Ada, Ben, Cleo, Dev\n{tea_motion("Ada, Bne")}")
-    expect outcome.exit_code == 1
-    expect outcome.stdout.lines().last_items(7) == [
-      "  Votes:          2 for, 0 against, 0 abstaining, of 4 who could vote",
-      "  In doubt:       who could vote, until line 5 is put right",
-      "  Result:         recorded as carried, NOT confirmed",
-      "",
-      "2 problems:",
-      "minutes.txt:5: unknown name: Bne isn't on the roll",
-      "minutes.txt:3: motion 1: impossible tally: Bne couldn't vote (not a voting member)",
-    ]
-  })
+  outcome = run_on(meeting("present: Ada, Ben, Cleo, Dev\n{tea_motion("Ada, Bne")}"))
+  expect outcome.exit_code == 1
+  expect outcome.stdout.lines().last_items(7) == [
+    "  Votes:          2 for, 0 against, 0 abstaining, of 4 who could vote",
+    "  In doubt:       who could vote, until line 5 is put right",
+    "  Result:         recorded as carried, NOT confirmed",
+    "",
+    "2 problems:",
+    "minutes.txt:5: unknown name: Bne isn't on the roll",
+    "minutes.txt:3: motion 1: impossible tally: Bne couldn't vote (not a voting member)",
+  ]
 }
 
 const turkish_roll: Text = sample_roll.replace("Ben", "Işık").replace("Cleo", "İpek")
 
 test "a Turkish name matches in any case, and is shown as on the roll" with scenarios {
-  with_samples(() => {
-    write_file("roll.csv", turkish_roll)
-    outcome = check_body("""
-      present: Ada, IŞIK, ipek, Dev
-      proxy: Gwen, held by işik
-      {tea_motion("Ada, IPEK, Dev, Gwen", against: "IŞIK")}
-      """)
-    expect outcome == CommandResult {
-      stdout: """
-        Meeting of 2027-03-01 (general), with 7 voting members on the roll
-        Notice: 14 days given, 14 needed
+  body = """
+    present: Ada, IŞIK, ipek, Dev
+    proxy: Gwen, held by işik
+    {tea_motion("Ada, IPEK, Dev, Gwen", against: "IŞIK")}
+    """
+  expect run_on(meeting(body, turkish_roll)) == CommandResult {
+    stdout: """
+      Meeting of 2027-03-01 (general), with 7 voting members on the roll
+      Notice: 14 days given, 14 needed
 
-        Motion 1: Buy tea
-          In person:      Ada, Işık, İpek, Dev
-          By proxy:       Gwen (held by Işık)
-          Absent:         Esi, Farid
-          Quorum:         5 counted, 4 needed
-          Votes:          4 for, 1 against, 0 abstaining, of 5 who could vote
-          Majority:       3 of 5 needed (more than 1/2 of votes for and against)
-          Result:         recorded as carried, confirmed
+      Motion 1: Buy tea
+        In person:      Ada, Işık, İpek, Dev
+        By proxy:       Gwen (held by Işık)
+        Absent:         Esi, Farid
+        Quorum:         5 counted, 4 needed
+        Votes:          4 for, 1 against, 0 abstaining, of 5 who could vote
+        Majority:       3 of 5 needed (more than 1/2 of votes for and against)
+        Result:         recorded as carried, confirmed
 
-        No problems found.
+      No problems found.
 
-        """,
-    }
-  })
+      """,
+  }
 }
 
 test "another case can't put a Turkish name on the roll twice" with scenarios {
   name = each("IŞIK", "ipek")
-  with_samples(() => {
-    write_file("roll.csv", "{turkish_roll}{name},yes,2021-01-11,\n")
-    expect run_command(arguments) == refused("roll.csv:11: {name} is on the roll twice")
-  })
+  expect run_on(Files { roll: "{turkish_roll}{name},yes,2021-01-11,\n" })
+    == refused("roll.csv:11: {name} is on the roll twice")
 }
 
 test "a control character in a name makes no difference to the report" with scenarios {
@@ -747,18 +665,13 @@ test "a control character in a name makes no difference to the report" with scen
     {tea_motion("Ada, IPEK, De\u{1f}v, Gwen", against: "IŞIK")}
     """
   typed = pasted.replace("\u{7f}", "").replace("\u{9d}", "").replace("\u{1f}", "")
-  with_samples(() => {
-    write_file("roll.csv", turkish_roll)
-    expect check_body(pasted) == CommandResult { stdout: check_body(typed).stdout }
-  })
+  expect run_on(meeting(pasted, turkish_roll))
+    == CommandResult { stdout: run_on(meeting(typed, turkish_roll)).stdout }
 }
 
 test "a control character can't put a member on the roll twice" with scenarios {
-  with_samples(() => {
-    write_file("roll.csv", "{sample_roll}Dev\u{7f},yes,2021-01-11,\n")
-    outcome = run_command(arguments)
-    expect is_refusal(outcome)
-    expect outcome.stderr.starts_with("check-minutes: roll.csv:11: Dev")
-    expect outcome.stderr.ends_with(" is on the roll twice\n")
-  })
+  outcome = run_on(Files { roll: "{sample_roll}Dev\u{7f},yes,2021-01-11,\n" })
+  expect is_refusal(outcome)
+  expect outcome.stderr.starts_with("check-minutes: roll.csv:11: Dev")
+  expect outcome.stderr.ends_with(" is on the roll twice\n")
 }

@@ -5,7 +5,7 @@ import ./command { Files, early_notice, refused, run_on, sample_bylaws }
 const silent_bylaws: Text = sample_bylaws.replace("per holder: 1", "per holder: 3")
 const passing_bylaws = "{silent_bylaws}proxies may be passed on: yes"
 
-fn meeting(minutes: Str, bylaws: Str = passing_bylaws) -> Files {
+fn passing_meeting(minutes: Str, bylaws: Str = passing_bylaws) -> Files {
   Files { bylaws, notice: early_notice, minutes }
 }
 
@@ -53,7 +53,7 @@ test "a holder passes their proxies on, and leaves" with scenarios {
     No problems found.
 
     """
-  expect run_on(meeting(minutes)) == CommandResult { stdout: report }
+  expect run_on(passing_meeting(minutes)) == CommandResult { stdout: report }
 }
 
 test "passed proxies don't go back, may be passed again, and end as any other does" with scenarios {
@@ -120,7 +120,7 @@ test "passed proxies don't go back, may be passed again, and end as any other do
     No problems found.
 
     """
-  expect run_on(meeting(minutes)) == CommandResult { stdout: report }
+  expect run_on(passing_meeting(minutes)) == CommandResult { stdout: report }
 }
 
 test "the new holder may be away, and their own proxy stays where it is" with scenarios {
@@ -167,7 +167,7 @@ test "the new holder may be away, and their own proxy stays where it is" with sc
     No problems found.
 
     """
-  expect run_on(meeting(minutes)) == CommandResult { stdout: report }
+  expect run_on(passing_meeting(minutes)) == CommandResult { stdout: report }
 }
 
 test "proxies stay with their holder if the bylaws don't mention passing" with scenarios {
@@ -214,7 +214,8 @@ test "proxies stay with their holder if the bylaws don't mention passing" with s
     minutes.txt:11: motion 2: impossible tally: 4 recorded, but 3 could vote
 
     """
-  expect run_on(meeting(minutes, silent_bylaws)) == CommandResult { exit_code: 1, stdout: report }
+  expect run_on(passing_meeting(minutes, silent_bylaws))
+    == CommandResult { exit_code: 1, stdout: report }
 }
 
 test "passing to someone with no vote leaves no doubt, but passing none does" with scenarios {
@@ -263,7 +264,7 @@ test "passing to someone with no vote leaves no doubt, but passing none does" wi
     minutes.txt:10: invalid proxy: Ben holds none to pass on
 
     """
-  expect run_on(meeting(minutes)) == CommandResult { exit_code: 1, stdout: report }
+  expect run_on(passing_meeting(minutes)) == CommandResult { exit_code: 1, stdout: report }
 }
 
 test "proxies can't be passed to oneself, or to an unknown name" with scenarios {
@@ -299,18 +300,18 @@ test "proxies can't be passed to oneself, or to an unknown name" with scenarios 
     minutes.txt:5: invalid proxy: Clio has no vote at this meeting
 
     """
-  expect run_on(meeting(minutes)) == CommandResult { exit_code: 1, stdout: report }
+  expect run_on(passing_meeting(minutes)) == CommandResult { exit_code: 1, stdout: report }
 }
 
 const opening = "date: 2027-03-01\npresent: Ada, Ben, Cleo"
 
 test "a line about passing that can't be understood is refused" with scenarios {
-  expect run_on(meeting("{opening}\nproxy: Dev, held by Ada\nproxies passed: Ada, Cleo"))
+  expect run_on(passing_meeting("{opening}\nproxy: Dev, held by Ada\nproxies passed: Ada, Cleo"))
     == refused(`minutes.txt:4: "proxies passed" needs "NAME, to NAME", not "Ada, Cleo"`)
 }
 
 test "a bylaw on passing that's neither yes nor no is refused" with scenarios {
-  expect run_on(meeting(opening, "{silent_bylaws}proxies may be passed on: sometimes"))
+  expect run_on(passing_meeting(opening, "{silent_bylaws}proxies may be passed on: sometimes"))
     == refused(`bylaws.txt:12: "proxies may be passed on" needs yes or no, not "sometimes"`)
 }
 
@@ -346,5 +347,5 @@ test "passing that would go over the limit changes nothing, and leaves no doubt"
     minutes.txt:7: excess proxy: Cleo may hold 3, so none are passed on from Ada
 
     """
-  expect run_on(meeting(minutes)) == CommandResult { exit_code: 1, stdout: report }
+  expect run_on(passing_meeting(minutes)) == CommandResult { exit_code: 1, stdout: report }
 }
