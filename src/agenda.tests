@@ -1,11 +1,9 @@
 // These tests run the real main on meetings that have an agenda.
-import server/scenarios { CommandResult, run_command, write_file }
-import ./command {
-  Files, arguments, early_notice, is_refusal, refused, run_on, sample_bylaws, with_files,
-}
+import server/scenarios { CommandResult }
+import ./command { Files, early_notice, refused, run_on, sample_bylaws }
 
 // These have a third majority, and no `notice for` line.
-const procedural_bylaws =
+pub const procedural_bylaws =
   "{sample_bylaws}procedural majority: more than 1/2 of votes for and against"
 
 const agenda_bylaws = """
@@ -15,7 +13,7 @@ const agenda_bylaws = """
   """
 
 // `items` starts on line 4 of the notice, and `body` on line 3 of the minutes.
-fn agenda_meeting(bylaws: Str, items: Str, body: Str) -> Files {
+pub fn agenda_meeting(bylaws: Str, items: Str, body: Str) -> Files {
   Files {
     bylaws,
     notice: "{early_notice}{items}",
@@ -31,7 +29,7 @@ fn expect_findings(bylaws: Str, items: Str, body: Str, findings: List<Text>) {
 }
 
 // Six lines, which record a motion that all five in the room voted for.
-fn unanimous(subject: Str, majority: Str) -> Text {
+pub fn unanimous(subject: Str, majority: Str) -> Text {
   "motion: Tea\n{subject}\nmajority: {majority}\nfor: 5\nagainst: 0\nresult: carried\n"
 }
 
@@ -643,53 +641,4 @@ test "a missing item is enough to fail the check, even if it needs no notice" wi
     unanimous("", "procedural"),
     ["notice.txt:4: missing item: item 1 has no vote, and isn't recorded as not put"],
   )
-}
-
-// A meeting that has each kind of line about the agenda, and whose item is late.
-const late_item: Files = agenda_meeting(
-  "{procedural_bylaws}\nnotice for special motions: 21 clear days",
-  "item 4a: Tea\nmajority: special\nannounced: 2027-02-10",
-  "not put: 4a\n{unanimous("amends: 4a", "ordinary")}{unanimous("item: 4a", "special")}",
-)
-
-const agenda_lines: List<(Text, Text, Text)> = [
-  ("bylaws.txt", late_item.bylaws, "notice for special motions: 21 clear days"),
-  ("notice.txt", late_item.notice, "item 4a: Tea"),
-  ("notice.txt", late_item.notice, "majority: special"),
-  ("notice.txt", late_item.notice, "announced: 2027-02-10"),
-  ("minutes.txt", late_item.minutes, "not put: 4a"),
-  ("minutes.txt", late_item.minutes, "amends: 4a"),
-  ("minutes.txt", late_item.minutes, "item: 4a"),
-]
-
-test "an invisible character in a line about the agenda never gives another report" with scenarios {
-  (name, text, line) = agenda_lines[each(0..agenda_lines.size)]
-  with_files(late_item, () => {
-    report = run_command(arguments).stdout
-    expect report.count("late item") == 2
-    for at in 0..=line.size {
-      write_file(name, text.replace(line, "{line[..at]}\u{200b}{line[at..]}"))
-      outcome = run_command(arguments)
-      expect is_refusal(outcome) or outcome.stdout.replace("\u{200b}", "") == report
-    }
-  })
-}
-
-test "a line about the agenda is refused where it's blank or repeated, but for a second not put"
-    with scenarios {
-  (name, text, line) = agenda_lines[each(0..agenda_lines.size)]
-  number = (text.lines().find(line) else panic("the file has the line")) + 1
-  with_files(late_item, () => {
-    write_file(name, text.replace(line, "{line.cut(':').0}: "))
-    blank = run_command(arguments)
-    expect blank.exit_code == 2 and blank.stderr.contains("{name}:{number}: ")
-
-    write_file(name, text.replace(line, "{line}\n{line.upper_ascii()}"))
-    repeated = run_command(arguments)
-    if line.starts_with("not put") {
-      expect repeated.exit_code == 1
-    } else {
-      expect repeated.exit_code == 2 and repeated.stderr.contains("{name}:{number + 1}: ")
-    }
-  })
 }

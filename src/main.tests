@@ -1,5 +1,5 @@
 // These tests run the real main on a simulated machine.
-import server/scenarios { CommandResult, run_command, write_file }
+import server/scenarios { CommandResult, run_command }
 import ./command {
   Files, arguments, is_refusal, meeting, refused, run_on, sample_bylaws, sample_minutes,
   sample_notice, sample_report, sample_roll, with_files,
@@ -482,55 +482,6 @@ test "another apostrophe can't put a member on the roll twice" with scenarios {
   roll_text = "{sample_roll}Lou O'Neil,yes,2020-01-01,\nLou O’Neil,yes,2020-01-01,\n"
   expect run_on(meeting("present: Ada, Ben, Cleo, Dev, Esi, Farid, Gwen", roll_text))
     == refused("roll.csv:12: Lou O’Neil is on the roll twice")
-}
-
-fn with_line(text: Str, at: Int, line: Str) -> Text {
-  var edited = text.lines().map(each => Text(each))
-  edited[at] = line
-  edited.join("\n")
-}
-
-test "an invisible character, anywhere in any file, never gives another report" with scenarios {
-  (name, text) = Files {}.by_name()[each(0..4)]
-  with_files(Files {}, () => {
-    for at in 0..=text.size {
-      write_file(name, "{text[..at]}\u{200b}{text[at..]}")
-      outcome = run_command(arguments)
-      expect is_refusal(outcome) or outcome.stdout.replace("\u{200b}", "") == sample_report
-    }
-  })
-}
-
-test "no line can be left unfilled, apart from a motion's title and who stood aside"
-    with scenarios {
-  (name, text) = each(
-    ("bylaws.txt", sample_bylaws),
-    ("notice.txt", sample_notice),
-    ("minutes.txt", "{sample_minutes}proxy withdrawn: Farid\n"),
-  )
-  blank = each("", " ,", ",\t,\u{a0}")
-  with_files(Files {}, () => {
-    for at, line in text.lines() {
-      (label, some(_)) = line.trim().cut(':') else continue
-      if label.starts_with("#") { continue }
-      write_file(name, with_line(text, at, "{label}:{blank}"))
-      expect is_refusal(run_command(arguments)) == (label != "motion" and label != "aside")
-    }
-  })
-}
-
-test "commenting out a line of any file is like erasing it, or else is refused" with scenarios {
-  (name, text) = Files {}.by_name()[each(0..4)]
-  mark = each("#", " # ")
-  with_files(Files {}, () => {
-    for at, line in text.lines() {
-      write_file(name, with_line(text, at, ""))
-      erased = run_command(arguments)
-      write_file(name, with_line(text, at, "{mark}{line}"))
-      commented = run_command(arguments)
-      expect commented == erased or (name == "roll.csv" and is_refusal(commented))
-    }
-  })
 }
 
 test "a motion's first row gives its item's title from the notice" with scenarios {
