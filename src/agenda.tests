@@ -1,6 +1,8 @@
 // These tests run the real main on meetings that have an agenda.
 import server/scenarios { CommandResult }
-import ./command { Files, early_notice, refused, run_on, sample_bylaws }
+import ./command {
+  Files, early_notice, refused, run_on, sample_bylaws, sample_minutes, sample_notice,
+}
 
 // These have a third majority, and no `notice for` line.
 pub const procedural_bylaws =
@@ -43,6 +45,20 @@ test "notice for a majority that the bylaws lack is refused" with scenarios {
   misspelled = "{procedural_bylaws}\nnotice for specail motions: 21 days"
   expect run_on(agenda_meeting(misspelled, "", unanimous("", "special")))
     == refused(`bylaws.txt:13: the bylaws have no "specail majority" line`)
+}
+
+test "a motion's first row gives its item's title from the notice" with scenarios {
+  (line, row) = each(("item: 4A", "item 4a"), ("amends: 4a", "amends item 4a"))
+  outcome = run_on(Files {
+    notice: "{sample_notice}item 4A: Tea\u{1b}[2J\nmajority: ordinary",
+    minutes: sample_minutes.replace("accounts", "accounts\n{line}"),
+  })
+
+  expect outcome.stdout.lines()[3..6] == [
+    "Motion 1: Approve the 2026 accounts",
+    "  Agenda:         {row}, Tea\u{fffd}[2J",
+    "  In person:      Ada, Ben, Cleo",
+  ]
 }
 
 test "any item has the agenda checked, and otherwise nothing needs announcing" with scenarios {

@@ -37,6 +37,11 @@ pub fn meeting(body: Str, roll: Str = sample_roll) -> Files {
   }
 }
 
+// Its `for` line is the third.
+pub fn tea_motion(in_favor: Str, against: Str = "0") -> Text {
+  "motion: Buy tea\nmajority: ordinary\nfor: {in_favor}\nagainst: {against}\nresult: carried"
+}
+
 pub const arguments = "--bylaws bylaws.txt --roll roll.csv --notice notice.txt minutes.txt"
 
 // For a scene that runs the command many times, or with other arguments.

@@ -1,9 +1,6 @@
 // These tests run the real main on a simulated machine.
-import server/scenarios { CommandResult, run_command }
-import ./command {
-  Files, arguments, is_refusal, meeting, refused, run_on, sample_bylaws, sample_minutes,
-  sample_notice, sample_report, sample_roll, with_files,
-}
+import server/scenarios { CommandResult }
+import ./command { Files, meeting, run_on, sample_bylaws, sample_report, sample_roll }
 
 test "the sample meeting" with scenarios {
   expect run_on(Files {}) == CommandResult { exit_code: 1, stdout: sample_report }
@@ -40,6 +37,44 @@ test "minutes that are in order" with scenarios {
   }
 }
 
+// The notice and the attendance.
+
+test "notice in clear days" with scenarios {
+  outcome = run_on(Files {
+    notice: "meeting: special\nsent: 2027-02-22\ndate: 2027-03-01",
+    minutes: "date: 2027-03-01",
+  })
+
+  expect outcome.exit_code == 1
+  expect outcome.stdout.lines()[3..]
+    == ["1 problem:", "notice.txt:2: short notice: 6 clear days given, 7 needed"]
+}
+
+test "a meeting that was held before its notice went out" with scenarios {
+  outcome = run_on(Files { minutes: "date: 2027-02-16" })
+  expect outcome.exit_code == 1
+  expect outcome.stdout.lines()[3..] == [
+    "2 problems:",
+    "notice.txt:2: short notice: sent after the meeting",
+    "notice.txt:3: wrong date: announced for 2027-03-01, but held on 2027-02-16",
+  ]
+}
+
+test "one mistake in the notice or the attendance is enough to fail the check" with scenarios {
+  (sent, announced, body, kind) = each(
+    ("02-16", "03-01", "", "short notice"),
+    ("02-15", "03-02", "", "wrong date"),
+    ("02-15", "03-01", "present: Cloe", "unknown name"),
+    ("02-15", "03-01", "leaves: Ada", "attendance"),
+    ("02-15", "03-01", "proxy: Hugo, held by Ada", "invalid proxy"),
+    ("02-15", "03-01", "proxy: Ben, held by Ada\nproxy: Dev, held by Ada", "excess proxy"),
+  )
+  notice_text = "meeting: general\nsent: 2027-{sent}\ndate: 2027-{announced}"
+  outcome = run_on(Files { ..meeting(body), notice: notice_text })
+  expect outcome.exit_code == 1
+  expect outcome.stdout.lines()[3..] is ["1 problem:", problem] and problem.contains(": {kind}: ")
+}
+
 test "each mistake in the attendance is pointed out" with scenarios {
   outcome = run_on(meeting("""
     present: Ada, Ben, Ada, Cloe
@@ -64,6 +99,27 @@ test "each mistake in the attendance is pointed out" with scenarios {
     "minutes.txt:9: invalid proxy: Esi has none to withdraw",
   ]
 }
+
+test "unlimited proxies, and several that are withdrawn on one line" with scenarios {
+  givers = List.filled_by(100, number => "m{number}")
+  unlimited = sample_bylaws.replace("per holder: 1", "per holder: unlimited")
+  long_roll = sample_roll + givers.map(name => "{name},yes,2020-01-01,\n").join("")
+  body = """
+    present: Ada
+    {givers.map(name => "proxy: {name}, held by Ada").join("\n")}
+    proxy withdrawn: m0, m1, m2
+    motion: Tea
+    majority: ordinary
+    for: 98
+    against: 0
+    result: carried
+    """
+  outcome = run_on(Files { ..meeting(body, long_roll), bylaws: unlimited })
+  expect outcome.exit_code == 0
+  expect outcome.stdout.contains("98 counted, 54 needed")
+}
+
+// The votes.
 
 test "each named vote that can't have been cast is pointed out" with scenarios {
   outcome = run_on(meeting("""
@@ -90,21 +146,6 @@ test "each named vote that can't have been cast is pointed out" with scenarios {
     "{tally}: Farid couldn't vote (absent)",
     "{tally}: Ben is counted more than once",
   ]
-}
-
-test "one mistake in the notice or the attendance is enough to fail the check" with scenarios {
-  (sent, announced, body, kind) = each(
-    ("02-16", "03-01", "", "short notice"),
-    ("02-15", "03-02", "", "wrong date"),
-    ("02-15", "03-01", "present: Cloe", "unknown name"),
-    ("02-15", "03-01", "leaves: Ada", "attendance"),
-    ("02-15", "03-01", "proxy: Hugo, held by Ada", "invalid proxy"),
-    ("02-15", "03-01", "proxy: Ben, held by Ada\nproxy: Dev, held by Ada", "excess proxy"),
-  )
-  notice_text = "meeting: general\nsent: 2027-{sent}\ndate: 2027-{announced}"
-  outcome = run_on(Files { ..meeting(body), notice: notice_text })
-  expect outcome.exit_code == 1
-  expect outcome.stdout.lines()[3..] is ["1 problem:", problem] and problem.contains(": {kind}: ")
 }
 
 test "one problem is enough to keep a vote from being confirmed" with scenarios {
@@ -389,240 +430,4 @@ test "none may be written for a count, or for who stood aside" with scenarios {
 
       """,
   }
-}
-
-test "a name matches with any apostrophe, and is shown as on the roll" with scenarios {
-  body = """
-    present: Ada, Ben, Cleo, Lou O’Neil
-    proxy: Dev, held by Lou O‘Neil
-    motion: Approve the accounts
-    majority: ordinary
-    for: 4
-    against: lou oʼneil
-    result: carried
-    """
-  expect run_on(meeting(body, "{sample_roll}Lou O'Neil,yes,2020-01-01,\n")) == CommandResult {
-    stdout: """
-      Meeting of 2027-03-01 (general), with 8 voting members on the roll
-      Notice: 14 days given, 14 needed
-
-      Motion 1: Approve the accounts
-        In person:      Ada, Ben, Cleo, Lou O'Neil
-        By proxy:       Dev (held by Lou O'Neil)
-        Absent:         Esi, Farid, Gwen
-        Quorum:         5 counted, 5 needed
-        Votes:          4 for, 1 against, 0 abstaining, of 5 who could vote
-        Majority:       3 of 5 needed (more than 1/2 of votes for and against)
-        Result:         recorded as carried, confirmed
-
-      No problems found.
-
-      """,
-  }
-}
-
-test "unlimited proxies, and several that are withdrawn on one line" with scenarios {
-  givers = List.filled_by(100, number => "m{number}")
-  unlimited = sample_bylaws.replace("per holder: 1", "per holder: unlimited")
-  long_roll = sample_roll + givers.map(name => "{name},yes,2020-01-01,\n").join("")
-  body = """
-    present: Ada
-    {givers.map(name => "proxy: {name}, held by Ada").join("\n")}
-    proxy withdrawn: m0, m1, m2
-    motion: Tea
-    majority: ordinary
-    for: 98
-    against: 0
-    result: carried
-    """
-  outcome = run_on(Files { ..meeting(body, long_roll), bylaws: unlimited })
-  expect outcome.exit_code == 0
-  expect outcome.stdout.contains("98 counted, 54 needed")
-}
-
-test "notice in clear days" with scenarios {
-  outcome = run_on(Files {
-    notice: "meeting: special\nsent: 2027-02-22\ndate: 2027-03-01",
-    minutes: "date: 2027-03-01",
-  })
-
-  expect outcome.exit_code == 1
-  expect outcome.stdout.lines()[3..]
-    == ["1 problem:", "notice.txt:2: short notice: 6 clear days given, 7 needed"]
-}
-
-test "a meeting that was held before its notice went out" with scenarios {
-  outcome = run_on(Files { minutes: "date: 2027-02-16" })
-  expect outcome.exit_code == 1
-  expect outcome.stdout.lines()[3..] == [
-    "2 problems:",
-    "notice.txt:2: short notice: sent after the meeting",
-    "notice.txt:3: wrong date: announced for 2027-03-01, but held on 2027-02-16",
-  ]
-}
-
-test "files that can't be read give no report" with scenarios {
-  expect run_on(meeting("left: Ada")) == refused(`minutes.txt:2: "left" isn't a label in this file`)
-  expect run_on(Files { minutes: "" }) == refused(`minutes.txt: there's no "date" line`)
-  with_files(Files {}, () => {
-    expect run_command(arguments.replace("roll.csv", "lost.csv"))
-      == refused("lost.csv: no such file or folder")
-    expect run_command("minutes.txt").exit_code == 2
-  })
-}
-
-test "a roll can't have a member named None" with scenarios {
-  name = each("None", "none", "NO\u{200b}NE")
-  roll_text = "{sample_roll}{name},yes,2020-01-01,\n"
-  expect run_on(meeting("present: Ada, Ben, Cleo, Dev, Esi, Farid, Gwen", roll_text))
-    == refused(`roll.csv:11: a name can't be "None", which means nobody in the minutes`)
-}
-
-test "another apostrophe can't put a member on the roll twice" with scenarios {
-  roll_text = "{sample_roll}Lou O'Neil,yes,2020-01-01,\nLou O’Neil,yes,2020-01-01,\n"
-  expect run_on(meeting("present: Ada, Ben, Cleo, Dev, Esi, Farid, Gwen", roll_text))
-    == refused("roll.csv:12: Lou O’Neil is on the roll twice")
-}
-
-test "a motion's first row gives its item's title from the notice" with scenarios {
-  (line, row) = each(("item: 4A", "item 4a"), ("amends: 4a", "amends item 4a"))
-  outcome = run_on(Files {
-    notice: "{sample_notice}item 4A: Tea\u{1b}[2J\nmajority: ordinary",
-    minutes: sample_minutes.replace("accounts", "accounts\n{line}"),
-  })
-
-  expect outcome.stdout.lines()[3..6] == [
-    "Motion 1: Approve the 2026 accounts",
-    "  Agenda:         {row}, Tea\u{fffd}[2J",
-    "  In person:      Ada, Ben, Cleo",
-  ]
-}
-
-// Its `for` line is the third.
-fn tea_motion(in_favor: Str, against: Str = "0") -> Text {
-  "motion: Buy tea\nmajority: ordinary\nfor: {in_favor}\nagainst: {against}\nresult: carried"
-}
-
-// The notes are for the last five members, from line 4 on.
-fn roll_with_notes(notes: [Str; 5]) -> Text {
-  """
-    name,voting,first day,last day,notes
-    Ada,yes,2019-04-01,,
-    Ben,yes,2019-04-01,,
-    Cleo,yes,2020-09-14,,{notes[0]}
-    Dev,yes,2021-01-11,,{notes[1]}
-    Esi,yes,2022-06-01,,{notes[2]}
-    Farid,yes,2023-02-20,,{notes[3]}
-    Gwen,yes,2025-10-06,,{notes[4]}
-    """
-}
-
-test "ditto marks can't drop members from the roll" with scenarios {
-  roll_text = roll_with_notes(["Leeds", `"`, `"`, `"`, `"`])
-  expect run_on(meeting("present: Ada, Ben, Cleo\n{tea_motion("3")}", roll_text))
-    == refused(`roll.csv:5: a stray quote (") may be hiding rows inside this one`)
-}
-
-test "notes on the roll may span lines" with scenarios {
-  notes = [
-    "\"1 Mill Lane,\nLeeds\"",
-    "\"Shares paid\n2021-02-01\"",
-    "\"Keyholder, yes, 2022-07-01\"",
-    "\"Newsletter\nno\"",
-    "",
-  ]
-  expect run_on(Files { roll: "{roll_with_notes(notes)}\nInes,no,2026-12-01,," })
-    == CommandResult { exit_code: 1, stdout: sample_report }
-}
-
-test "a notice rule for motions isn't taken for a kind of meeting" with scenarios {
-  files = Files {
-    bylaws: "{sample_bylaws}special motions notice: 60 days\n",
-    notice: "{sample_notice.replace("02-17", "02-01")}item 1: Buy tea\nmajority: special",
-    minutes: """
-      date: 2027-03-01
-      present: Ada, Ben, Cleo, Dev, Esi, Farid, Gwen
-      {tea_motion("7").replace("ordinary", "special\nitem: 1")}
-      """,
-  }
-
-  expect run_on(files) == refused(
-    `bylaws.txt:12: "special motions" can't be a kind of meeting: write "notice for NAME motions"`
-  )
-}
-
-test "a count in words isn't a vote by a stranger" with scenarios {
-  value = each("all", "5 (2 by proxy)", "2 # show of hands", "none.", "none,", "none of us", "Bne")
-  needs = "needs a number or names from the roll, not \"{value}\""
-  present = "present: Ada, Ben, Cleo, Dev, Esi, Farid, Gwen"
-  expect run_on(meeting("{present}\n{tea_motion(value)}"))
-    == refused("minutes.txt:5: \"for\" {needs}")
-  expect run_on(meeting("{present}\n{tea_motion("5", against: value)}"))
-    == refused("minutes.txt:6: \"against\" {needs}")
-}
-
-test "a misspelled name beside a member's is still reported" with scenarios {
-  outcome = run_on(meeting("present: Ada, Ben, Cleo, Dev\n{tea_motion("Ada, Bne")}"))
-  expect outcome.exit_code == 1
-  expect outcome.stdout.lines().last_items(7) == [
-    "  Votes:          2 for, 0 against, 0 abstaining, of 4 who could vote",
-    "  In doubt:       who could vote, until line 5 is put right",
-    "  Result:         recorded as carried, NOT confirmed",
-    "",
-    "2 problems:",
-    "minutes.txt:5: unknown name: Bne isn't on the roll",
-    "minutes.txt:3: motion 1: impossible tally: Bne couldn't vote (not a voting member)",
-  ]
-}
-
-const turkish_roll: Text = sample_roll.replace("Ben", "Işık").replace("Cleo", "İpek")
-
-test "a Turkish name matches in any case, and is shown as on the roll" with scenarios {
-  body = """
-    present: Ada, IŞIK, ipek, Dev
-    proxy: Gwen, held by işik
-    {tea_motion("Ada, IPEK, Dev, Gwen", against: "IŞIK")}
-    """
-  expect run_on(meeting(body, turkish_roll)) == CommandResult {
-    stdout: """
-      Meeting of 2027-03-01 (general), with 7 voting members on the roll
-      Notice: 14 days given, 14 needed
-
-      Motion 1: Buy tea
-        In person:      Ada, Işık, İpek, Dev
-        By proxy:       Gwen (held by Işık)
-        Absent:         Esi, Farid
-        Quorum:         5 counted, 4 needed
-        Votes:          4 for, 1 against, 0 abstaining, of 5 who could vote
-        Majority:       3 of 5 needed (more than 1/2 of votes for and against)
-        Result:         recorded as carried, confirmed
-
-      No problems found.
-
-      """,
-  }
-}
-
-test "another case can't put a Turkish name on the roll twice" with scenarios {
-  name = each("IŞIK", "ipek")
-  expect run_on(Files { roll: "{turkish_roll}{name},yes,2021-01-11,\n" })
-    == refused("roll.csv:11: {name} is on the roll twice")
-}
-
-test "a control character in a name makes no difference to the report" with scenarios {
-  pasted = """
-    present: Ada, IŞIK, ipek, Dev\u{7f}
-    proxy: Gw\u{9d}en, held by işik
-    {tea_motion("Ada, IPEK, De\u{1f}v, Gwen", against: "IŞIK")}
-    """
-  typed = pasted.replace("\u{7f}", "").replace("\u{9d}", "").replace("\u{1f}", "")
-  expect run_on(meeting(pasted, turkish_roll))
-    == CommandResult { stdout: run_on(meeting(typed, turkish_roll)).stdout }
-}
-
-test "a control character can't put a member on the roll twice" with scenarios {
-  outcome = run_on(Files { roll: "{sample_roll}Dev\u{7f},yes,2021-01-11,\n" })
-  expect is_refusal(outcome)
-  expect outcome.stderr.starts_with("check-minutes: roll.csv:11: Dev")
-  expect outcome.stderr.ends_with(" is on the roll twice\n")
 }

@@ -1,0 +1,112 @@
+// These tests run the real main on the ways that a member's name may be typed.
+import server/scenarios { CommandResult }
+import ./command { Files, is_refusal, meeting, refused, run_on, sample_roll, tea_motion }
+
+test "a name matches with any apostrophe, and is shown as on the roll" with scenarios {
+  body = """
+    present: Ada, Ben, Cleo, Lou O’Neil
+    proxy: Dev, held by Lou O‘Neil
+    motion: Approve the accounts
+    majority: ordinary
+    for: 4
+    against: lou oʼneil
+    result: carried
+    """
+  expect run_on(meeting(body, "{sample_roll}Lou O'Neil,yes,2020-01-01,\n")) == CommandResult {
+    stdout: """
+      Meeting of 2027-03-01 (general), with 8 voting members on the roll
+      Notice: 14 days given, 14 needed
+
+      Motion 1: Approve the accounts
+        In person:      Ada, Ben, Cleo, Lou O'Neil
+        By proxy:       Dev (held by Lou O'Neil)
+        Absent:         Esi, Farid, Gwen
+        Quorum:         5 counted, 5 needed
+        Votes:          4 for, 1 against, 0 abstaining, of 5 who could vote
+        Majority:       3 of 5 needed (more than 1/2 of votes for and against)
+        Result:         recorded as carried, confirmed
+
+      No problems found.
+
+      """,
+  }
+}
+
+test "another apostrophe can't put a member on the roll twice" with scenarios {
+  roll_text = "{sample_roll}Lou O'Neil,yes,2020-01-01,\nLou O’Neil,yes,2020-01-01,\n"
+  expect run_on(meeting("present: Ada, Ben, Cleo, Dev, Esi, Farid, Gwen", roll_text))
+    == refused("roll.csv:12: Lou O’Neil is on the roll twice")
+}
+
+const turkish_roll: Text = sample_roll.replace("Ben", "Işık").replace("Cleo", "İpek")
+
+test "a Turkish name matches in any case, and is shown as on the roll" with scenarios {
+  body = """
+    present: Ada, IŞIK, ipek, Dev
+    proxy: Gwen, held by işik
+    {tea_motion("Ada, IPEK, Dev, Gwen", against: "IŞIK")}
+    """
+  expect run_on(meeting(body, turkish_roll)) == CommandResult {
+    stdout: """
+      Meeting of 2027-03-01 (general), with 7 voting members on the roll
+      Notice: 14 days given, 14 needed
+
+      Motion 1: Buy tea
+        In person:      Ada, Işık, İpek, Dev
+        By proxy:       Gwen (held by Işık)
+        Absent:         Esi, Farid
+        Quorum:         5 counted, 4 needed
+        Votes:          4 for, 1 against, 0 abstaining, of 5 who could vote
+        Majority:       3 of 5 needed (more than 1/2 of votes for and against)
+        Result:         recorded as carried, confirmed
+
+      No problems found.
+
+      """,
+  }
+}
+
+test "another case can't put a Turkish name on the roll twice" with scenarios {
+  name = each("IŞIK", "ipek")
+  expect run_on(Files { roll: "{turkish_roll}{name},yes,2021-01-11,\n" })
+    == refused("roll.csv:11: {name} is on the roll twice")
+}
+
+test "a control character in a name makes no difference to the report" with scenarios {
+  pasted = """
+    present: Ada, IŞIK, ipek, Dev\u{7f}
+    proxy: Gw\u{9d}en, held by işik
+    {tea_motion("Ada, IPEK, De\u{1f}v, Gwen", against: "IŞIK")}
+    """
+  typed = pasted.replace("\u{7f}", "").replace("\u{9d}", "").replace("\u{1f}", "")
+  expect run_on(meeting(pasted, turkish_roll))
+    == CommandResult { stdout: run_on(meeting(typed, turkish_roll)).stdout }
+}
+
+test "a control character can't put a member on the roll twice" with scenarios {
+  outcome = run_on(Files { roll: "{sample_roll}Dev\u{7f},yes,2021-01-11,\n" })
+  expect is_refusal(outcome)
+  expect outcome.stderr.starts_with("check-minutes: roll.csv:11: Dev")
+  expect outcome.stderr.ends_with(" is on the roll twice\n")
+}
+
+test "a misspelled name beside a member's is still reported" with scenarios {
+  outcome = run_on(meeting("present: Ada, Ben, Cleo, Dev\n{tea_motion("Ada, Bne")}"))
+  expect outcome.exit_code == 1
+  expect outcome.stdout.lines().last_items(7) == [
+    "  Votes:          2 for, 0 against, 0 abstaining, of 4 who could vote",
+    "  In doubt:       who could vote, until line 5 is put right",
+    "  Result:         recorded as carried, NOT confirmed",
+    "",
+    "2 problems:",
+    "minutes.txt:5: unknown name: Bne isn't on the roll",
+    "minutes.txt:3: motion 1: impossible tally: Bne couldn't vote (not a voting member)",
+  ]
+}
+
+test "a roll can't have a member named None" with scenarios {
+  name = each("None", "none", "NO\u{200b}NE")
+  roll_text = "{sample_roll}{name},yes,2020-01-01,\n"
+  expect run_on(meeting("present: Ada, Ben, Cleo, Dev, Esi, Farid, Gwen", roll_text))
+    == refused(`roll.csv:11: a name can't be "None", which means nobody in the minutes`)
+}
