@@ -1,6 +1,6 @@
 // These tests run the real main on a simulated machine.
 import server/scenarios { CommandResult }
-import ./command { Files, meeting, run_on, sample_bylaws, sample_report, sample_roll }
+import ./command { Files, early_notice, meeting, run_on, sample_bylaws, sample_report, sample_roll }
 
 test "the sample meeting" with scenarios {
   expect run_on(Files {}) == CommandResult { exit_code: 1, stdout: sample_report }
@@ -35,6 +35,87 @@ test "minutes that are in order" with scenarios {
 
       """,
   }
+}
+
+test "other bylaws, on a day that's one member's first and another's last" with scenarios {
+  files = Files {
+    bylaws: """
+      special notice: 7 clear days
+      quorum: at least 3/4 of members or at least 4 members
+      proxies count toward quorum: no
+      standing aside counts toward quorum: yes
+      proxies per holder: unlimited
+      special majority: at least 75% of members present
+      dissolution majority: more than 2/3 of all members
+      """,
+    roll: sample_roll.replace("2026-11-30", "2027-03-01")
+      + "Jo,yes,2027-03-01,\nKim,yes,2027-03-02,",
+    notice: "meeting: special\nsent: 2027-02-22\ndate: 2027-03-02",
+    minutes: """
+      date: 2027-03-01
+      present: Ada, Ben, Cleo, Hugo, Jo
+      proxy: Dev, held by Ada
+      motion: Raise the share price
+        majority: special
+        aside: Cleo
+        for: 3
+        against: 0
+        result: carried
+      motion: Dissolve the cooperative
+        majority: dissolution
+        for: 6
+        against: 0
+        result: carried
+      leaves: Ben, Cleo
+      motion: Buy a server
+        majority: special
+        for: 3
+        against: 1
+        result: carried
+      """,
+  }
+
+  report = """
+    Meeting of 2027-03-01 (special), with 9 voting members on the roll
+    Notice: 6 clear days given, 7 needed
+
+    Motion 1: Raise the share price
+      In person:      Ada, Ben, Hugo, Jo
+      By proxy:       Dev (held by Ada)
+      Standing aside: Cleo
+      Absent:         Esi, Farid, Gwen
+      Quorum:         5 counted, 4 needed
+      Votes:          3 for, 0 against, 0 abstaining, of 5 who could vote
+      Majority:       4 of 5 needed (at least 75/100 of members present)
+      Result:         recorded as carried, NOT confirmed
+
+    Motion 2: Dissolve the cooperative
+      In person:      Ada, Ben, Cleo, Hugo, Jo
+      By proxy:       Dev (held by Ada)
+      Absent:         Esi, Farid, Gwen
+      Quorum:         5 counted, 4 needed
+      Votes:          6 for, 0 against, 0 abstaining, of 6 who could vote
+      Majority:       7 of 9 needed (more than 2/3 of all members)
+      Result:         recorded as carried, NOT confirmed
+
+    Motion 3: Buy a server
+      In person:      Ada, Hugo, Jo
+      By proxy:       Dev (held by Ada)
+      Absent:         Ben, Cleo, Esi, Farid, Gwen
+      Quorum:         3 counted, 4 needed
+      Votes:          3 for, 1 against, 0 abstaining, of 4 who could vote
+      Majority:       3 of 4 needed (at least 75/100 of members present)
+      Result:         recorded as carried, NOT confirmed
+
+    5 problems:
+    notice.txt:2: short notice: 6 clear days given, 7 needed
+    notice.txt:3: wrong date: announced for 2027-03-02, but held on 2027-03-01
+    minutes.txt:4: motion 1: wrong result: recorded as carried, but it failed with 3 for and 4 needed
+    minutes.txt:10: motion 2: wrong result: recorded as carried, but it failed with 6 for and 7 needed
+    minutes.txt:16: motion 3: no quorum: 3 counted, 4 needed
+
+    """
+  expect run_on(files) == CommandResult { exit_code: 1, stdout: report }
 }
 
 // The notice and the attendance.
@@ -122,30 +203,43 @@ test "unlimited proxies, and several that are withdrawn on one line" with scenar
 // The votes.
 
 test "each named vote that can't have been cast is pointed out" with scenarios {
-  outcome = run_on(meeting("""
+  minutes_text = """
+    date: 2027-03-01
     present: Ada, Ben, Cleo, Ines
     proxy: Dev, held by Ada
     proxy: Esi, held by Gwen
-    motion: Tea
-    majority: ordinary
-    aside: Ada
-    for: Ada, Ben, Dev, Esi
-    against: Ines, Farid, ben
-    result: carried
-    """))
-  tally = "minutes.txt:5: motion 1: impossible tally"
-  expect outcome.exit_code == 1
-  expect outcome.stdout.lines().last_items(9) == [
-    "8 problems:",
-    "minutes.txt:5: motion 1: no quorum: 2 counted, 4 needed",
-    "{tally}: 7 recorded, but 2 could vote",
-    "{tally}: Ada couldn't vote (standing aside)",
-    "{tally}: Dev couldn't vote (they or their proxy's holder stood aside)",
-    "{tally}: Esi couldn't vote (their proxy's holder was away)",
-    "{tally}: Ines couldn't vote (not a voting member)",
-    "{tally}: Farid couldn't vote (absent)",
-    "{tally}: Ben is counted more than once",
-  ]
+    motion: Raise Ada's pay
+      majority: ordinary
+      aside: Ada
+      for: Ada, Ben, Dev, Esi
+      against: Ines, Farid, ben
+      result: carried
+    """
+  report = """
+    Meeting of 2027-03-01 (general), with 7 voting members on the roll
+    Notice: 28 days given, 14 needed
+
+    Motion 1: Raise Ada's pay
+      In person:      Ben, Cleo
+      Standing aside: Ada, Dev (held by Ada)
+      Absent:         Esi (holder Gwen is away), Farid, Gwen
+      Quorum:         2 counted, 4 needed
+      Votes:          4 for, 3 against, 0 abstaining, of 2 who could vote
+      Result:         recorded as carried, NOT confirmed
+
+    8 problems:
+    minutes.txt:5: motion 1: no quorum: 2 counted, 4 needed
+    minutes.txt:5: motion 1: impossible tally: 7 recorded, but 2 could vote
+    minutes.txt:5: motion 1: impossible tally: Ada couldn't vote (standing aside)
+    minutes.txt:5: motion 1: impossible tally: Dev couldn't vote (they or their proxy's holder stood aside)
+    minutes.txt:5: motion 1: impossible tally: Esi couldn't vote (their proxy's holder was away)
+    minutes.txt:5: motion 1: impossible tally: Ines couldn't vote (not a voting member)
+    minutes.txt:5: motion 1: impossible tally: Farid couldn't vote (absent)
+    minutes.txt:5: motion 1: impossible tally: Ben is counted more than once
+
+    """
+  expect run_on(Files { notice: early_notice, minutes: minutes_text })
+    == CommandResult { exit_code: 1, stdout: report }
 }
 
 test "one problem is enough to keep a vote from being confirmed" with scenarios {
@@ -199,6 +293,61 @@ test "a vote isn't confirmed after a line that leaves it unclear who could vote"
     "  In doubt:       who could vote, until line {line} is put right",
     "  Result:         recorded as carried, NOT confirmed",
   ]
+}
+
+test "a doubt dates from its first line, and a proxy with no vote leaves none" with scenarios {
+  minutes_text = """
+    date: 2027-03-01
+    present: Ada, Ben, Cleo, Dev
+    proxy: Hugo, held by Ada
+    motion: Approve the accounts
+      majority: ordinary
+      for: 3
+      against: 1
+      result: carried
+    arrives: Ben
+    leaves: Esi
+    proxy: Esi, held by Esi
+    proxy: Dev, held by Ada
+    proxy withdrawn: Farid
+    motion: Buy a server
+      majority: ordinary
+      for: 3
+      against: 1
+      result: carried
+    """
+  report = """
+    Meeting of 2027-03-01 (general), with 7 voting members on the roll
+    Notice: 28 days given, 14 needed
+
+    Motion 1: Approve the accounts
+      In person:      Ada, Ben, Cleo, Dev
+      Absent:         Esi, Farid, Gwen
+      Quorum:         4 counted, 4 needed
+      Votes:          3 for, 1 against, 0 abstaining, of 4 who could vote
+      Majority:       3 of 4 needed (more than 1/2 of votes for and against)
+      Result:         recorded as carried, confirmed
+
+    Motion 2: Buy a server
+      In person:      Ada, Ben, Cleo, Dev
+      Absent:         Esi, Farid, Gwen
+      Quorum:         4 counted, 4 needed
+      Votes:          3 for, 1 against, 0 abstaining, of 4 who could vote
+      Majority:       3 of 4 needed (more than 1/2 of votes for and against)
+      In doubt:       who could vote, until line 9 is put right
+      Result:         recorded as carried, NOT confirmed
+
+    6 problems:
+    minutes.txt:3: invalid proxy: Hugo has no vote at this meeting
+    minutes.txt:9: attendance: Ben is already in the room
+    minutes.txt:10: attendance: Esi leaves, but isn't in the room
+    minutes.txt:11: invalid proxy: Esi can't hold their own
+    minutes.txt:12: invalid proxy: Dev is in the room (if they left, record that first)
+    minutes.txt:13: invalid proxy: Farid has none to withdraw
+
+    """
+  expect run_on(Files { notice: early_notice, minutes: minutes_text })
+    == CommandResult { exit_code: 1, stdout: report }
 }
 
 test "a result that depends on a forgotten abstain line isn't judged" with scenarios {

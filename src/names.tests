@@ -1,6 +1,8 @@
 // These tests run the real main on the ways that a member's name may be typed.
 import server/scenarios { CommandResult }
-import ./command { Files, is_refusal, meeting, refused, run_on, sample_roll, tea_motion }
+import ./command {
+  Files, early_notice, is_refusal, meeting, refused, run_on, sample_roll, tea_motion,
+}
 
 test "a name matches with any apostrophe, and is shown as on the roll" with scenarios {
   body = """
@@ -88,6 +90,50 @@ test "a control character can't put a member on the roll twice" with scenarios {
   expect is_refusal(outcome)
   expect outcome.stderr.starts_with("check-minutes: roll.csv:11: Dev")
   expect outcome.stderr.ends_with(" is on the roll twice\n")
+}
+
+test "names match however they're typed, on a roll with its own columns" with scenarios {
+  files = Files {
+    roll: """
+      Name,Address,Last Day,Voting,First Day
+      Ada,"1 Mill Lane,
+      Leeds",,yes,2019-04-01
+      İpek,"Flat 2
+      York",,Yes,2019-04-01
+      Dev\u{7f},,,yes,2021-01-11
+      Jo Ray,,,yes,2022-06-01
+      Esi,,,yes,2022-06-01
+      """,
+    notice: early_notice,
+    minutes: """
+      date: 2027-03-01
+      present: Ada, I\u{307}PEK, Dev
+      proxy: jo\tray, held by ipek
+      motion: Buy tea
+        majority: ordinary
+        for: Ada, dev, Jo  Ray
+        against: İpek
+        result: carried
+      """,
+  }
+
+  report = """
+    Meeting of 2027-03-01 (general), with 5 voting members on the roll
+    Notice: 28 days given, 14 needed
+
+    Motion 1: Buy tea
+      In person:      Ada, İpek, Dev\u{fffd}
+      By proxy:       Jo Ray (held by İpek)
+      Absent:         Esi
+      Quorum:         4 counted, 3 needed
+      Votes:          3 for, 1 against, 0 abstaining, of 4 who could vote
+      Majority:       3 of 4 needed (more than 1/2 of votes for and against)
+      Result:         recorded as carried, confirmed
+
+    No problems found.
+
+    """
+  expect run_on(files) == CommandResult { stdout: report }
 }
 
 test "a misspelled name beside a member's is still reported" with scenarios {

@@ -349,3 +349,58 @@ test "passing that would go over the limit changes nothing, and leaves no doubt"
     """
   expect run_on(passing_meeting(minutes)) == CommandResult { exit_code: 1, stdout: report }
 }
+
+test "a pass that was refused may be made to someone else, and fills their limit" with scenarios {
+  minutes = """
+    date: 2027-03-01
+    present: Ada, Ben, Cleo
+    proxy: Dev, held by Ada
+    proxy: Esi, held by Ada
+    proxy: Farid, held by Cleo
+    proxies passed: Ada, to Cleo
+    motion: Approve the accounts
+      majority: ordinary
+      for: 4
+      against: 2
+      result: carried
+    proxies passed: Ada, to Ben
+    proxy: Dev, held by Cleo
+    proxy: Gwen, held by Ben
+    leaves: Ada
+    motion: Buy a server
+      majority: ordinary
+      for: 3
+      against: 2
+      result: carried
+    """
+  report = """
+    Meeting of 2027-03-01 (general), with 7 voting members on the roll
+    Notice: 28 days given, 14 needed
+
+    Motion 1: Approve the accounts
+      In person:      Ada, Ben, Cleo
+      By proxy:       Dev (held by Ada), Esi (held by Ada), Farid (held by Cleo)
+      Absent:         Gwen
+      Quorum:         6 counted, 4 needed
+      Votes:          4 for, 2 against, 0 abstaining, of 6 who could vote
+      Majority:       4 of 6 needed (more than 1/2 of votes for and against)
+      Result:         recorded as carried, confirmed
+
+    Motion 2: Buy a server
+      In person:      Ben, Cleo
+      By proxy:       Dev (held by Ben), Esi (held by Ben), Farid (held by Cleo)
+      Absent:         Ada, Gwen
+      Quorum:         5 counted, 4 needed
+      Votes:          3 for, 2 against, 0 abstaining, of 5 who could vote
+      Majority:       3 of 5 needed (more than 1/2 of votes for and against)
+      Result:         recorded as carried, confirmed
+
+    3 problems:
+    minutes.txt:6: excess proxy: Cleo may hold 2, so none are passed on from Ada
+    minutes.txt:13: invalid proxy: Dev already gave one to Ada, which stands
+    minutes.txt:14: excess proxy: Ben may hold 2, so Gwen's isn't counted
+
+    """
+  expect run_on(passing_meeting(minutes, passing_bylaws.replace("per holder: 3", "per holder: 2")))
+    == CommandResult { exit_code: 1, stdout: report }
+}

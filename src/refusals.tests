@@ -39,3 +39,21 @@ test "a count in words isn't a vote by a stranger" with scenarios {
   expect run_on(meeting("{present}\n{tea_motion("5", against: value)}"))
     == refused("minutes.txt:6: \"against\" {needs}")
 }
+
+test "a count has to be a whole number" with scenarios {
+  expect run_on(meeting("present: Ada, Ben, Cleo, Dev\n{tea_motion("2.5")}"))
+    == refused(`minutes.txt:5: "for" needs a whole number or names from the roll, not "2.5"`)
+}
+
+test "a motion's line can't come below its result" with scenarios {
+  label = each("item", "amends", "majority", "aside", "for", "against", "abstain", "result")
+  expect run_on(meeting("present: Ada, Ben, Cleo, Dev\n{tea_motion("3")}\n{label}: 1"))
+    == refused("minutes.txt:8: \"{label}\" belongs in a motion, which ends at its \"result\" line")
+}
+
+test "no other line can come inside a motion" with scenarios {
+  label = each("date", "motion", "not put", "arrives", "proxies passed", "tea")
+  place = `between the motion on line 2 and its "result" line`
+  expect run_on(meeting(tea_motion("3\n{label}: 1")))
+    == refused("minutes.txt:5: \"{label}\" can't come {place}")
+}

@@ -22,6 +22,20 @@ test "ditto marks can't drop members from the roll" with scenarios {
     == refused(`roll.csv:5: a stray quote (") may be hiding rows inside this one`)
 }
 
+test "ditto marks in an early column can't join a mistyped row to the next" with scenarios {
+  roll_text = """
+    name,notes,voting,room,first day,last day
+    Ada,,yes,,2019-04-01,
+    Ben,,yes,,2019-04-01,
+    Cleo,Leeds,yes,,2020-09-14,
+    Dev,",y,,2021-01-11,
+    Esi,",yes,,2022-06-01,
+    Farid,,yes,,2023-02-20,
+    """
+  expect run_on(meeting("present: Ada, Ben, Cleo\n{tea_motion("3")}", roll_text))
+    == refused(`roll.csv:5: a stray quote (") may be hiding rows inside this one`)
+}
+
 test "notes on the roll may span lines" with scenarios {
   notes = [
     "\"1 Mill Lane,\nLeeds\"",
