@@ -1,9 +1,21 @@
 // These tests run the real main on a simulated machine.
-import server/scenarios { CommandResult }
-import ./command { Files, early_notice, meeting, run_on, sample_bylaws, sample_report, sample_roll }
+import server/scenarios { CommandResult, run_command, write_file }
+import ./command {
+  Files, early_notice, meeting, run_on, sample_bylaws, sample_minutes, sample_notice, sample_report,
+  sample_roll, with_files,
+}
 
 test "the sample meeting" with scenarios {
   expect run_on(Files {}) == CommandResult { exit_code: 1, stdout: sample_report }
+}
+
+test "the findings name the files as the command line does" with scenarios {
+  with_files(Files {}, () => {
+    write_file("notice", sample_notice)
+    write_file("minutes", sample_minutes)
+    outcome = run_command("--bylaws bylaws.txt --roll roll.csv --notice notice minutes")
+    expect outcome == CommandResult { exit_code: 1, stdout: sample_report.replace(".txt:", ":") }
+  })
 }
 
 test "minutes that are in order" with scenarios {
