@@ -34,9 +34,10 @@ pub type People = List<Person> where it.size <= 3
 pub type Part = share(Fraction) | heads(Heads)
 pub type Quorum = one(Part) | both(Part, Part) | either(Part, Part)
 
+pub data Period { days: Few, in_clear_days: Bool }
+
 pub data Rules {
-  notice_days: Few,
-  in_clear_days: Bool,
+  notice_period: Period,
   quorum: Quorum,
   proxies_count: Bool,
   aside_counts: Bool,
@@ -61,10 +62,10 @@ pub data Notice { sent: Day, announced: Day }
 // The names of the majorities. Only a meeting that has an Agenda has the last two.
 pub type Kind = usual | grave | formal
 
-pub type Period = unneeded | days(Few, in_clear_days: Bool)
+pub type MotionNotice = unneeded | period(Period)
 pub data Item { kind: Kind?, announced: Day? }
 pub type Items = List<Item> where it.size <= 3
-pub data Agenda { items: Items, periods: [Period?; 3] }  // The periods are by Kind.
+pub data Agenda { items: Items, motion_notice: [MotionNotice?; 3] }  // by Kind
 
 pub const ids: List<Text> = ["10", "4a", "2.1"]  // by position on the agenda
 

@@ -3,8 +3,8 @@
 import server/scenarios { CommandResult }
 import ../command { refused }
 import ./meetings {
-  Agenda, Ballot, Day, Few, Fraction, Item, Notice, Part, Person, Proposal, Quorum, Rules, Step,
-  Votes, Whole, ids, outcome,
+  Agenda, Ballot, Day, Few, Fraction, Item, MotionNotice, Notice, Part, Period, Person, Proposal,
+  Quorum, Rules, Step, Votes, Whole, ids, outcome,
 }
 import ./writing { step_lines }
 
@@ -51,27 +51,25 @@ pub data Model {
   not_put: List<Few> = [],
 }
 
-// Counts the days on a calendar. Returns none if the notice was sent after the meeting.
-fn days_given(rules: Rules, notice: Notice) -> Int? {
-  if notice.sent is :mar_2 { return none }
-  before = Day.all[Int(notice.sent)..Int(Day.mar_1)]
-  before.count(day => day != notice.sent or not rules.in_clear_days)
+// Counts the days on a calendar. Returns none if it was sent after the meeting.
+fn Period.days_given(self, sent: Day) -> Int? {
+  if sent is :mar_2 { return none }
+  before = Day.all[Int(sent)..Int(Day.mar_1)]
+  before.count(day => day != sent or not @in_clear_days)
 }
 
-fn notice_words(rules: Rules, notice: Notice) -> Text {
-  given = days_given(rules, notice) else return "sent after the meeting"
-  unit = if rules.in_clear_days { "clear day" } else { "day" }
-  "{given} {unit}{if given == 1 { "" } else { "s" }} given, {rules.notice_days} needed"
-}
+fn Period.is_met(self, sent: Day) -> Bool { @days_given(sent) is some(given) and given >= @days }
 
-fn is_short(rules: Rules, notice: Notice) -> Bool {
-  not (days_given(rules, notice) is some(given) and given >= rules.notice_days)
+fn Period.summary(self, sent: Day) -> Text {
+  given = @days_given(sent) else return "sent after the meeting"
+  unit = if @in_clear_days { "clear day" } else { "day" }
+  "{given} {unit}{if given == 1 { "" } else { "s" }} given, {@days} needed"
 }
 
 pub fn Model.new(rules: Rules, notice: Notice, agenda: Agenda? = none) -> Model {
   var problems = List<Text>()
-  if is_short(rules, notice) {
-    problems.push("notice.txt:2: short notice: {notice_words(rules, notice)}")
+  if not rules.notice_period.is_met(notice.sent) {
+    problems.push("notice.txt:2: short notice: {rules.notice_period.summary(notice.sent)}")
   }
 
   if notice.announced is not :mar_1 {
@@ -206,22 +204,24 @@ fn Model.earlier_decision(self, at: Few) -> Text? {
   "already decided: item {ids[at]}, by motion {index + 1}"
 }
 
+fn Model.lateness(self, at: Few, rule: MotionNotice?) -> Text? {
+  period = match rule {
+    some(:unneeded) => return none
+    some(:period(own)) => own
+    none => @rules.notice_period
+  }
+
+  sent = @items()[at].announced else @notice.sent
+  if period.is_met(sent) { none } else { "late item: item {ids[at]}: {period.summary(sent)}" }
+}
+
 fn Model.agenda_problems(self, proposal: Proposal) -> List<Text> {
   agenda = @agenda else return []
-  if agenda.items.is_empty() and agenda.periods.all(each => each is none) { return [] }
+  if agenda.items.is_empty() and agenda.motion_notice.all(each => each is none) { return [] }
 
   if proposal.item is some(at) and agenda.items[at].kind is some(kind) {
-    var problems = List<Text>(), rules = copy @rules
-    period = agenda.periods[Int(kind)]
-    if period is some(:days(notice_days, in_clear_days)) {
-      rules = Rules { ..rules, notice_days, in_clear_days }
-    }
-
-    notice = Notice { ..@notice, sent: agenda.items[at].announced else @notice.sent }
-    if period != :unneeded and is_short(rules, notice) {
-      problems.push("late item: item {ids[at]}: {notice_words(rules, notice)}")
-    }
-
+    var problems = List<Text>()
+    if @lateness(at, agenda.motion_notice[Int(kind)]) is some(problem) { problems.push(problem) }
     if proposal.kind != kind and not proposal.is_amendment {
       names = "announced as {kind.name}, but put as {proposal.kind.name}"
       problems.push("wrong majority: item {ids[at]} was {names}")
@@ -231,7 +231,7 @@ fn Model.agenda_problems(self, proposal: Proposal) -> List<Text> {
     return problems
   }
 
-  if agenda.periods[Int(proposal.kind)] == :unneeded { return [] }
+  if agenda.motion_notice[Int(proposal.kind)] == :unneeded { return [] }
   at = proposal.item else return ["not announced: it has no item on the agenda"]
   ["not announced: item {ids[at]} is for discussion only"]
 }
@@ -391,7 +391,7 @@ fn Model.excuse(self, person: Person, aside: [Person]) -> Str {
 fn Model.report(self) -> Text {
   heading = """
     Meeting of 2027-03-01 (general), with {members} voting members on the roll
-    Notice: {notice_words(@rules, @notice)}
+    Notice: {@rules.notice_period.summary(@notice.sent)}
     """
   problems = @all_problems()
   ending = match problems.size {

@@ -1,5 +1,7 @@
 // Writes a generated meeting down, as a secretary would.
-import ./meetings { Agenda, Kind, Notice, Part, Person, Proposal, Rules, Step, Votes, ids, outcome }
+import ./meetings {
+  Agenda, Kind, Notice, Part, Period, Person, Proposal, Rules, Step, Votes, ids, outcome,
+}
 
 pub const roll_text = """
   name,voting,first day,last day
@@ -20,6 +22,10 @@ fn Part.words(self) -> Text {
   }
 }
 
+fn Period.words(self) -> Text {
+  "{@days} {if @in_clear_days { "clear days" } else { "days" }}"
+}
+
 fn Rules.text(self) -> Text {
   quorum = match @quorum {
     :one(part) => part.words()
@@ -29,7 +35,7 @@ fn Rules.text(self) -> Text {
 
   passing = @may_pass_on.map(may => "proxies may be passed on: {if may { "yes" } else { "no" }}")
   """
-    general notice: {@notice_days} {if @in_clear_days { "clear days" } else { "days" }}
+    general notice: {@notice_period.words()}
     quorum: {quorum}
     proxies count toward quorum: {if @proxies_count { "yes" } else { "no" }}
     standing aside counts toward quorum: {if @aside_counts { "yes" } else { "no" }}
@@ -40,10 +46,9 @@ fn Rules.text(self) -> Text {
 }
 
 fn Agenda.bylaws_lines(self) -> List<Text> {
-  periods = Kind.all.filter_map(kind => match try @periods[Int(kind)] {
+  periods = Kind.all.filter_map(kind => match try @motion_notice[Int(kind)] {
     :unneeded => "notice for {kind.name} motions: none"
-    :days(days, is_clear) =>
-      "notice for {kind.name} motions: {days} {if is_clear { "clear days" } else { "days" }}"
+    :period(period) => "notice for {kind.name} motions: {period.words()}"
   })
 
   periods + [
