@@ -3,8 +3,8 @@
 import server/scenarios { CommandResult }
 import ../command { refused }
 import ./meetings {
-  Agenda, Ballot, Day, Few, Fraction, Item, MotionNotice, Notice, Part, Period, Person, Proposal,
-  Quorum, Rules, Step, Votes, Whole, ids, outcome,
+  Agenda, Ballot, Day, Few, Fraction, Item, Kind, MotionNotice, Notice, Part, Period, Person,
+  Proposal, Quorum, Rules, Step, Votes, Whole, ids, outcome,
 }
 import ./writing { step_lines }
 
@@ -257,14 +257,33 @@ fn Model.all_problems(self) -> List<Text> {
   problems
 }
 
-fn Model.vote(edit self, ballot: Ballot, proposal: Proposal) -> List<Text> {
-  (majority, base): (Fraction, Whole) = match proposal.kind {
-    :usual => (@rules.majority, @rules.whole)
-    :grave => (:two_thirds, :present)
-    :formal => (:half, :cast)
-  }
+// `heads` is how many count toward the quorum.
+type Turnout { voters: List<Person>, aside: List<Person>, heads: Int }
 
-  // Goes around the room, and has each person speak for themselves and for their givers.
+// `needed` of `whole` had to be in favor.
+type Threshold { majority: Fraction, base: Whole, whole: Int, needed: Int }
+
+// There's no threshold if the tally is impossible or incomplete.
+type Judgment { threshold: Threshold? = none, problems: List<Text> }
+
+fn Model.vote(edit self, ballot: Ballot, proposal: Proposal) -> List<Text> {
+  turnout = @count_heads(ballot)
+  has_quorum = @rules.quorum.is_met(turnout.heads)
+  judgment = @judge_tally(ballot, proposal.kind, turnout)
+
+  var problems = @agenda_problems(proposal)
+  if not has_quorum { problems.push("no quorum: {@quorum_summary(turnout)}") }
+  problems.extend(judgment.problems)
+
+  number = @motions.size + 1
+  rows = @motion_rows(ballot, proposal, turnout, judgment.threshold, problems)
+  @motions.push("Motion {number}: Tea\n  {rows.join("\n  ")}")
+  @votes.push((proposal, has_quorum))
+  problems.map(problem => "motion {number}: {problem}")
+}
+
+// Goes around the room, and has each person speak for themselves and for their givers.
+fn Model.count_heads(self, ballot: Ballot) -> Turnout {
   var voters = List<Person>(), aside = List<Person>(), heads = 0
   for person in @room.filter(each => each.is_eligible) {
     for member in Person.all.filter(each => each == person or @proxies.has((each, person))) {
@@ -276,65 +295,112 @@ fn Model.vote(edit self, ballot: Ballot, proposal: Proposal) -> List<Text> {
     }
   }
 
-  (in_favor, against, abstaining) =
-    (ballot.in_favor.size(), ballot.against.size(), ballot.abstentions().size())
-  quorum = "{heads} counted, {fewest(count => @rules.quorum.is_met(count))} needed"
-  tally = "{in_favor} for, {against} against, {abstaining} abstaining"
-  var rows = @attendance_rows(voters, aside)
-    + ["Quorum:         {quorum}", "Votes:          {tally}, of {voters.size} who could vote"]
+  Turnout { voters, aside, heads }
+}
 
-  var problems = @tally_problems(ballot, voters, aside)
-  is_incomplete = base is :recorded
-    and ballot.abstaining is none
-    and problems.is_empty()
-    and majority.is_met(in_favor, in_favor + against)
-    and not majority.is_met(in_favor, voters.size)
-  if is_incomplete {
-    counts = "{in_favor + against} recorded of {voters.size} who could vote"
-    problems.push("incomplete tally: {counts}, and the result depends on how many abstained")
+fn Model.judge_tally(self, ballot: Ballot, kind: Kind, turnout: Turnout) -> Judgment {
+  impossible = @impossibilities(ballot, turnout.voters, turnout.aside)
+  if not impossible.is_empty() { return Judgment { problems: impossible } }
+
+  (majority, base): (Fraction, Whole) = match kind {
+    :usual => (@rules.majority, @rules.whole)
+    :grave => (:two_thirds, :present)
+    :formal => (:half, :cast)
   }
 
-  if problems.is_empty() {
-    whole = match base {
-      :cast => in_favor + against
-      :recorded => in_favor + against + abstaining
-      :present => voters.size
-      :everyone => members
-    }
-
-    needed = fewest(count => majority.is_met(count, whole))
-    rows.push("Majority:       {needed} of {whole} needed ({majority.shown} of {base.words})")
-    has_votes = majority.is_met(in_favor, whole)
-    has_carried = has_votes and @rules.quorum.is_met(heads)
-    if (ballot.is_carried and not has_votes) or (has_carried and not ballot.is_carried) {
-      truth = "it {outcome(not ballot.is_carried)} with {in_favor} for and {needed} needed"
-      problems.push("wrong result: recorded as {outcome(ballot.is_carried)}, but {truth}")
+  in_favor = ballot.in_favor.size()
+  cast = in_favor + ballot.against.size()
+  if base is :recorded
+      and ballot.abstaining is none
+      and majority.is_met(in_favor, cast)
+      and not majority.is_met(in_favor, turnout.voters.size) {
+    counts = "{cast} recorded of {turnout.voters.size} who could vote"
+    return Judgment {
+      problems: ["incomplete tally: {counts}, and the result depends on how many abstained"],
     }
   }
 
-  if not @rules.quorum.is_met(heads) { problems.insert(0, "no quorum: {quorum}") }
-  problems = @agenda_problems(proposal) + problems
-  @votes.push((proposal, @rules.quorum.is_met(heads)))
+  whole = match base {
+    :cast => cast
+    :recorded => cast + ballot.abstentions().size()
+    :present => turnout.voters.size
+    :everyone => members
+  }
+
+  needed = fewest(count => majority.is_met(count, whole))
+  has_votes = majority.is_met(in_favor, whole)
+  has_carried = has_votes and @rules.quorum.is_met(turnout.heads)
+  var problems = List<Text>()
+  if (ballot.is_carried and not has_votes) or (has_carried and not ballot.is_carried) {
+    truth = "it {outcome(not ballot.is_carried)} with {in_favor} for and {needed} needed"
+    problems.push("wrong result: recorded as {outcome(ballot.is_carried)}, but {truth}")
+  }
+
+  Judgment { threshold: Threshold { majority, base, whole, needed }, problems }
+}
+
+fn Model.impossibilities(self, ballot: Ballot, voters: [Person], aside: [Person]) -> List<Text> {
+  var faults = List<Text>()
+  total = ballot.in_favor.size() + ballot.against.size() + ballot.abstentions().size()
+  if total > voters.size {
+    faults.push("{total} recorded, but {voters.size} could vote")
+  }
+
+  named = ballot.in_favor.named() + ballot.against.named() + ballot.abstentions().named()
+  for at, person in named {
+    if named[..at].has(person) {
+      faults.push("{person.name} is counted more than once")
+    } else if not voters.has(person) {
+      faults.push("{person.name} couldn't vote ({@excuse(person, aside)})")
+    }
+  }
+
+  faults.map(fault => "impossible tally: {fault}")
+}
+
+fn Model.excuse(self, person: Person, aside: [Person]) -> Str {
+  if not person.is_eligible { return "not a voting member" }
+  if @room.has(person) { return "standing aside" }
+  if aside.has(person) { return "they or their proxy's holder stood aside" }
+  if @holder_for(person) is none { "absent" } else { "their proxy's holder was away" }
+}
+
+fn Model.motion_rows(
+  self,
+  ballot: Ballot,
+  proposal: Proposal,
+  turnout: Turnout,
+  threshold: Threshold?,
+  problems: [Text],
+) -> List<Text> {
+  var rows = List<Text>()
   if proposal.item is some(at) {
     verb = if proposal.is_amendment { "amends item" } else { "item" }
-    rows.insert(0, "Agenda:         {verb} {ids[at]}, Topic {at}")
+    rows.push("Agenda:         {verb} {ids[at]}, Topic {at}")
+  }
+
+  rows.append(@attendance_rows(turnout.voters, turnout.aside))
+  rows.push("Quorum:         {@quorum_summary(turnout)}")
+
+  cast = "{ballot.in_favor.size()} for, {ballot.against.size()} against"
+  tally = "{cast}, {ballot.abstentions().size()} abstaining"
+  rows.push("Votes:          {tally}, of {turnout.voters.size} who could vote")
+  if threshold is some(Threshold { majority, base, whole, needed }) {
+    rows.push("Majority:       {needed} of {whole} needed ({majority.shown} of {base.words})")
   }
 
   if @doubtful_lines.min() is some(line) {
     rows.push("In doubt:       who could vote, until line {line} is put right")
   }
 
-  remark = if problems.is_empty() and @doubtful_lines.is_empty() {
-    "confirmed"
-  } else {
-    "NOT confirmed"
-  }
-
+  is_confirmed = problems.is_empty() and @doubtful_lines.is_empty()
+  remark = if is_confirmed { "confirmed" } else { "NOT confirmed" }
   rows.push("Result:         recorded as {outcome(ballot.is_carried)}, {remark}")
+  rows
+}
 
-  number = @motions.size + 1
-  @motions.push("Motion {number}: Tea\n  {rows.join("\n  ")}")
-  problems.map(problem => "motion {number}: {problem}")
+fn Model.quorum_summary(self, turnout: Turnout) -> Text {
+  "{turnout.heads} counted, {fewest(count => @rules.quorum.is_met(count))} needed"
 }
 
 fn Model.attendance_rows(self, voters: [Person], aside: [Person]) -> List<Text> {
@@ -360,32 +426,6 @@ fn Model.label(self, member: Person) -> Text {
   holder = @holder_for(member) else return member.name
   note = if @room.has(holder) { "held by {holder.name}" } else { "holder {holder.name} is away" }
   "{member.name} ({note})"
-}
-
-fn Model.tally_problems(self, ballot: Ballot, voters: [Person], aside: [Person]) -> List<Text> {
-  var faults = List<Text>()
-  total = ballot.in_favor.size() + ballot.against.size() + ballot.abstentions().size()
-  if total > voters.size {
-    faults.push("{total} recorded, but {voters.size} could vote")
-  }
-
-  named = ballot.in_favor.named() + ballot.against.named() + ballot.abstentions().named()
-  for at, person in named {
-    if named[..at].has(person) {
-      faults.push("{person.name} is counted more than once")
-    } else if not voters.has(person) {
-      faults.push("{person.name} couldn't vote ({@excuse(person, aside)})")
-    }
-  }
-
-  faults.map(fault => "impossible tally: {fault}")
-}
-
-fn Model.excuse(self, person: Person, aside: [Person]) -> Str {
-  if not person.is_eligible { return "not a voting member" }
-  if @room.has(person) { return "standing aside" }
-  if aside.has(person) { return "they or their proxy's holder stood aside" }
-  if @holder_for(person) is none { "absent" } else { "their proxy's holder was away" }
 }
 
 fn Model.report(self) -> Text {
