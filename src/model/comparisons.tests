@@ -22,15 +22,28 @@ fn Model.compare_with_command(self) { expect run_on(@files()) == @expected() }
 // Random steps seldom fill a room, so a meeting opens with three members and a proxy.
 const opening: List<Step> = [:arrive(:ada), :arrive(:ben), :arrive(:cleo), :give(:dev, :ada)]
 
+// It's in time for the longest period that's drawn.
+const timely_notice = Notice { sent: :feb_25, announced: :mar_1 }
+
+fn opened_meeting(
+  rules: Rules,
+  steps: [Step],
+  notice: Notice = timely_notice,
+  agenda: Agenda? = none,
+) -> Model {
+  var model = Model(rules, notice, agenda)
+  for step in opening { model.add(step) }
+  for step in steps { model.add(step) }
+  model
+}
+
 test "the command agrees with a slow model" (
   rules: Rules,
   notice: Notice,
   middle: List<Step>,
   last: Ballot,
 ) with scenarios {
-  var model = Model(rules, notice)
-  for step in opening + middle + [Step.vote(last)] { model.add(step) }
-  model.compare_with_command()
+  opened_meeting(rules, middle + [Step.vote(last)], notice).compare_with_command()
 }
 
 // Nearly every random meeting has several mistakes, and one would cover for another that's missed.
@@ -39,7 +52,7 @@ test "it agrees on meetings that are in order until their last step" (
   middle: List<Step>,
   last: Step,
 ) with scenarios {
-  var model = Model(rules, Notice { sent: :feb_25, announced: :mar_1 })
+  var model = Model(rules, timely_notice)
   for step in opening + middle {
     var next = copy model
     next.add(step)
@@ -54,8 +67,7 @@ test "it agrees on meetings that are in order until their last step" (
 // Random steps seldom pass on a proxy that someone holds, let alone pass it on again.
 test "it agrees on meetings in which proxies keep changing hands" (rules: Rules, ballot: Ballot)
     with scenarios {
-  var model =
-    Model(Rules { ..rules, may_pass_on: true }, Notice { sent: :feb_25, announced: :mar_1 })
+  var model = Model(Rules { ..rules, may_pass_on: true }, timely_notice)
   eligible = Person.all.filter(each => each.is_eligible)
   for _ in 0..10 {
     model.add(:give(sim.one_of(eligible), sim.one_of(eligible)))
@@ -77,11 +89,8 @@ test "the bylaw on passing makes no difference unless proxies are passed" (
   middle: List<Step>,
   last: Ballot,
 ) with scenarios {
-  var model = Model(rules, Notice { sent: :feb_25, announced: :mar_1 })
-  for step in opening + middle + [Step.vote(last)] {
-    if step is not :pass_on(_, _) { model.add(step) }
-  }
-
+  model =
+    opened_meeting(rules, middle.filter(step => step is not :pass_on(_, _)) + [Step.vote(last)])
   settings: List<Bool?> = [none, false, true]
   for may_pass_on in settings {
     bylaws = bylaws_text(Rules { ..rules, may_pass_on })
@@ -89,8 +98,12 @@ test "the bylaw on passing makes no difference unless proxies are passed" (
   }
 }
 
-// Random tallies are seldom sound, so `pass` is a vote that has little but its quorum to go wrong.
-type Business = step(Step) | put(Proposal, Ballot) | pass(Proposal, aside: People) | not_put(Few)
+// Random tallies are seldom sound, so `unopposed` has little but its quorum to go wrong.
+type Business =
+  | step(Step)
+  | put(Proposal, Ballot)
+  | unopposed(Proposal, aside: People)
+  | not_put(Few)
 
 // Wraps a drawn position around to an item that the agenda has.
 fn Model.position(self, drawn: Few?) -> Few? {
@@ -102,7 +115,7 @@ fn Model.take_up(edit self, business: Business) {
     :step(step) => @add(step)
     :put(proposal, ballot) =>
       @add(:vote(ballot), Proposal { ..proposal, item: @position(proposal.item) })
-    :pass(proposal, aside) => @take_up(:put(proposal, Ballot {
+    :unopposed(proposal, aside) => @take_up(:put(proposal, Ballot {
       aside,
       in_favor: :names(:ada, [:ben, :dev]),
       against: :number(0),
@@ -119,8 +132,7 @@ test "it agrees on meetings that have an agenda" (
   agenda: Agenda,
   meeting: List<Business>,
 ) with scenarios {
-  var model = Model(rules, notice, agenda)
-  for step in opening { model.add(step) }
+  var model = opened_meeting(rules, [], notice, agenda)
   for business in meeting { model.take_up(business) }
   model.compare_with_command()
 }
@@ -141,16 +153,16 @@ test "it agrees on every kind of motion on an item, before and after it's decide
     proxy_limit: none,
   }
 
-  var model = Model(tight, Notice { sent: :feb_26, announced: :mar_1 }, agenda)
-  for step in opening { model.add(step) }
+  var model = opened_meeting(tight, [], Notice { ..timely_notice, sent: :feb_26 }, agenda)
 
-  amendments = Kind.all.map(kind => Business.pass(Proposal { kind, item, is_amendment: true }, []))
-  votes = Kind.all.map(kind => Business.pass(Proposal { kind, item }, []))
+  amendments =
+    Kind.all.map(kind => Business.unopposed(Proposal { kind, item, is_amendment: true }, []))
+  votes = Kind.all.map(kind => Business.unopposed(Proposal { kind, item }, []))
   first_vote = Proposal { kind: first, item }
   middle: List<Business> = [
-    :pass(first_vote, aside: [:cleo]),
+    :unopposed(first_vote, aside: [:cleo]),
     :not_put(item),
-    :pass(first_vote, []),
+    :unopposed(first_vote, []),
   ]
   for business in amendments + middle + amendments + votes + [Business.not_put(item)] {
     model.take_up(business)
@@ -162,8 +174,7 @@ test "it agrees on every kind of motion on an item, before and after it's decide
 // A random tally is seldom incomplete.
 test "it agrees on every small tally that has no abstain line" (rules: Rules, aside: People)
     with scenarios {
-  var model = Model(rules, Notice { sent: :feb_25, announced: :mar_1 })
-  for step in opening { model.add(step) }
+  var model = opened_meeting(rules, [])
   counts: List<Votes> = [:number(0), :number(1), :number(2)]
   for in_favor in counts {
     for against in counts {
@@ -191,9 +202,7 @@ test "a vote that's confirmed despite a misspelled name is just as it really was
     is_carried,
   }
 
-  var model = Model(rules, Notice { sent: :feb_25, announced: :mar_1 })
-  for step in opening + middle + [Step.vote(last)] { model.add(step) }
-
+  model = opened_meeting(rules, middle + [Step.vote(last)])
   with_files(model.files(), () => {
     for at, line in model.minutes {
       named = Person.all.first_where(person => line.contains(" {person.name}")) else continue
@@ -234,9 +243,7 @@ test "none, in any case, gives the same report as 0 or a blank aside" (
     :vote(Ballot { ..last, abstaining: :number(0) }),
   ]
 
-  var model = Model(rules, Notice { sent: :feb_25, announced: :mar_1 })
-  for step in opening + middle + closing { model.add(step) }
-
+  model = opened_meeting(rules, middle + closing)
   minutes = model.minutes.map(line => match line {
     "aside: " => "aside: {word}"
     else => line.replace(": 0", ": {word}")
@@ -258,9 +265,7 @@ fn respelled(text: Str, first: Str, second: Str) -> Text {
 
 // The roll, and each line of the minutes, gets its own choice of characters that are `alike`.
 fn compare_respelled(rules: Rules, steps: List<Step>, alike: [Text]) {
-  var model = Model(rules, Notice { sent: :feb_25, announced: :mar_1 })
-  for step in opening + steps { model.add(step) }
-
+  model = opened_meeting(rules, steps)
   (first, second) = (sim.one_of(alike), sim.one_of(alike))
   minutes = model.minutes.map(line => respelled(line, sim.one_of(alike), sim.one_of(alike)))
   var expected = model.expected()
@@ -278,7 +283,10 @@ test "whichever apostrophes each line has, the report is the same, with the roll
   compare_respelled(rules, middle + [Step.vote(last)], ["'", "\u{2018}", "\u{2019}", "\u{2bc}"])
 }
 
-test "so it is with any of the four letters i" (rules: Rules, middle: List<Step>, last: Ballot)
-    with scenarios {
+test "whichever letters i each line has, the report is the same, with the roll's spelling" (
+  rules: Rules,
+  middle: List<Step>,
+  last: Ballot,
+) with scenarios {
   compare_respelled(rules, middle + [Step.vote(last)], ["I", "i", "\u{130}", "\u{131}"])
 }
