@@ -88,6 +88,11 @@ pub fn parse_yes_or_no(text: Str) -> Bool? {
   }
 }
 
+// Splits at commas, and leaves out the blanks.
+pub fn split_list(text: Str) -> List<Text> {
+  text.split(',').map(part => Text(trim(part))).filter(part => not part.is_empty())
+}
+
 pub fn says_none(text: Str) -> Bool { fold(text) == "none" }
 
 // Tells a count of votes, even a blank or malformed one, from a list of names.

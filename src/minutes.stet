@@ -1,9 +1,9 @@
 // Reads the minutes, whose lines are in the order that things happened.
 import time { Date }
-import unicode
 import ./attendance { Event, MemberId }
 import ./bylaws { Bylaws }
 import ./lines { Line, fold }
+import ./names
 import ./notice { ItemIndex, Notice }
 import ./roll { Roll }
 import ./voting { Count, Outcome, Tally, Vote }
@@ -89,7 +89,7 @@ fn Reader.add(edit self, line: Line, take happening: Happening) {
 }
 
 fn read_items(line: Line, announcement: Notice) -> Set<ItemIndex> {
-  ids = split_list(line.value)
+  ids = lines.split_list(line.value)
   if ids.is_empty() { fail line.expected("a list of items' IDs") }
   Set.of(ids.map(id => announcement.find_item(line, id)))
 }
@@ -112,24 +112,13 @@ fn Reader.read_attendance_line(edit self, line: Line) {
 
 fn Reader.read_proxy(edit self, line: Line) -> Event {
   (giver, holder) =
-    parse_two_names(line.value, "held by") else fail line.expected(`"NAME, held by NAME"`)
+    names.parse_pair(line.value, "held by") else fail line.expected(`"NAME, held by NAME"`)
   :give_proxy(@person(line, giver), @person(line, holder))
 }
 
 fn Reader.read_passing(edit self, line: Line) -> Event {
-  (from, to) = parse_two_names(line.value, "to") else fail line.expected(`"NAME, to NAME"`)
+  (from, to) = names.parse_pair(line.value, "to") else fail line.expected(`"NAME, to NAME"`)
   :pass_proxies(@person(line, from), @person(line, to))
-}
-
-// Reads "NAME, PHRASE NAME".
-fn parse_two_names(text: Str, phrase: Str) -> (Text, Text)? {
-  [first, rest] = split_names(text) else return none
-  words = unicode.words(rest).list()
-  name_start = phrase.words().count()
-  if words.size <= name_start or fold(words[..name_start].join(" ")) != phrase { return none }
-  second = words[name_start..].join(" ")
-  if roll.is_blank_name(second) { return none }
-  (first, second)
 }
 
 fn Reader.read_motion_line(
@@ -201,22 +190,12 @@ fn Draft.missing(self, label: Str) -> lines.Unreadable {
   @opening.error("this motion has no \"{label}\" line")
 }
 
-fn split_list(text: Str) -> List<Text> {
-  text.split(',').map(part => Text(lines.trim(part))).filter(part => not part.is_empty())
-}
-
-fn split_names(text: Str) -> List<Text> {
-  var names = split_list(text)
-  names.retain(name => not roll.is_blank_name(name))
-  names
-}
-
 fn Reader.people(edit self, line: Line) -> List<MemberId> {
-  split_names(line.value).map(name => @person(line, name))
+  names.split(line.value).map(name => @person(line, name))
 }
 
 fn Reader.person(edit self, line: Line, name: Str) -> MemberId {
-  key = roll.name_key(name)
+  key = names.key(name)
   if @ids.get(key) is some(known) { return known }
 
   stranger = @names.size

@@ -1,8 +1,98 @@
-// These tests run the real main on the ways that a member's name may be typed.
 import server/scenarios { CommandResult }
 import ./command {
   Files, early_notice, is_refusal, meeting, refused, run_on, sample_roll, tea_motion,
 }
+import ./lines { Unreadable }
+import ./roll { Roll }
+
+test "no invisible character can put a member on the roll twice" {
+  (before, after) = each(("", "Jo Ray"), ("J", "o Ray"), ("Jo ", " Ray"), ("Jo Ray ", ""))
+  for code in 0..=0x10ffff {
+    char = Char.of(u32(code)) else continue
+    if not unicode.is_default_ignorable(char) { continue }
+    rows = "Jo Ray,yes,2020-01-01,\n{before}{char}{after},yes,2020-01-01,"
+    expect roll.read(sample_roll + rows) fails Unreadable { line: 12, .. }
+  }
+}
+
+const apostrophes: List<Text> = ["'", "\u{2018}", "\u{2019}", "\u{2bc}"]
+
+fn with_two_more(one: Str, other: Str) -> Roll {
+  roll.read("{sample_roll}{one},yes,2020-01-01,\n{other},yes,2020-01-01,")
+}
+
+test "no two apostrophes can put a member on the roll twice" {
+  name = each("O'Neil", "'t Hooft", "Ka'", "D'Arcy O'Neil")
+  (one, other) = (name.replace("'", each(apostrophes)), name.replace("'", each(apostrophes)))
+  expect with_two_more(one, other) fails Unreadable {
+    line: 12,
+    message: "{other} is on the roll twice",
+  }
+}
+
+// U+0149 is an apostrophe and an n in one character.
+expect with_two_more("Jo \u{149}", "Jo \u{2bc}n") fails Unreadable { line: 12, .. }
+
+test "names with other look-alikes, or with no apostrophe, are different members" {
+  look_alike = each("", "`", "\u{b4}", "\u{2bb}", "\u{201b}", "\u{2032}", "\u{ff07}")
+  expect with_two_more("O{each(apostrophes)}Neil", "O{look_alike}Neil").members.size == 11
+}
+
+test "no change of case, or of how an accent is typed, makes another name of any letter" {
+  for code in 0..=0x10ffff {
+    char = Char.of(u32(code)) else continue
+    if unicode.upper("{char}") == unicode.lower("{char}") { continue }
+    name = "Jo{char}"
+    for other in [unicode.upper(name), unicode.lower(name), unicode.nfd(name), fold(name)] {
+      expect key(other) == key(name)
+    }
+  }
+}
+
+// Normalizing puts some of these before a dot above, and some after it.
+table Accent | mark: Str {
+  dot_above  | "\u{307}"
+  acute      | "\u{301}"
+  dot_below  | "\u{323}"
+  ogonek     | "\u{328}"
+  stroke     | "\u{335}"
+  tie        | "\u{361}"
+}
+
+test "the four letters i are one, whatever accents they have, and other accents still count" (
+  accents: List<Accent>,
+) {
+  marks = accents.map(accent => accent.mark).join("")
+  expected = key("Li{marks}n")
+  for letter in ["I", "i", "\u{130}", "\u{131}"] {
+    name = "L{letter}{marks}n"
+    for typed in [name, unicode.nfc(name), unicode.nfd(name)] { expect key(typed) == expected }
+  }
+
+  expect (expected == key("Lin")) == accents.all(accent => accent is :dot_above)
+}
+
+test "names that differ by another accent or dot are different members" {
+  (one, other) = each(
+    ("Γιώργος", "ΓΙΩΡΓΟΣ"),
+    ("Işık", "Isik"),
+    ("Iża", "Iza"),
+    ("Líl", "Lìl"),
+    ("Lí\u{307}", "Lí"),
+  )
+  expect with_two_more(one, other).members.size == 11
+}
+
+test "a control character that's a space or a line break still parts the words of a name" {
+  space = each("\t", "\n", "\u{b}", "\u{c}", "\r", "\u{85}")
+  expect with_two_more("Jo Ray", "\"Jo{space}Ray\"") fails Unreadable { line: 12, .. }
+  expect with_two_more("JoRay", "\"Jo{space}Ray\"").members.size == 11
+}
+
+// One that's ignored doesn't part a letter from its accent.
+expect key("Zoe\u{7f}\u{308} I\u{1f}\u{307}z") == key("Zo\u{eb} Iz")
+
+// The rest of these tests run the real main.
 
 test "a name matches with any apostrophe, and is shown as on the roll" with scenarios {
   body = """

@@ -1,57 +1,15 @@
 // Reads the membership roll, which is a CSV file.
 import csv
 import time { Date }
-import unicode
 import ./attendance { MemberId }
 import ./lines { Unreadable, fold }
+import ./names
 
 pub data Member { name: Text, is_voting: Bool, first_day: Date, last_day: Date? }
 
 pub data Roll {
   members: List<Member>,
-  ids: Map<Text, MemberId>,  // by name_key
-}
-
-// Returns the form in which members' names are compared. Word processors change apostrophes.
-pub fn name_key(name: Str) -> Text {
-  folded = fold(without_controls(name))
-  if folded.is_ascii() { return folded }  // This spares most names several copies.
-  with_plain_i(folded).replace("\u{2018}", "'").replace("\u{2019}", "'").replace("\u{2bc}", "'")
-}
-
-// Keeps the control characters that count as a space or a line break.
-fn without_controls(name: Str) -> Text {
-  var kept = ""
-  for char in name.chars {
-    if char is not '\u{0}'..='\u{1f}' | '\u{7f}'..='\u{9f}' or char.is_space() {
-      kept.push_char(char)
-    }
-  }
-
-  kept
-}
-
-pub fn is_blank_name(name: Str) -> Bool { lines.trim(without_controls(name)).is_empty() }
-
-const dot_above: Char = '\u{307}'
-
-// Turkish pairs I with ı, and İ with i. Folding leaves ı alone, and makes İ an i and a dot above.
-fn with_plain_i(take folded: Text) -> Text {
-  if not folded.chars.any(char => char == 'ı' or char == dot_above) { return folded }
-
-  var plain = "", is_on_i = false
-  for char in unicode.nfd(folded.replace("ı", "i")).chars {
-    if is_on_i and char == dot_above { continue }
-    plain.push_char(char)
-    is_on_i = char == 'i' or (is_on_i and goes_before_dot(char))
-  }
-
-  unicode.nfc(plain)
-}
-
-// Normalizing moves some accents, such as those below a letter, in between İ's i and its dot.
-fn goes_before_dot(char: Char) -> Bool {
-  not unicode.is_letter(char) and unicode.nfd("{dot_above}{char}") == "{char}{dot_above}"
+  ids: Map<Text, MemberId>,  // by names.key
 }
 
 pub fn Member.has_vote_on(self, day: Date) -> Bool {
@@ -88,7 +46,7 @@ fn read_rows(text: Str) -> Roll {
     if row.cells.all(each => each.is_blank()) { continue }
     check_quotes(row)
     member = read_member(row)
-    key = name_key(member.name)
+    key = names.key(member.name)
     if roll.ids.has(key) { fail row_error(row, "{member.name} is on the roll twice") }
     roll.ids[key] = roll.members.size
     roll.members.push(member)
@@ -146,17 +104,7 @@ fn parse_member(row: Row) -> Member? {
 
 fn read_member(row: Row) -> Member {
   name = cell(row, "name")
-  visible = lines.trim(without_controls(name))
-  if visible.starts_with("#") { fail row_error(row, "the roll can't have # comments") }
-
-  // The minutes separate names with commas, and give a count of votes as a number.
-  if name.has(',') or lines.looks_like_number(visible) {
-    fail row_error(row, "a name can't be blank, be a number or have a comma")
-  }
-
-  if lines.says_none(visible) {
-    fail row_error(row, `a name can't be "None", which means nobody in the minutes`)
-  }
+  if names.refusal(name) is some(reason) { fail row_error(row, reason) }
 
   is_voting =
     lines.parse_yes_or_no(cell(row, "voting")) else fail row_error(row, `"voting" needs yes or no`)

@@ -3,7 +3,7 @@ import sim
 import server/scenarios { run_command, write_file }
 import ../command { Files, arguments, run_on, with_files }
 import ./meetings {
-  Agenda, Ballot, Few, Kind, Notice, People, Person, Proposal, Rules, Step, Votes, outcome,
+  Agenda, Ballot, Few, Kind, Notice, People, Person, Proposal, Rules, Step, Votes,
 }
 import ./model { Model, refusal }
 import ./writing { bylaws_text, notice_text, roll_text }
