@@ -4,6 +4,7 @@ import time { Date }
 import ./attendance { MemberId }
 import ./lines { Unreadable, fold }
 import ./names
+import ./stray_quotes { may_hide_rows }
 
 pub data Member { name: Text, is_voting: Bool, first_day: Date, last_day: Date? }
 
@@ -23,33 +24,31 @@ pub fn Member.has_vote_on(self, day: Date) -> Bool {
 }
 
 pub fn read(text: Str) -> Roll {
-  read_rows(text) catch csv.ParseError(problem) {
+  read_records(text) catch csv.ParseError(problem) {
     fail Unreadable { line: problem.line, message: "{problem.kind.message()}" }
   }
 }
 
-type Row { line: Int, columns: [Text], cells: [Text] }
+// A misfit has the wrong number of cells, which is what comes of stray quotes in different columns.
+type RecordKind = header | row | misfit(csv.ParseError)
 
-fn current_row(rows: csv.Reader) -> Row {
-  Row { line: rows.line, columns: rows.names, cells: rows.row }
-}
+fn read_records(text: Str) -> Roll {
+  var reader = csv.named_reader(text, ',')
+  header = copy reader.names
+  reader.rename_columns(name => fold(name))
 
-fn read_rows(text: Str) -> Roll {
-  var rows = csv.named_reader(text, ',')
-  header = copy rows.names
-  rows.rename_columns(name => fold(name))
-  check_quotes(Row { ..current_row(rows), cells: header })
+  var roll = Roll { members: [], ids: Map() }, kind = RecordKind.header
+  loop {
+    (line, columns) = (reader.line, reader.names[..])
+    cells = if kind is :header { header[..] } else { reader.row[..] }
+    check_quotes(line, columns, cells)
+    match kind {
+      :header => {}
+      :row => roll.add(Row { line, columns, cells })
+      :misfit(problem) => fail problem
+    }
 
-  var roll = Roll { members: [], ids: Map() }
-  while advance(edit rows) {
-    row = current_row(rows)
-    if row.cells.all(each => each.is_blank()) { continue }
-    check_quotes(row)
-    member = read_member(row)
-    key = names.key(member.name)
-    if roll.ids.has(key) { fail row_error(row, "{member.name} is on the roll twice") }
-    roll.ids[key] = roll.members.size
-    roll.members.push(member)
+    kind = next_record(edit reader) else break
   }
 
   if roll.members.is_empty() {
@@ -59,43 +58,30 @@ fn read_rows(text: Str) -> Roll {
   roll
 }
 
-fn advance(edit rows: csv.Reader) -> Bool {
-  rows.next() catch problem {
-    // This is what comes of stray quotes in different columns.
-    if problem.kind is :wrong_cell_count { check_quotes(current_row(rows)) }
+fn next_record(edit reader: csv.Reader) -> RecordKind? {
+  has_row = reader.next() catch problem {
+    if problem.kind is :wrong_cell_count { return :misfit(problem) }
     fail problem
   }
+
+  if has_row { :row } else { none }
 }
 
-// Two stray quotes, such as ditto marks, are valid CSV, and make one cell of all that's between.
-fn check_quotes(row: Row) {
-  spanning = row.cells.filter(each => each.has('\n') or each.has('\r'))
-  if spanning.is_empty() { return }
-  if spanning.any(each => may_hold_row(each)) or may_join_rows(row) {
-    fail row_error(row, `a stray quote (") may be hiding rows inside this one`)
+fn check_quotes(line: Int, columns: [Text], record: [Text]) {
+  if may_hide_rows(record, columns.size, cells => parse_member(Row { line, columns, cells })) {
+    fail Unreadable { line, message: `a stray quote (") may be hiding rows inside this one` }
   }
 }
 
-const line_ends = ascii_set("\r\n")
-const cell_ends = ascii_set(",\r\n")
+type Row { line: Int, columns: [Text], cells: [Text] }
 
-fn may_hold_row(text: Str) -> Bool {
-  pieces = text.split_in(cell_ends)
-  pieces.any(piece => lines.parse_yes_or_no(piece) is not none)
-    and pieces.any(piece => Date.parse(lines.trim(piece)) is not none)
-}
-
-// A hidden row needn't lie within one cell. So this reads the row again with no quotes, to see if
-// it becomes several rows of the full width, one of which is some other member.
-fn may_join_rows(row: Row) -> Bool {
-  unquoted = row.cells.join(",")
-  full_rows = unquoted.split_in(line_ends)
-    .map(line => line.split(',').map(piece => Text(piece)))
-    .filter(cells => cells.size == row.columns.size)
-  if full_rows.size < 2 { return false }
-
-  shown = parse_member(row)
-  full_rows.any(cells => parse_member(Row { ..row, cells }) is some(member) and shown != member)
+fn Roll.add(edit self, row: Row) {
+  if row.cells.all(each => each.is_blank()) { return }
+  member = read_member(row)
+  key = names.key(member.name)
+  if @ids.has(key) { fail row_error(row, "{member.name} is on the roll twice") }
+  @ids[key] = @members.size
+  @members.push(member)
 }
 
 fn parse_member(row: Row) -> Member? {
