@@ -2,7 +2,7 @@
 import time { Date }
 import ./bylaws { Bylaws, NoticePeriod }
 import ./minutes { Entry, Motion }
-import ./notice { Item, ItemIndex, Notice, is_in_time }
+import ./notice { Item, ItemIndex, Notice, is_in_time, is_late }
 
 // Why a motion shouldn't have been put as it was, however the votes went.
 pub type Objection =
@@ -18,22 +18,22 @@ pub type Decided = Map<ItemIndex, Size>
 pub fn objections(
   motion: Motion,
   rules: Bylaws,
-  announcement: Notice,
+  notice: Notice,
   held: Date,
   decided: Decided,
 ) -> List<Objection> {
   spec earlier = if motion.subject is some(about) { decided.get(about.item) } else { none }
-  claim are_objections(result, motion, rules, announcement, held, earlier)
+  claim are_objections(result, motion, rules, notice, held, earlier)
 
-  is_checked = not announcement.items.is_empty() or not rules.motion_notice.is_empty()
+  is_checked = not notice.items.is_empty() or not rules.motion_notice.is_empty()
   is_excused = rules.motion_notice.get(motion.majority_name) is some(:not_needed)
   subject = motion.subject else return if is_checked and not is_excused { [:no_item] } else { [] }
-  item = announcement.items[subject.item]
+  item = notice.items[subject.item]
   majority = item.majority else return if is_excused { [] } else { [:for_discussion(subject.item)] }
 
   var found = List<Objection>()
-  if period_for(majority, rules, announcement) is some(period)
-      and notice.is_late(announcement.sent_on(item), held, period) {
+  if period_for(majority, rules, notice) is some(period)
+      and is_late(notice.sent_on(item), held, period) {
     found.push(:late(subject.item, period))
   }
 
@@ -47,38 +47,38 @@ pub fn objections(
 }
 
 // Returns the item that a motion can decide, if it has a quorum and is the first to.
-pub fn item_at_stake(motion: Motion, announcement: Notice) -> ItemIndex? {
+pub fn item_at_stake(motion: Motion, notice: Notice) -> ItemIndex? {
   claim every item: ItemIndex {
-    (result == item) == (is_vote_on(motion, item) and has_majority(announcement, item))
+    (result == item) == (is_vote_on(motion, item) and has_majority(notice, item))
   }
 
   subject = try motion.subject
-  if subject.is_amendment or announcement.items[subject.item].majority is none { return none }
+  if subject.is_amendment or notice.items[subject.item].majority is none { return none }
   subject.item
 }
 
 // Returns the items that have a majority, and neither a vote nor a `not put` line.
-pub fn missing_items(announcement: Notice, entries: [Entry]) -> List<ItemIndex> {
-  claim every item: ItemIndex { result.has(item) == is_missing(item, announcement, entries) }
+pub fn missing_items(notice: Notice, entries: [Entry]) -> List<ItemIndex> {
+  claim every item: ItemIndex { result.has(item) == is_missing(item, notice, entries) }
 
   var named = Set<ItemIndex>(), missing = List<ItemIndex>()
   for at, entry in entries {
     invariant every item: ItemIndex {
-      if has_majority(announcement, item) {
+      if has_majority(notice, item) {
         named.has(item) == any earlier in 0..at { accounts_for(entries[earlier], item) }
       }
     }
 
     match entry.happening {
       :not_put(item) => named.add(item)
-      :motion(motion) => if item_at_stake(motion, announcement) is some(item) { named.add(item) }
+      :motion(motion) => if item_at_stake(motion, notice) is some(item) { named.add(item) }
       :event(_) | :stranger(_) => {}
     }
   }
 
-  for index, item in announcement.items {
+  for index, item in notice.items {
     invariant every each: ItemIndex {
-      missing.has(each) == (each < index and is_missing(each, announcement, entries))
+      missing.has(each) == (each < index and is_missing(each, notice, entries))
     }
 
     if item.majority is not none and not named.has(index) { missing.push(index) }
@@ -88,19 +88,19 @@ pub fn missing_items(announcement: Notice, entries: [Entry]) -> List<ItemIndex> 
 }
 
 // Returns none if an item with this majority needs no notice.
-fn period_for(majority: Str, rules: Bylaws, announcement: Notice) -> NoticePeriod? {
+fn period_for(majority: Str, rules: Bylaws, notice: Notice) -> NoticePeriod? {
   match rules.motion_notice.get(majority) {
     some(:not_needed) => none
     some(:period(period)) => period
-    none => announcement.period
+    none => notice.period
   }
 }
 
 // The rest of this file states the rules for the claims. In them, `earlier` is the index of the
 // motion that has already decided this motion's item, if any has.
 
-pub spec fn has_majority(announcement: Notice, item: Int) -> Bool {
-  announcement.items.get(item) is some(listed) and listed.majority is not none
+pub spec fn has_majority(notice: Notice, item: Int) -> Bool {
+  notice.items.get(item) is some(listed) and listed.majority is not none
 }
 
 pub spec fn is_vote_on(motion: Motion, item: Int) -> Bool {
@@ -115,44 +115,43 @@ spec fn accounts_for(entry: Entry, item: Int) -> Bool {
   }
 }
 
-pub spec fn is_missing(item: Int, announcement: Notice, entries: [Entry]) -> Bool {
-  has_majority(announcement, item) and every entry in entries { not accounts_for(entry, item) }
+pub spec fn is_missing(item: Int, notice: Notice, entries: [Entry]) -> Bool {
+  has_majority(notice, item) and every entry in entries { not accounts_for(entry, item) }
 }
 
-spec fn needs_announcing(motion: Motion, rules: Bylaws, announcement: Notice) -> Bool {
-  (announcement.items.size > 0 or rules.motion_notice.size > 0)
+spec fn needs_announcing(motion: Motion, rules: Bylaws, notice: Notice) -> Bool {
+  (notice.items.size > 0 or rules.motion_notice.size > 0)
     and rules.motion_notice.get(motion.majority_name) is not some(:not_needed)
 }
 
-spec fn is_due(period: NoticePeriod, majority: Text, rules: Bylaws, announcement: Notice) -> Bool {
+spec fn is_due(period: NoticePeriod, majority: Text, rules: Bylaws, notice: Notice) -> Bool {
   rules.motion_notice.get(majority) == :period(period)
-    or (not rules.motion_notice.has(majority) and period == announcement.period)
+    or (not rules.motion_notice.has(majority) and period == notice.period)
 }
 
-spec fn is_timely(item: Item, period: NoticePeriod, announcement: Notice, held: Date) -> Bool {
-  is_in_time((item.announced else announcement.sent).day_number(), held.day_number(), period)
+spec fn is_timely(item: Item, period: NoticePeriod, notice: Notice, held: Date) -> Bool {
+  is_in_time((item.sent else notice.sent).day_number(), held.day_number(), period)
 }
 
 spec fn applies(
   objection: Objection,
   motion: Motion,
   rules: Bylaws,
-  announcement: Notice,
+  notice: Notice,
   held: Date,
   earlier: Int?,
 ) -> Bool {
-  subject = motion.subject
-    else return objection is :no_item and needs_announcing(motion, rules, announcement)
-  item = announcement.items.get(subject.item) else return false
+  subject =
+    motion.subject else return objection is :no_item and needs_announcing(motion, rules, notice)
+  item = notice.items.get(subject.item) else return false
   match objection {
     :no_item => false
-    :for_discussion(index) => index == subject.item
-      and item.majority is none
-      and needs_announcing(motion, rules, announcement)
+    :for_discussion(index) =>
+      index == subject.item and item.majority is none and needs_announcing(motion, rules, notice)
     :late(index, period) => index == subject.item
       and item.majority is some(majority)
-      and is_due(period, majority, rules, announcement)
-      and not is_timely(item, period, announcement, held)
+      and is_due(period, majority, rules, notice)
+      and not is_timely(item, period, notice, held)
     :wrong_majority(index, announced_as) => is_vote_on(motion, index)
       and item.majority == announced_as
       and motion.majority_name != announced_as
@@ -166,22 +165,22 @@ spec fn applies(
 pub spec fn is_proper(
   motion: Motion,
   rules: Bylaws,
-  announcement: Notice,
+  notice: Notice,
   held: Date,
   earlier: Int?,
 ) -> Bool {
   if motion.subject is some(subject)
-      and announcement.items.get(subject.item) is some(item)
+      and notice.items.get(subject.item) is some(item)
       and item.majority is some(majority) {
     earlier is none
       and (subject.is_amendment or motion.majority_name == majority)
       and match rules.motion_notice.get(majority) {
         some(:not_needed) => true
-        some(:period(period)) => is_timely(item, period, announcement, held)
-        none => is_timely(item, announcement.period, announcement, held)
+        some(:period(period)) => is_timely(item, period, notice, held)
+        none => is_timely(item, notice.period, notice, held)
       }
   } else {
-    not needs_announcing(motion, rules, announcement)
+    not needs_announcing(motion, rules, notice)
   }
 }
 
@@ -190,12 +189,12 @@ pub spec fn are_objections(
   found: [Objection],
   motion: Motion,
   rules: Bylaws,
-  announcement: Notice,
+  notice: Notice,
   held: Date,
   earlier: Int?,
 ) -> Bool {
-  found.is_empty() == is_proper(motion, rules, announcement, held, earlier)
+  found.is_empty() == is_proper(motion, rules, notice, held, earlier)
     and every objection: Objection {
-      found.has(objection) == applies(objection, motion, rules, announcement, held, earlier)
+      found.has(objection) == applies(objection, motion, rules, notice, held, earlier)
     }
 }

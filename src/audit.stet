@@ -59,7 +59,7 @@ fn follow_meeting(records: Records) -> Audit {
   held = records.minutes.date
   var findings = List<Finding>(), motions = List<CheckedMotion>()
   if records.notice.is_short(held) { findings.push(:short_notice) }
-  if records.notice.announced != held { findings.push(:other_date_announced) }
+  if records.notice.meeting_date != held { findings.push(:other_date_announced) }
 
   var has_vote = records.roll.members.map(member => member.has_vote_on(held))
   has_vote.grow_to(records.minutes.names.size, false)  // Strangers have none.
@@ -131,7 +131,7 @@ pub spec fn room_at(records: Records, at: Int) -> Attendance {
 
   if at <= 0 {
     people = range_list(0, max(records.roll.members.size, records.minutes.names.size))
-    has_vote = people.map(person => is_on_roll(records, person))
+    has_vote = people.map(person => has_vote_at_meeting(records, person))
     return empty_room(has_vote, records.rules.proxy_limit, records.rules.allows_passing)
   }
 
@@ -143,7 +143,7 @@ pub spec fn room_at(records: Records, at: Int) -> Attendance {
   }
 }
 
-pub spec fn is_on_roll(records: Records, person: Int) -> Bool {
+pub spec fn has_vote_at_meeting(records: Records, person: Int) -> Bool {
   records.roll.members.get(person) is some(member) and is_voter(member, records.minutes.date)
 }
 
@@ -215,7 +215,7 @@ spec fn are_judged(motions: [CheckedMotion], records: Records, end: Int) -> Bool
 spec fn is_true(finding: Finding, motions: [CheckedMotion], records: Records) -> Bool {
   match finding {
     :short_notice => records.notice.is_short(records.minutes.date)
-    :other_date_announced => records.notice.announced != records.minutes.date
+    :other_date_announced => records.notice.meeting_date != records.minutes.date
     :stranger(line, person) => any entry in records.minutes.entries {
       entry.line == line and entry.happening is :stranger(named) and named == person
     }
@@ -242,7 +242,7 @@ spec fn is_true(finding: Finding, motions: [CheckedMotion], records: Records) ->
 // The findings have every mistake in the notice, and in the lines between motions before `end`.
 spec fn has_mistakes(findings: [Finding], records: Records, end: Int) -> Bool {
   findings.has(:short_notice) == records.notice.is_short(records.minutes.date)
-    and findings.has(:other_date_announced) == (records.notice.announced != records.minutes.date)
+    and findings.has(:other_date_announced) == (records.notice.meeting_date != records.minutes.date)
     and every at, entry in records.minutes.entries {
       at >= end or match entry.happening {
         :stranger(person) => findings.has(:stranger(entry.line, person))
@@ -289,7 +289,7 @@ pub spec fn is_audit(audit: Audit, records: Records) -> Bool {
 
 spec fn is_in_order_before(records: Records, end: Int) -> Bool {
   not records.notice.is_short(records.minutes.date)
-    and records.notice.announced == records.minutes.date
+    and records.notice.meeting_date == records.minutes.date
     and every at, entry in records.minutes.entries {
       at >= end or match entry.happening {
         :stranger(_) => false

@@ -10,10 +10,10 @@ const motion = "motion: Tea\nmajority: ordinary\nfor: 3\nagainst: 0\nresult: car
 fn findings(notice_text: Str, minutes_text: Str) -> List<Finding> {
   rules = bylaws.read(sample_bylaws)
   members = roll.read(sample_roll)
-  announcement = notice.read(notice_text, rules)
+  notice = notice.read(notice_text, rules)
   check(Records {
-    minutes: minutes.read(minutes_text, members, rules, announcement),
-    notice: announcement,
+    minutes: minutes.read(minutes_text, members, rules, notice),
+    notice,
     rules,
     roll: members,
   }).findings

@@ -34,10 +34,10 @@ fn load<T: Owned>(file: cli.File, parse: fn(Str) -> T fails Unreadable) -> T {
 fn load_records(options: Options) -> Records {
   rules = load(options.bylaws, text => bylaws.read(text))
   members = load(options.roll, text => roll.read(text))
-  announcement = load(options.notice, text => notice.read(text, rules))
+  notice = load(options.notice, text => notice.read(text, rules))
   Records {
-    minutes: load(options.minutes, text => minutes.read(text, members, rules, announcement)),
-    notice: announcement,
+    minutes: load(options.minutes, text => minutes.read(text, members, rules, notice)),
+    notice,
     rules,
     roll: members,
   }
@@ -55,8 +55,8 @@ fn main() -> u8 {
   claim if load_records failed _ { result == 2 and io.write_stdout never called }
 
   // What's printed is the report on a true audit of the records that were read.
-  claim before report.write(reported, checked, _) {
-    is_audit(checked, reported)
+  claim before report.write(reported, audit, _) {
+    is_audit(audit, reported)
       and any load_records(_) returned records { identical(records, reported) }
   }
 
@@ -69,11 +69,11 @@ fn main() -> u8 {
     return io.report(2, "check-minutes: {system.unquoted_line(e.message)}")
   }
 
-  checked = audit.check(records)
+  audit = audit.check(records)
   files = FileNames { notice: options.notice.text(), minutes: options.minutes.text() }
-  io.write_stdout(report.write(records, checked, files)) catch e {
+  io.write_stdout(report.write(records, audit, files)) catch e {
     return io.report(3, "check-minutes: the report is incomplete: {e}")
   }
 
-  if checked.findings.is_empty() { 0 } else { 1 }
+  if audit.findings.is_empty() { 0 } else { 1 }
 }

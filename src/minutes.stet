@@ -48,7 +48,7 @@ type Draft {
   named: List<MemberId> = [],
 }
 
-pub fn read(text: Str, members: Roll, rules: Bylaws, announcement: Notice) -> Minutes {
+pub fn read(text: Str, members: Roll, rules: Bylaws, notice: Notice) -> Minutes {
   var reader = Reader {
     names: members.members.map(member => member.name),
     ids: members.ids,
@@ -63,14 +63,14 @@ pub fn read(text: Str, members: Roll, rules: Bylaws, announcement: Notice) -> Mi
         reader.add(draft.opening, :motion(draft.finish(line, rules)))
         open = none
       } else {
-        reader.read_motion_line(line, edit draft, rules, announcement)
+        reader.read_motion_line(line, edit draft, rules, notice)
       }
     } else if line.label == "motion" {
       open = Draft { opening: line }
     } else if line.label == "date" {
       line.set(edit date, line.date())
     } else if line.label == "not put" {
-      for item in read_items(line, announcement) { reader.add(line, :not_put(item)) }
+      for item in read_items(line, notice) { reader.add(line, :not_put(item)) }
     } else {
       reader.read_attendance_line(line)
     }
@@ -88,10 +88,10 @@ fn Reader.add(edit self, line: Line, take happening: Happening) {
   @entries.push(Entry { line: line.number, happening })
 }
 
-fn read_items(line: Line, announcement: Notice) -> Set<ItemIndex> {
+fn read_items(line: Line, notice: Notice) -> Set<ItemIndex> {
   ids = lines.split_list(line.value)
   if ids.is_empty() { fail line.expected("a list of items' IDs") }
-  Set.of(ids.map(id => announcement.find_item(line, id)))
+  Set.of(ids.map(id => notice.find_item(line, id)))
 }
 
 fn Reader.read_attendance_line(edit self, line: Line) {
@@ -126,7 +126,7 @@ fn Reader.read_motion_line(
   line: Line,
   edit draft: Draft,
   rules: Bylaws,
-  announcement: Notice,
+  notice: Notice,
 ) {
   match line.label {
     "item" | "amends" => {
@@ -134,7 +134,7 @@ fn Reader.read_motion_line(
         fail line.error(`a motion can have only one "item" or "amends" line`)
       }
 
-      item = announcement.find_item(line, line.value)
+      item = notice.find_item(line, line.value)
       draft.subject = Subject { item, is_amendment: line.label == "amends" }
     }
     "majority" => line.set(edit draft.majority_name, rules.majority_name(line))

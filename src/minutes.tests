@@ -8,8 +8,8 @@ const motion = "motion: Tea\nmajority: ordinary\nfor: 3\nagainst: 1\nresult: car
 // The first line is the date, so `body` starts on line 2.
 fn read_body(body: Str, roll_text: Str = sample_roll) -> Minutes {
   rules = bylaws.read(sample_bylaws)
-  announcement = notice.read("{sample_notice}item 1: Tea\nitem 4k: Coffee", rules)
-  read("date: 2027-03-01\n{body}", roll.read(roll_text), rules, announcement)
+  notice = notice.read("{sample_notice}item 1: Tea\nitem 4k: Coffee", rules)
+  read("date: 2027-03-01\n{body}", roll.read(roll_text), rules, notice)
 }
 
 fn happenings(body: Str) -> List<Happening> {

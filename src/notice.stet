@@ -10,8 +10,8 @@ pub data Item {
   id: Text,  // in lower case
   title: Text,
   line: Int,
-  majority: Text? = none,   // none for an item that's for discussion
-  announced: Date? = none,  // none if it went out with the notice
+  majority: Text? = none,  // none for an item that's for discussion
+  sent: Date? = none,      // its `announced` line, or none if it went out with the notice
 }
 
 pub data Notice {
@@ -19,8 +19,8 @@ pub data Notice {
   period: NoticePeriod,  // what the bylaws ask for this kind of meeting
   sent: Date,
   sent_line: Int,
-  announced: Date,
-  announced_line: Int,
+  meeting_date: Date,
+  meeting_date_line: Int,
   items: List<Item>,
   indexes: Map<Text, ItemIndex>,  // by ID
 }
@@ -43,7 +43,7 @@ pub fn read(text: Str, rules: Bylaws) -> Notice {
         if line.label == "majority" {
           line.set(edit item.majority, rules.majority_name(line))
         } else {
-          line.set(edit item.announced, line.date())
+          line.set(edit item.sent, line.date())
         }
       }
       else => {
@@ -57,8 +57,8 @@ pub fn read(text: Str, rules: Bylaws) -> Notice {
 
   (kind, period) = meeting else fail lines.missing("meeting")
   (sent_on, sent_line) = sent else fail lines.missing("sent")
-  (announced, announced_line) = date else fail lines.missing("date")
-  Notice { kind, period, sent: sent_on, sent_line, announced, announced_line, items, indexes }
+  (meeting_date, meeting_date_line) = date else fail lines.missing("date")
+  Notice { kind, period, sent: sent_on, sent_line, meeting_date, meeting_date_line, items, indexes }
 }
 
 fn read_item(line: Line) -> Item {
@@ -80,7 +80,7 @@ pub fn Notice.find_item(self, line: Line, id: Str) -> ItemIndex {
   fail line.error("the notice has no item \"{id}\"")
 }
 
-pub fn Notice.sent_on(self, item: Item) -> Date { item.announced else @sent }
+pub fn Notice.sent_on(self, item: Item) -> Date { item.sent else @sent }
 
 pub fn Notice.is_short(self, held: Date) -> Bool {
   claim result == not is_in_time(@sent.day_number(), held.day_number(), @period)

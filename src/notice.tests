@@ -6,7 +6,7 @@ const sample_bylaws: Str = embed "../example/bylaws.txt"
 // The sample bylaws ask for 14 days for a general meeting, and 7 clear days for a special one.
 fn is_short(kind: Str, sent: Str, held: Str) -> Bool {
   notice = read("meeting: {kind}\nsent: {sent}\ndate: {held}", bylaws.read(sample_bylaws))
-  notice.is_short(notice.announced)
+  notice.is_short(notice.meeting_date)
 }
 
 test "notice is short by one day, or just in time" {
@@ -53,7 +53,7 @@ test "a majority or a date belongs to the nearest item above" {
       title: "Probation: six months",
       line: 1,
       majority: "special",
-      announced: Date.parse("2027-02-05"),
+      sent: Date.parse("2027-02-05"),
     },
     Item { id: "3.1", title: "Sales report", line: 7 },
   ]

@@ -2,7 +2,7 @@
 // were written down, so that they don't share a mistake with the rules for following the room.
 import ./agenda { has_majority, is_vote_on }
 import ./attendance { Event, MemberId, Refusal, is_reason }
-import ./audit { Audit, Finding, Records, is_audit, is_on_roll, motions_before, room_at }
+import ./audit { Audit, Finding, Records, is_audit, has_vote_at_meeting, motions_before, room_at }
 import ./bylaws { NoticePeriod }
 import ./minutes { Motion, Subject }
 import ./notice { Item, ItemIndex }
@@ -59,7 +59,7 @@ spec fn is_called_wrong(audit: Audit, records: Records, now: Int) -> Bool {
 // I count in person just if I have a vote, and I arrived and haven't left since.
 pub proof fn counts_in_person(records: Records, now: Size, me: MemberId) {
   claim (speaker(room_at(records, now), me) == me)
-    == (is_on_roll(records, me) and is_in_room(records, now, me))
+    == (has_vote_at_meeting(records, me) and is_in_room(records, now, me))
 
   keeps_rules(records, now)
 }
@@ -71,7 +71,7 @@ pub proof fn counts_by_proxy(records: Records, now: Size, me: MemberId, holder: 
   require holder != me and speaker(room_at(records, now), me) == holder
   claim has_given_proxy(records, now, me, holder)
     or (records.rules.allows_passing and traces_back(records, now, me, holder))
-  claim is_on_roll(records, me) and is_on_roll(records, holder)
+  claim has_vote_at_meeting(records, me) and has_vote_at_meeting(records, holder)
   claim is_in_room(records, now, holder) and not is_in_room(records, now, me)
 
   keeps_rules(records, now)
@@ -126,7 +126,7 @@ pub proof fn confirms_only_what_is_known(
   me: MemberId,
 ) {
   require is_audit(audit, records) and is_confirmed(audit, records, now)
-  require earlier < now and is_on_roll(records, me)
+  require earlier < now and has_vote_at_meeting(records, me)
   claim records.minutes.entries[now].happening is :motion(motion)
     and is_sound(room_at(records, now), records.rules.quorum, motion.vote)
   claim records.minutes.entries[earlier].happening is not :stranger(_)
@@ -188,8 +188,7 @@ pub proof fn keeps_to_what_was_announced(
   item: Item,
   majority: Text,
 ) {
-  spec days =
-    records.minutes.date.day_number() - (item.announced else records.notice.sent).day_number()
+  spec days = records.minutes.date.day_number() - (item.sent else records.notice.sent).day_number()
   spec rule = records.rules.motion_notice.get(majority)
 
   require is_audit(audit, records) and is_confirmed(audit, records, now)
@@ -249,7 +248,7 @@ proof fn keeps_rules(records: Records, now: Size) {
   claim room.proxy_limit == records.rules.proxy_limit
   claim room.allows_passing == records.rules.allows_passing
   claim every person: MemberId {
-    (room.has_vote.get(person) == true) == is_on_roll(records, person)
+    (room.has_vote.get(person) == true) == has_vote_at_meeting(records, person)
   }
 
   if now > 0 { keeps_rules(records, now - 1) }

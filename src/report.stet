@@ -11,34 +11,34 @@ import ./voting { Decision, Problem }
 
 pub data FileNames { notice: Text, minutes: Text }
 
-pub fn write(records: Records, checked: Audit, files: FileNames) -> Text {
+pub fn write(records: Records, audit: Audit, files: FileNames) -> Text {
   // Names and titles come from files, and mustn't be able to redraw the terminal.
-  describe_audit(records, checked, files)
+  describe_audit(records, audit, files)
     .map(line => printf.replace_control_chars(line) + "\n")
     .join("")
 }
 
-fn describe_audit(records: Records, checked: Audit, files: FileNames) -> List<Text> {
+fn describe_audit(records: Records, audit: Audit, files: FileNames) -> List<Text> {
   // Each motion's lines come under its own heading.
-  claim every index, motion in checked.motions {
+  claim every index, checked in audit.motions {
     any at, line in result {
-      line == "Motion {index + 1}: {motion.motion.title}"
-        and every below, each in describe_motion(records, motion) {
+      line == "Motion {index + 1}: {checked.motion.title}"
+        and every below, each in describe_motion(records, checked) {
           result.get(at + 1 + below) == each
         }
     }
   }
 
   // The report ends with a line for each finding.
-  spec first = result.size - checked.findings.size
-  claim every index, finding in checked.findings {
-    result.get(first + index) == describe_finding(records, checked, files, finding)
+  spec first = result.size - audit.findings.size
+  claim every index, finding in audit.findings {
+    result.get(first + index) == describe_finding(records, audit, files, finding)
   }
 
   claim result.get(first - 1) is some(heading)
-    and (heading == "No problems found.") == checked.findings.is_empty()
+    and (heading == "No problems found.") == audit.findings.is_empty()
 
-  members = checked.voting_members.with_noun("voting member", "voting members")
+  members = audit.voting_members.with_noun("voting member", "voting members")
   var output: List<Text> = [
     "Meeting of {records.minutes.date} ({records.notice.kind}), with {members} on the roll",
     "Notice: {notice_summary(records)}",
@@ -46,26 +46,26 @@ fn describe_audit(records: Records, checked: Audit, files: FileNames) -> List<Te
 
   // Keeping where each heading went saves the prover a long search.
   spec var headings: List<Int> = []
-  for index, motion in checked.motions {
+  for index, checked in audit.motions {
     invariant headings.size == index and every done, at in headings {
-      output.get(at) == "Motion {done + 1}: {checked.motions[done].motion.title}"
-        and every below, each in describe_motion(records, checked.motions[done]) {
+      output.get(at) == "Motion {done + 1}: {audit.motions[done].motion.title}"
+        and every below, each in describe_motion(records, audit.motions[done]) {
           output.get(at + 1 + below) == each
         }
     }
 
     spec headings = headings + [output.size + 1]
-    output.append(["", "Motion {index + 1}: {motion.motion.title}"])
-    output.append(describe_motion(records, motion))
+    output.append(["", "Motion {index + 1}: {checked.motion.title}"])
+    output.append(describe_motion(records, checked))
   }
 
-  count = checked.findings.size
+  count = audit.findings.size
   output.push("")
   output.push(
     if count == 0 { "No problems found." } else { "{count.with_noun("problem", "problems")}:" }
   )
-  for finding in checked.findings {
-    output.push(describe_finding(records, checked, files, finding))
+  for finding in audit.findings {
+    output.push(describe_finding(records, audit, files, finding))
   }
 
   output
@@ -168,13 +168,13 @@ fn majority_summary(checked: CheckedMotion, decision: Decision) -> Text {
   "{decision.needed} of {decision.whole} needed ({majority.share} of {majority.base.words})"
 }
 
-fn describe_finding(records: Records, checked: Audit, files: FileNames, finding: Finding) -> Text {
+fn describe_finding(records: Records, audit: Audit, files: FileNames, finding: Finding) -> Text {
   notice = records.notice
   match finding {
     :short_notice => "{files.notice}:{notice.sent_line}: short notice: {notice_summary(records)}"
     :other_date_announced => {
-      dates = "announced for {notice.announced}, but held on {records.minutes.date}"
-      "{files.notice}:{notice.announced_line}: wrong date: {dates}"
+      dates = "announced for {notice.meeting_date}, but held on {records.minutes.date}"
+      "{files.notice}:{notice.meeting_date_line}: wrong date: {dates}"
     }
     :stranger(line, person) =>
       "{files.minutes}:{line}: unknown name: {records.minutes.names[person]} isn't on the roll"
@@ -182,14 +182,14 @@ fn describe_finding(records: Records, checked: Audit, files: FileNames, finding:
     :not_put_but_decided(line, item, earlier) =>
       "{files.minutes}:{line}: {describe_decided(records, item, earlier)}"
     :bad_motion(index, objection) => {
-      motion = checked.motions[index]
-      words = describe_objection(records, motion, objection)
-      "{files.minutes}:{motion.line}: motion {index + 1}: {words}"
+      checked = audit.motions[index]
+      words = describe_objection(records, checked, objection)
+      "{files.minutes}:{checked.line}: motion {index + 1}: {words}"
     }
     :bad_vote(index, problem) => {
-      motion = checked.motions[index]
-      words = describe_problem(records, motion, problem)
-      "{files.minutes}:{motion.line}: motion {index + 1}: {words}"
+      checked = audit.motions[index]
+      words = describe_problem(records, checked, problem)
+      "{files.minutes}:{checked.line}: motion {index + 1}: {words}"
     }
     :missing_item(index) => {
       item = notice.items[index]

@@ -23,7 +23,7 @@ fn Model.compare_with_command(self) { expect run_on(@files()) == @expected() }
 const opening: List<Step> = [:arrive(:ada), :arrive(:ben), :arrive(:cleo), :give(:dev, :ada)]
 
 // It's in time for the longest period that's drawn.
-const timely_notice = Notice { sent: :feb_25, announced: :mar_1 }
+const timely_notice = Notice { sent: :feb_25, meeting_date: :mar_1 }
 
 fn opened_meeting(
   rules: Rules,

@@ -57,13 +57,13 @@ pub table Day | date: Str {
   mar_2       | "2027-03-02"
 }
 
-pub data Notice { sent: Day, announced: Day }
+pub data Notice { sent: Day, meeting_date: Day }
 
 // The names of the majorities. Only a meeting that has an Agenda has the last two.
 pub type Kind = usual | grave | formal
 
 pub type MotionNotice = unneeded | period(Period)
-pub data Item { kind: Kind?, announced: Day? }
+pub data Item { kind: Kind?, sent: Day? }
 pub type Items = List<Item> where it.size <= 3
 pub data Agenda { items: Items, motion_notice: [MotionNotice?; 3] }  // by Kind
 

@@ -72,9 +72,9 @@ pub fn Model.new(rules: Rules, notice: Notice, agenda: Agenda? = none) -> Model 
     problems.push("notice.txt:2: short notice: {rules.notice_period.summary(notice.sent)}")
   }
 
-  if notice.announced is not :mar_1 {
+  if notice.meeting_date is not :mar_1 {
     problems.push(
-      "notice.txt:3: wrong date: announced for {notice.announced.date}, but held on 2027-03-01"
+      "notice.txt:3: wrong date: announced for {notice.meeting_date.date}, but held on 2027-03-01"
     )
   }
 
@@ -211,7 +211,7 @@ fn Model.lateness(self, at: Few, rule: MotionNotice?) -> Text? {
     none => @rules.notice_period
   }
 
-  sent = @items()[at].announced else @notice.sent
+  sent = @items()[at].sent else @notice.sent
   if period.is_met(sent) { none } else { "late item: item {ids[at]}: {period.summary(sent)}" }
 }
 

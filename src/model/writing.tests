@@ -69,7 +69,7 @@ fn Agenda.notice_lines(self) -> List<Text> {
     written.append([
       "item {ids[at].upper_ascii()}: Topic {at}",
       if item.kind is some(kind) { "majority: {kind.name}" } else { "" },
-      if item.announced is some(day) { "announced: {day.date}" } else { "" },
+      if item.sent is some(day) { "announced: {day.date}" } else { "" },
     ])
   }
 
@@ -78,7 +78,9 @@ fn Agenda.notice_lines(self) -> List<Text> {
 
 pub fn notice_text(notice: Notice, agenda: Agenda?) -> Text {
   items = agenda?.notice_lines() else []
-  (["meeting: general\nsent: {notice.sent.date}\ndate: {notice.announced.date}"] + items).join("\n")
+  (["meeting: general\nsent: {notice.sent.date}\ndate: {notice.meeting_date.date}"] + items).join(
+    "\n"
+  )
 }
 
 fn listed(people: [Person]) -> Text { people.map(person => person.name).join(", ") }
