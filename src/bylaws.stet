@@ -10,6 +10,8 @@ pub data NoticePeriod { days: Size, in_clear_days: Bool }
 
 pub type MotionNotice = not_needed | period(NoticePeriod)
 
+pub data NamedMajority { name: Text, rule: Majority }
+
 pub data Bylaws {
   notice_periods: Map<Text, NoticePeriod>,  // by kind of meeting
   quorum: Quorum,
@@ -83,10 +85,10 @@ fn is_about_motions(kind: Str) -> Bool {
 }
 
 // Reads a line of another file, whose value is the name of a majority.
-pub fn Bylaws.majority_name(self, line: Line) -> Text {
+pub fn Bylaws.find_majority(self, line: Line) -> NamedMajority {
   name = fold(line.value)
-  if not @majorities.has(name) { fail no_such_majority(line, name) }
-  name
+  rule = @majorities.get(name) else fail no_such_majority(line, name)
+  NamedMajority { name, rule }
 }
 
 fn no_such_majority(line: Line, name: Str) -> lines.Unreadable {

@@ -1,7 +1,7 @@
 // Reads the minutes, whose lines are in the order that things happened.
 import time { Date }
 import ./attendance { Event, MemberId }
-import ./bylaws { Bylaws }
+import ./bylaws { Bylaws, NamedMajority }
 import ./lines { Line, fold }
 import ./names
 import ./notice { ItemIndex, Notice }
@@ -30,9 +30,11 @@ pub data Minutes {
 }
 
 type Reader {
+  roll: read Roll,
+  rules: read Bylaws,
+  notice: read Notice,
   names: List<Text>,
-  ids: Map<Text, MemberId>,
-  first_stranger: MemberId,
+  strangers: Map<Text, MemberId> = Map(),  // by names.key
   entries: List<Entry> = [],
 }
 
@@ -40,7 +42,7 @@ type Reader {
 type Draft {
   opening: Line,
   subject: Subject? = none,
-  majority_name: Text? = none,
+  majority: NamedMajority? = none,
   aside: Set<MemberId> = Set(),
   in_favor: Count? = none,
   against: Count? = none,
@@ -48,31 +50,42 @@ type Draft {
   named: List<MemberId> = [],
 }
 
-pub fn read(text: Str, members: Roll, rules: Bylaws, notice: Notice) -> Minutes {
-  var reader = Reader {
-    names: members.members.map(member => member.name),
-    ids: members.ids,
-    first_stranger: members.members.size,
-  }
+// The lines that belong in a motion, and nowhere else.
+type MotionLine = item | amends | majority | aside | in_favor | against | abstain | outcome
 
+table motion_line(label: Str) -> MotionLine? {
+  "item"     => :item
+  "amends"   => :amends
+  "majority" => :majority
+  "aside"    => :aside
+  "for"      => :in_favor
+  "against"  => :against
+  "abstain"  => :abstain
+  "result"   => :outcome
+  else       => none
+}
+
+pub fn read(text: Str, roll: Roll, rules: Bylaws, notice: Notice) -> Minutes {
+  var reader = Reader { roll, rules, notice, names: roll.members.map(member => member.name) }
   var date: Date? = none, open: Draft? = none
 
   for line in lines.read(text) {
     if edit open is some(draft) {
-      if line.label == "result" {
-        reader.add(draft.opening, :motion(draft.finish(line, rules)))
+      // An arrival here would leave it unclear whether it came before the vote.
+      kind = motion_line(line.label) else fail draft.interrupted_by(line)
+      if reader.read_motion_line(line, kind, edit draft) is some(motion) {
+        reader.add(draft.opening, :motion(motion))
         open = none
-      } else {
-        reader.read_motion_line(line, edit draft, rules, notice)
       }
-    } else if line.label == "motion" {
-      open = Draft { opening: line }
-    } else if line.label == "date" {
-      line.set(edit date, line.date())
-    } else if line.label == "not put" {
-      for item in read_items(line, notice) { reader.add(line, :not_put(item)) }
+    } else if motion_line(line.label) is not none {
+      fail line.error("\"{line.label}\" belongs in a motion, which ends at its \"result\" line")
     } else {
-      reader.read_attendance_line(line)
+      match line.label {
+        "motion" => open = Draft { opening: line }
+        "date" => line.set(edit date, line.date())
+        "not put" => reader.read_not_put(line)
+        else => reader.read_attendance_line(line)
+      }
     }
   }
 
@@ -88,10 +101,11 @@ fn Reader.add(edit self, line: Line, take happening: Happening) {
   @entries.push(Entry { line: line.number, happening })
 }
 
-fn read_items(line: Line, notice: Notice) -> Set<ItemIndex> {
+fn Reader.read_not_put(edit self, line: Line) {
   ids = lines.split_list(line.value)
   if ids.is_empty() { fail line.expected("a list of items' IDs") }
-  Set.of(ids.map(id => notice.find_item(line, id)))
+  items = Set.of(ids.map(id => @notice.find_item(line, id)))
+  for item in items { @add(line, :not_put(item)) }
 }
 
 fn Reader.read_attendance_line(edit self, line: Line) {
@@ -101,8 +115,6 @@ fn Reader.read_attendance_line(edit self, line: Line) {
     "proxy" => [@read_proxy(line)]
     "proxy withdrawn" => @people(line).map(member => :withdraw_proxy(member))
     "proxies passed" => [@read_passing(line)]
-    "item" | "amends" | "majority" | "aside" | "for" | "against" | "abstain" | "result" =>
-      fail line.error("\"{line.label}\" belongs in a motion, which ends at its \"result\" line")
     else => fail line.unknown()
   }
 
@@ -121,32 +133,26 @@ fn Reader.read_passing(edit self, line: Line) -> Event {
   :pass_proxies(@person(line, from), @person(line, to))
 }
 
-fn Reader.read_motion_line(
-  edit self,
-  line: Line,
-  edit draft: Draft,
-  rules: Bylaws,
-  notice: Notice,
-) {
-  match line.label {
-    "item" | "amends" => {
+// Returns the motion if this line ends it.
+fn Reader.read_motion_line(edit self, line: Line, kind: MotionLine, edit draft: Draft) -> Motion? {
+  match kind {
+    :item | :amends => {
       if draft.subject is not none {
         fail line.error(`a motion can have only one "item" or "amends" line`)
       }
 
-      item = notice.find_item(line, line.value)
-      draft.subject = Subject { item, is_amendment: line.label == "amends" }
+      item = @notice.find_item(line, line.value)
+      draft.subject = Subject { item, is_amendment: kind is :amends }
     }
-    "majority" => line.set(edit draft.majority_name, rules.majority_name(line))
-    "aside" => if not lines.says_none(line.value) { draft.aside.extend(@people(line)) }
-    "for" => line.set(edit draft.in_favor, @read_votes(line, edit draft.named))
-    "against" => line.set(edit draft.against, @read_votes(line, edit draft.named))
-    "abstain" => line.set(edit draft.abstaining, @read_votes(line, edit draft.named))
-    // An arrival here would leave it unclear whether it came before the vote.
-    else => fail line.error(
-      "\"{line.label}\" can't come between the motion on line {draft.opening.number} and its \"result\" line"
-    )
+    :majority => line.set(edit draft.majority, @rules.find_majority(line))
+    :aside => if not lines.says_none(line.value) { draft.aside.extend(@people(line)) }
+    :in_favor => line.set(edit draft.in_favor, @read_votes(line, edit draft.named))
+    :against => line.set(edit draft.against, @read_votes(line, edit draft.named))
+    :abstain => line.set(edit draft.abstaining, @read_votes(line, edit draft.named))
+    :outcome => return draft.finish(line)
   }
+
+  none
 }
 
 // Reads a count, or else the names of the members whose votes they are, which it adds to `named`.
@@ -156,8 +162,9 @@ fn Reader.read_votes(edit self, line: Line, edit named: List<MemberId>) -> Count
     return parse_count(line.value) else fail line.expected("a whole number or names from the roll")
   }
 
+  // Words such as "all" would otherwise count as one vote, by a stranger.
   voters = @people(line)
-  if voters.all(voter => voter >= @first_stranger) {
+  if voters.all(voter => @is_stranger(voter)) {
     fail line.expected("a number or names from the roll")
   }
 
@@ -167,11 +174,10 @@ fn Reader.read_votes(edit self, line: Line, edit named: List<MemberId>) -> Count
 
 fn parse_count(digits: Str) -> Count? { Count.of(try digits.parse_digits(10)) }
 
-fn Draft.finish(self, result_line: Line, rules: Bylaws) -> Motion {
+fn Draft.finish(self, result_line: Line) -> Motion {
   recorded =
     Outcome.from_name(fold(result_line.value)) else fail result_line.expected("carried or failed")
-  majority_name = @majority_name else fail @missing("majority")
-  majority = rules.majorities.get(majority_name) else panic("the name was checked as it was read")
+  majority = @majority else fail @missing("majority")
   tally = Tally {
     in_favor: @in_favor else fail @missing("for"),
     against: @against else fail @missing("against"),
@@ -181,13 +187,19 @@ fn Draft.finish(self, result_line: Line, rules: Bylaws) -> Motion {
   Motion {
     title: @opening.value,
     subject: @subject,
-    majority_name,
-    vote: Vote { majority, aside: @aside, tally, named: @named, recorded },
+    majority_name: majority.name,
+    vote: Vote { majority: majority.rule, aside: @aside, tally, named: @named, recorded },
   }
 }
 
 fn Draft.missing(self, label: Str) -> lines.Unreadable {
   @opening.error("this motion has no \"{label}\" line")
+}
+
+fn Draft.interrupted_by(self, line: Line) -> lines.Unreadable {
+  line.error(
+    "\"{line.label}\" can't come between the motion on line {@opening.number} and its \"result\" line"
+  )
 }
 
 fn Reader.people(edit self, line: Line) -> List<MemberId> {
@@ -196,11 +208,14 @@ fn Reader.people(edit self, line: Line) -> List<MemberId> {
 
 fn Reader.person(edit self, line: Line, name: Str) -> MemberId {
   key = names.key(name)
-  if @ids.get(key) is some(known) { return known }
+  if (@roll.ids.get(key) else @strangers.get(key)) is some(known) { return known }
 
   stranger = @names.size
   @names.push(name)
-  @ids[key] = stranger
+  @strangers[key] = stranger
   @add(line, :stranger(stranger))
   stranger
 }
+
+// Strangers get the ids after the roll's.
+fn Reader.is_stranger(self, person: MemberId) -> Bool { person >= @roll.members.size }

@@ -41,7 +41,7 @@ pub fn read(text: Str, rules: Bylaws) -> Notice {
       "majority" | "announced" => {
         edit item = items.last() else fail line.error("\"{line.label}\" belongs below an item")
         if line.label == "majority" {
-          line.set(edit item.majority, rules.majority_name(line))
+          line.set(edit item.majority, rules.find_majority(line).name)
         } else {
           line.set(edit item.sent, line.date())
         }
