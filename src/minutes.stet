@@ -30,11 +30,11 @@ pub data Minutes {
 }
 
 type Reader {
-  roll: read Roll,
   rules: read Bylaws,
   notice: read Notice,
   names: List<Text>,
-  strangers: Map<Text, MemberId> = Map(),  // by names.key
+  ids: Map<Text, MemberId>,  // by names.key
+  first_stranger: MemberId,
   entries: List<Entry> = [],
 }
 
@@ -66,7 +66,14 @@ table motion_line(label: Str) -> MotionLine? {
 }
 
 pub fn read(text: Str, roll: Roll, rules: Bylaws, notice: Notice) -> Minutes {
-  var reader = Reader { roll, rules, notice, names: roll.members.map(member => member.name) }
+  var reader = Reader {
+    rules,
+    notice,
+    names: roll.members.map(member => member.name),
+    ids: roll.ids,
+    first_stranger: roll.members.size,
+  }
+
   var date: Date? = none, open: Draft? = none
 
   for line in lines.read(text) {
@@ -208,14 +215,14 @@ fn Reader.people(edit self, line: Line) -> List<MemberId> {
 
 fn Reader.person(edit self, line: Line, name: Str) -> MemberId {
   key = names.key(name)
-  if (@roll.ids.get(key) else @strangers.get(key)) is some(known) { return known }
+  if @ids.get(key) is some(known) { return known }
 
   stranger = @names.size
   @names.push(name)
-  @strangers[key] = stranger
+  @ids[key] = stranger
   @add(line, :stranger(stranger))
   stranger
 }
 
 // Strangers get the ids after the roll's.
-fn Reader.is_stranger(self, person: MemberId) -> Bool { person >= @roll.members.size }
+fn Reader.is_stranger(self, person: MemberId) -> Bool { person >= @first_stranger }
