@@ -9,6 +9,23 @@ test "the sample meeting" with scenarios {
   expect run_on(Files {}) == CommandResult { exit_code: 1, stdout: sample_report }
 }
 
+const in_order_bylaws: Str = embed "../example-in-order/bylaws.txt"
+const in_order_roll: Str = embed "../example-in-order/roll.csv"
+const in_order_notice: Str = embed "../example-in-order/notice.txt"
+const in_order_minutes: Str = embed "../example-in-order/minutes.txt"
+const in_order_report: Str = embed "../example-in-order/report.txt"
+
+test "the second example, with an agenda and a passed proxy, has no problems" with scenarios {
+  files = Files {
+    bylaws: in_order_bylaws,
+    roll: in_order_roll,
+    notice: in_order_notice,
+    minutes: in_order_minutes,
+  }
+
+  expect run_on(files) == CommandResult { stdout: in_order_report }
+}
+
 test "the findings name the files as the command line does" with scenarios {
   with_files(Files {}, () => {
     write_file("notice", sample_notice)
