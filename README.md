@@ -1,15 +1,31 @@
 # Cooperative Minutes Checker
 
-Checks a cooperative's meeting records against its own bylaws, before the minutes are signed. It
-follows arrivals, departures and proxies, shows who could vote on each motion, and points to short
-notice, excess proxies, missing quorums, impossible or incomplete tallies, results that don't follow
-from the votes, and motions that stray from the agenda.
+This command is for a cooperative's secretary, who wants mistakes caught before the minutes are
+signed. You give it four files: your bylaws, the membership roll, the notice of the meeting and the
+minutes. It follows arrivals, departures and proxies, and shows who could vote on each motion. It
+points to short notice, excess proxies, missing quorums, impossible or incomplete tallies, results
+that don't follow from the votes, and motions that stray from the agenda.
+
+## Checking a meeting
+From the top of this project, build the command and run it on the first example:
 
     stet build -o tmp/check-minutes
     cd example
     ../tmp/check-minutes --bylaws bylaws.txt --roll roll.csv --notice notice.txt minutes.txt
 
-The example has mistakes on purpose, so [its report](example/report.txt) ends with:
+[The report](example/report.txt) has a paragraph for each motion, such as this one:
+
+    Motion 1: Approve the 2026 accounts
+      In person:      Ada, Ben, Cleo
+      By proxy:       Dev (held by Ada), Farid (held by Ben)
+      Absent:         Esi, Gwen
+      Quorum:         5 counted, 4 needed
+      Votes:          4 for, 1 against, 0 abstaining, of 5 who could vote
+      Majority:       3 of 5 needed (more than 1/2 of votes for and against)
+      Result:         recorded as carried, confirmed
+
+"Confirmed" means that the checker found nothing wrong with that vote. The example has mistakes on
+purpose, so its report ends with a list of them, each with the file and the line to look at:
 
     5 problems:
     notice.txt:2: short notice: 12 days given, 14 needed
@@ -18,35 +34,25 @@ The example has mistakes on purpose, so [its report](example/report.txt) ends wi
     minutes.txt:24: motion 3: wrong result: recorded as carried, but it failed with 3 for and 4 needed
     minutes.txt:33: motion 4: no quorum: 3 counted, 4 needed
 
-It exits with 0 if the records are in order, 1 if they have problems, 2 if a file or the command
-line can't be understood, and 3 if the report couldn't be written.
-
 A misspelled name, or a line such as the departure of someone who never arrived, leaves it unclear
 who could vote. Each vote from there on has an `In doubt` line, and isn't confirmed.
 
-## The four files
-[example/](example) has one of each to copy. The roll is CSV, and has no comments. The others have
-a `label: value` on each line, or a comment that starts with `#`. Case and extra spaces don't
-matter, and nor do invisible characters in a member's name. Those include the control characters
-U+0000 to U+001F and U+007F to U+009F, apart from tabs and line breaks.
+The command exits with 0 if the records are in order, 1 if they have problems, 2 if a file or the
+command line can't be understood, and 3 if the report couldn't be written.
 
-**The roll** has the columns `name`, `voting` (yes or no), `first day` and `last day` (blank for a
-current member), and may have others. A voting member has a vote from their first day through their
-last. Names must all differ, and can't be numbers or `None`, have commas or start with `#`.
+The second example has an agenda and a proxy that's passed on, and
+[its report](example-in-order/report.txt) ends with "No problems found."
 
-A quoted cell may span lines, as an address does. But two stray quotes, such as ditto marks, make one
-cell of the rows between them. So a cell that spans lines is refused if, split at its commas and line
-ends, it has both a `yes` or `no` and a date. So is a row that, without its quotes, would be several
-full rows, one of them another member's. A row with the wrong number of commas can still hide
-another, and a real address is occasionally refused.
+    cd ../example-in-order
+    ../tmp/check-minutes --bylaws bylaws.txt --roll roll.csv --notice notice.txt minutes.txt
 
-In members' names, ' (U+0027), ‘ (U+2018), ’ (U+2019) and ʼ (U+02BC) are the same character, and I,
-i, İ (U+0130) and ı (U+0131) are the same letter. The report uses the roll's spelling. Other accents
-still count, so Γιώργος and ΓΙΩΡΓΟΣ are two names. Nor are other look-alikes matched, such as ´ for an
-apostrophe, a dash for a hyphen or a Cyrillic letter for a Latin one. Names that differ in those ways
-count as two members if both are on the roll.
+## Writing your own files
+Start from a copy of [example-in-order/](example-in-order), or of [example/](example) if your notice
+has no agenda. The bylaws, the notice and the minutes have a `label: value` on each line, or a comment
+that starts with `#`. Case and extra spaces don't matter.
 
-**The bylaws** have no defaults, apart from the two optional lines. Write a notice line for each kind
+### The bylaws
+The bylaws have no defaults, apart from the two optional lines. Write a notice line for each kind
 of meeting and a majority line for each kind of motion, under names of your own.
 
 | Label | Value |
@@ -60,10 +66,6 @@ of meeting and a majority line for each kind of motion, under names of your own.
 | `NAME majority` | `SHARE`, and then one of the endings below |
 | `notice for NAME motions` | optional: a period, or `none` (see [The agenda](#the-agenda)) |
 
-A `KIND` is refused if it has any of the words motion, motions, resolution, resolutions or majority,
-since such a line was probably meant as `notice for NAME motions`. Any other `KIND` is a kind of
-meeting, so `special notice` sets the period for special meetings, and never for special motions.
-
 A share is `at least` or `more than`, and then a fraction such as `2/3` or a whole percentage such
 as `75%`. A majority's ending says what an abstention does:
 
@@ -74,9 +76,31 @@ as `75%`. A majority's ending says what an abstention does:
 | `of members present` | everyone who could vote, in person or by proxy, whether they did or not |
 | `of all members` | every voting member on the roll |
 
-**The notice** has `meeting: KIND`, `sent: 2027-02-17` and the `date` that it announced.
+A `KIND` is refused if it has any of the words motion, motions, resolution, resolutions or majority,
+since such a line was probably meant as `notice for NAME motions`. Any other `KIND` is a kind of
+meeting, so `special notice` sets the period for special meetings, and never for special motions.
 
-**The minutes** have the `date` that the meeting was held, and then what happened, in order:
+### The roll
+The roll is a CSV file, such as a spreadsheet saves, and has no comments. It has the columns `name`,
+`voting` (yes or no), `first day` and `last day` (blank for a current member), and may have others.
+
+    name,voting,first day,last day
+    Ada,yes,2019-04-01,
+    Hugo,yes,2020-03-02,2026-11-30
+
+A voting member has a vote from their first day through their last. Names must all differ, and can't
+be numbers or `None`, have commas or start with `#`.
+
+### The notice
+The notice gives the kind of meeting, the day that it was sent, and the date that it announced for
+the meeting. It may go on to list [the agenda](#the-agenda).
+
+    meeting: general
+    sent: 2027-02-17
+    date: 2027-03-01
+
+### The minutes
+The minutes have the `date` that the meeting was held, and then what happened, in order:
 
     date: 2027-03-01
     present: Ada, Ben, Cleo, Esi
@@ -108,29 +132,6 @@ An `abstain` line, even `abstain: 0`, is taken at its word: a member with no rec
 abstained, and that's no mistake. Without one, a tally is *incomplete* if it reaches a majority `of
 votes and abstentions`, but wouldn't if everyone else who could vote had abstained. That's reported,
 and the result isn't judged.
-
-## Passing proxies on
-If the bylaws have `proxies may be passed on: yes`, a holder may hand theirs over between motions:
-
-    proxies passed: Ada, to Cleo
-
-From that line on, Cleo holds every proxy that Ada held, apart from Cleo's own, which stays with Ada.
-Neither of them need be in the room. Ada's own vote still takes a `proxy` line. The proxies don't go
-back when Ada returns, but may be passed again, and each still ends when its member arrives or
-withdraws it.
-
-A line that can't stand changes nothing, and gets the first of these findings that applies:
-
-| Finding | Later votes in doubt |
-|-|-|
-| `invalid proxy: the bylaws don't let proxies be passed on` | no |
-| `invalid proxy: Ada can't pass proxies to themselves` | yes |
-| `invalid proxy: Ada holds none to pass on` | yes |
-| `invalid proxy: Cleo has no vote at this meeting` | no |
-| `excess proxy: Cleo may hold 3, so none are passed on from Ada` | no |
-
-The last is for a line that would put Cleo over `proxies per holder`, even if some would fit, since
-only the meeting can say whose proxies moved.
 
 ## The agenda
 The agenda is checked once the notice has an item, or the bylaws have a `notice for` line.
@@ -166,11 +167,54 @@ NOT confirmed.
 **Titles aren't compared.** A motion is matched to its item by the ID alone, so "Dissolve the
 cooperative" passes as `item: 4a`. Its `Agenda` row gives the notice's title, for you to compare.
 
+## Passing proxies on
+If the bylaws have `proxies may be passed on: yes`, a holder may hand theirs over between motions:
+
+    proxies passed: Ada, to Cleo
+
+From that line on, Cleo holds every proxy that Ada held, apart from Cleo's own, which stays with Ada.
+Neither of them need be in the room. Ada's own vote still takes a `proxy` line. The proxies don't go
+back when Ada returns, but may be passed again, and each still ends when its member arrives or
+withdraws it.
+
+A line that can't stand changes nothing, and gets the first of these findings that applies:
+
+| Finding | Later votes in doubt |
+|-|-|
+| `invalid proxy: the bylaws don't let proxies be passed on` | no |
+| `invalid proxy: Ada can't pass proxies to themselves` | yes |
+| `invalid proxy: Ada holds none to pass on` | yes |
+| `invalid proxy: Cleo has no vote at this meeting` | no |
+| `excess proxy: Cleo may hold 3, so none are passed on from Ada` | no |
+
+The last is for a line that would put Cleo over `proxies per holder`, even if some would fit, since
+only the meeting can say whose proxies moved.
+
+## Fine points
+**Names.** Invisible characters in a member's name don't matter. Those include the control characters
+U+0000 to U+001F and U+007F to U+009F, apart from tabs and line breaks.
+
+In members' names, ' (U+0027), ‘ (U+2018), ’ (U+2019) and ʼ (U+02BC) are the same character, and I,
+i, İ (U+0130) and ı (U+0131) are the same letter. The report uses the roll's spelling. Other accents
+still count, so Γιώργος and ΓΙΩΡΓΟΣ are two names. Nor are other look-alikes matched, such as ´ for an
+apostrophe, a dash for a hyphen or a Cyrillic letter for a Latin one. Names that differ in those ways
+count as two members if both are on the roll.
+
+**Quotes in the roll.** A quoted cell may span lines, as an address does. But two stray quotes, such as ditto marks, make one
+cell of the rows between them. So a cell that spans lines is refused if, split at its commas and line
+ends, it has both a `yes` or `no` and a date. So is a row that, without its quotes, would be several
+full rows, one of them another member's. A row with the wrong number of commas can still hide
+another, and a real address is occasionally refused.
+
 [NOTES.md](NOTES.md) has the finer rules, and the choices to compare with your own bylaws.
 
-## What's proved, and what's tested
-These are proved for every input, starting from the records as they were read. Reading the files is
-only tested, and so is most of the report's wording: see "Where the proofs stop" below.
+## What's proved, and what's only tested
+Once the four files have been read, the checker's reasoning about them is proved for every input: who
+counts at each vote, which problems there are, and the exit code. Reading the files is only tested,
+and so is most of the report's wording. A proof can't show that the files say what really happened.
+
+### What's proved
+Each of these starts from the records as they were read.
 
 **Who counts**
 - The roll gives a vote to just the voting members whose days of membership include the meeting's.
@@ -226,7 +270,7 @@ only tested, and so is most of the report's wording: see "Where the proofs stop"
   short notice or wrong date doesn't by itself stop that.
 - The `Quorum` and `Majority` lines show the head counts that were worked out.
 
-**Where the proofs stop.** These are only tested:
+### What's only tested
 - Reading the roll, so that each member is on it once and nobody is left out.
 - Reading the other three files. That includes matching names to the roll, whichever case,
   apostrophes and invisible characters they have, reading `none`, refusing votes that name nobody on
@@ -241,14 +285,11 @@ only tested, and so is most of the report's wording: see "Where the proofs stop"
 - That the command never crashes, since the proofs are about runs that finish. It checks as it runs
   that each member it looks up exists, and would stop if one didn't.
 
-The tests are examples, a meeting of 20,000 members, a chain of 10,000 holders who pass proxies on,
-an agenda of 50,000 items, and generated meetings, with and without an agenda or passed proxies, on
-which the whole report and the exit code have to match those of an independent model. The model has
-one fixed roll, and the only refusal that it knows is of votes that name nobody on the roll. Its
-meetings are also run with `none` for each 0, and with mixed apostrophes or letters i in the names.
-Other tests try ditto marks all over two rows of a roll, many wordings of a notice rule, every letter
-in both cases, and every ignored control character on each kind of line that has names. Others make
-one slip at a time. They check that a misspelled name gets no vote wrongly confirmed, that an
-invisible character changes nothing or is refused, that a line that's commented out never counts, and
-that an unfilled line is refused, unless it's `motion:` or `aside:`. A forgotten `leaves` line, or an
-unfilled `aside:`, can still pass a bad vote.
+The tests compare whole reports with worked examples, and with those that an independent model writes
+for generated meetings. The model has one fixed roll, and knows only one way for a file to be refused,
+so the roll and the other refusals rest on examples and on trying one slip at a time.
+
+## Changing the program
+`stet prove --thorough` checks the proofs, and `stet test --thorough --scripts` runs all the tests.
+Start reading at src/main.stet. A test of the whole command uses the helpers in src/command.tests. The
+model is in src/model/, and must share no code with the program.
