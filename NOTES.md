@@ -59,8 +59,6 @@ None.
   fractions come to.
 - Standing aside applies to one motion. Naming someone who is absent there is not a mistake, and a
   blank `aside:` means nobody.
-- A member who stands aside casts no proxies on that motion. The members whom they represent are
-  treated as standing aside too, which lowers a majority "of members present".
 - Standing aside doesn't shrink the membership that a quorum is a share of.
 - A vote without a quorum is reported even if the motion failed, but "failed" is then never a wrong
   result. The result of an impossible tally isn't judged. There is no casting vote.

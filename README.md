@@ -24,8 +24,9 @@ From the top of this project, build the command and run it on the first example:
       Majority:       3 of 5 needed (more than 1/2 of votes for and against)
       Result:         recorded as carried, confirmed
 
-"Confirmed" means that the checker found nothing wrong with that vote. The example has mistakes on
-purpose, so its report ends with a list of them, each with the file and the line to look at:
+"Confirmed" means that the checker found nothing wrong with that vote, though there are
+[mistakes that it can't see](#limits). The example has others on purpose, so its report ends with a
+list of them, each with the file and the line to look at:
 
     5 problems:
     notice.txt:2: short notice: 12 days given, 14 needed
@@ -164,9 +165,6 @@ They may still be voted on later. An ID that the notice lacks is refused.
 The last four concern only items that have a majority. A motion that has any of the first four is
 NOT confirmed.
 
-**Titles aren't compared.** A motion is matched to its item by the ID alone, so "Dissolve the
-cooperative" passes as `item: 4a`. Its `Agenda` row gives the notice's title, for you to compare.
-
 ## Passing proxies on
 If the bylaws have `proxies may be passed on: yes`, a holder may hand theirs over between motions:
 
@@ -190,21 +188,57 @@ A line that can't stand changes nothing, and gets the first of these findings th
 The last is for a line that would put Cleo over `proxies per holder`, even if some would fit, since
 only the meeting can say whose proxies moved.
 
+## Limits
+The checker believes the files. These are the things to check for yourself.
+
+**Slips in the files that can pass unnoticed**
+- A file that's cut short at the end of a line may still be read. Minutes that stop early lose their
+  later motions, and a roll that stops early can lower the quorum.
+- A mistyped year is believed. A `first day` in 2032 for 2023 takes away a member's vote, and a `sent`
+  in the year before hides short notice.
+- If you comment out an item's line, its leftover `majority` and `announced` lines go to the item
+  above. That can hide a late item, or allow a vote on one that was only for discussion.
+- A line that has run into a title is lost. With `motion: Rent aside: Cleo`, Cleo still counts, and
+  `item 1: Dissolve majority: special` is only for discussion.
+- A forgotten `leaves` line, an `aside:` that was never filled in, or an `abstain: 0` that's left over
+  from a template can pass a bad vote.
+- If an option such as `--roll` is given twice, the last is used, and the other file isn't read.
+
+**Votes that can be confirmed when you might not expect it**
+- A tally in numbers can hide a vote that wasn't allowed. If Cleo stands aside but votes, and Farid
+  doesn't vote, the total still fits. Record votes by name to have each one checked.
+- A holder can pass proxies on just before standing aside, and have them passed back after the vote.
+  They count, and nothing is reported.
+- A holder who stands aside casts no proxies on that motion. The members whom they represent are
+  treated as standing aside too, which lowers a majority "of members present".
+- Titles aren't compared. A motion is matched to its item by the ID alone, so "Dissolve the
+  cooperative" passes as `item: 4a` or `amends: 4a`. Its `Agenda` row gives the notice's title, for you
+  to compare.
+- A vote can say "confirmed" at a meeting that had short notice or the wrong date. Those are reported
+  at the end, so read the list of problems too.
+
+**The roll**
+- Stray quotes can still hide a row, if it or the row that they join it to has the wrong number of commas,
+  or if one of them is in the header. With notes in the second column, the cut-off row `Dev,"` hides
+  `Esi,",yes,2022-06-01,` below it. So compare the number of voting members on the report's first line
+  with your own.
+- A real address that spans lines is occasionally refused as a stray quote. Put it on one line.
+- Accents count, so Γιώργος and ΓΙΩΡΓΟΣ are two names. Look-alikes aren't matched either, such as ´ for
+  an apostrophe, a dash for a hyphen or a Cyrillic letter for a Latin one. Names that differ in those
+  ways count as two members if both are on the roll.
+- Groß and Gross differ only by case to the checker, so a roll that has both is refused.
+
 ## Fine points
 **Names.** Invisible characters in a member's name don't matter. Those include the control characters
 U+0000 to U+001F and U+007F to U+009F, apart from tabs and line breaks.
 
 In members' names, ' (U+0027), ‘ (U+2018), ’ (U+2019) and ʼ (U+02BC) are the same character, and I,
-i, İ (U+0130) and ı (U+0131) are the same letter. The report uses the roll's spelling. Other accents
-still count, so Γιώργος and ΓΙΩΡΓΟΣ are two names. Nor are other look-alikes matched, such as ´ for an
-apostrophe, a dash for a hyphen or a Cyrillic letter for a Latin one. Names that differ in those ways
-count as two members if both are on the roll.
+i, İ (U+0130) and ı (U+0131) are the same letter. The report uses the roll's spelling.
 
-**Quotes in the roll.** A quoted cell may span lines, as an address does. But two stray quotes, such as ditto marks, make one
-cell of the rows between them. So a cell that spans lines is refused if, split at its commas and line
-ends, it has both a `yes` or `no` and a date. So is a row that, without its quotes, would be several
-full rows, one of them another member's. A row with the wrong number of commas can still hide
-another, and a real address is occasionally refused.
+**Quotes in the roll.** A quoted cell in any column may span lines, as an address does. But two stray
+quotes, such as ditto marks, make one cell of the rows between them. So a cell that spans lines is
+refused if, split at its commas and line ends, it has both a `yes` or `no` and a date. So is a row
+that, without its quotes, would be several full rows, one of them another member's.
 
 [NOTES.md](NOTES.md) has the finer rules, and the choices to compare with your own bylaws.
 
@@ -271,7 +305,8 @@ Each of these starts from the records as they were read.
 - The `Quorum` and `Majority` lines show the head counts that were worked out.
 
 ### What's only tested
-- Reading the roll, so that each member is on it once and nobody is left out.
+- Reading the roll, so that each member is on it once and nobody is left out. Stray quotes can
+  [still hide a row](#limits).
 - Reading the other three files. That includes matching names to the roll, whichever case,
   apostrophes and invisible characters they have, reading `none`, refusing votes that name nobody on
   the roll, noticing that there's no `abstain` line, matching IDs to items, refusing a `KIND` that's
