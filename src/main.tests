@@ -1,8 +1,8 @@
 // These tests run the real main on a simulated machine.
 import server/scenarios { CommandResult, run_command, write_file }
 import ./command {
-  Files, early_notice, meeting, run_on, sample_bylaws, sample_minutes, sample_notice, sample_report,
-  sample_roll, with_files,
+  Files, early_notice, meeting, refused, run_on, sample_bylaws, sample_minutes, sample_notice,
+  sample_report, sample_roll, with_files,
 }
 
 test "the sample meeting" with scenarios {
@@ -26,12 +26,16 @@ test "the second example, with an agenda and a passed proxy, has no problems" wi
   expect run_on(files) == CommandResult { stdout: in_order_report }
 }
 
-test "the findings name the files as the command line does" with scenarios {
+test "findings and refusals name the files as the command line does" with scenarios {
   with_files(Files {}, () => {
     write_file("notice", sample_notice)
     write_file("minutes", sample_minutes)
-    outcome = run_command("--bylaws bylaws.txt --roll roll.csv --notice notice minutes")
-    expect outcome == CommandResult { exit_code: 1, stdout: sample_report.replace(".txt:", ":") }
+    renamed = "--bylaws bylaws.txt --roll roll.csv --notice notice minutes"
+    expect run_command(renamed)
+      == CommandResult { exit_code: 1, stdout: sample_report.replace(".txt:", ":") }
+
+    write_file("minutes", "left: Ada")
+    expect run_command(renamed) == refused(`minutes:1: "left" isn't a label in this file`)
   })
 }
 
